@@ -1,0 +1,72 @@
+// Web addresses, in one spelling, so that a citation and a crawl agree on which link they mean.
+import url
+
+pub type Address {
+  is_secure: Bool,
+  pub readonly host: Text,
+  port: Int?,  // None for the scheme's usual port.
+  path: Text,
+  query: Text?,
+}
+
+// The characters that a browser sends as they are.
+const unescaped = ascii_set_where(c => c is '!'..='~' and c is not '"' | '<' | '>' | '\\' | '`')
+
+pub Address is Shown {
+  fn text(self) -> Text {
+    scheme = if @is_secure { "https" } else { "http" }
+    query = if @query is some(query) { "?{query}" } else { "" }
+    "{scheme}://{@host}{@port_suffix()}{@path}{query}"
+  }
+}
+
+pub Address is FromText {
+  misfit = "must be an http or https address"
+
+  // Reads an http or https address. A fragment is dropped, since no server sees it.
+  fn read(text: Str) -> Address? {
+    escaped = text.trim().percent_encode(unescaped)
+    parts = try Url.raw_parts(escaped)
+    is_secure = match (try parts.scheme).lower_ascii() {
+      "https" => true
+      "http" => false
+      else => return none
+    }
+
+    host = (try parts.host).trim_end_chars(".").lower_ascii()
+    if host.is_empty() { return none }
+
+    usual_port = if is_secure { 443 } else { 80 }
+    Address {
+      is_secure,
+      host,
+      port: if parts.port == usual_port { none } else { parts.port },
+      path: if parts.path.is_empty() { "/" } else { url.remove_dot_segments(parts.path) },
+      query: parts.query,
+    }
+  }
+}
+
+// Where a redirect from this address leads. Its location may be relative.
+pub fn Address.follow(self, location: Str) -> Address? {
+  Address.read(try url.resolve_as_written(@text(), location.trim().percent_encode(unescaped)))
+}
+
+// The host, as people think of it.
+pub fn Address.site(self) -> Str { @host.trim_prefix("www.") }
+
+// Whether the hosts are the same, or one is a subdomain of the other.
+pub fn Address.is_on_site_of(self, other: Address) -> Bool {
+  ".{@site()}".ends_with(".{other.site()}") or ".{other.site()}".ends_with(".{@site()}")
+}
+
+// A key that the usual aliases of one page share: with or without https, www, a final slash or
+// campaign parameters.
+pub fn Address.place(self) -> Text {
+  parameters = (@query else "").split('&').filter(parameter => not parameter.starts_with("utm_"))
+  "{@site()}{@port_suffix()}{@path.trim_suffix("/")}?{parameters.join("&")}"
+}
+
+fn Address.port_suffix(self) -> Text {
+  if @port is some(number) { ":{number}" } else { "" }
+}

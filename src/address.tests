@@ -1,0 +1,53 @@
+import ./samples { address_of }
+
+test "spellings of one address are equal" {
+  spelling = each(
+    "https://example.org/a%20b",
+    " HTTPS://Example.ORG./a b ",
+    "https://example.org:443/x/../a%20b#top",
+    "https://ann:secret@example.org/a%20b",
+  )
+  expect address_of(spelling).text() == "https://example.org/a%20b"
+}
+
+expect address_of("http://example.org").text() == "http://example.org/"
+expect address_of("http://example.org:443/A?b=C").text() == "http://example.org:443/A?b=C"
+expect address_of("http://example.org/é") == address_of("http://example.org/%C3%A9")
+
+test "only web addresses are read" {
+  expect Address.read(each("", "example.org", "/a", "mailto:a@b.org", "https://", "http://./"))
+    is none
+}
+
+// Addresses are saved as text, and a redirect lets an outside site choose one.
+test "an address reads back as it was written" {
+  pieces = ["B", ".", "/", ":", "80", "?", "#", "@", "%2e", "[", "]", " ", "é"]
+  var typed: List<Text> = ["http://", "http://a"]
+  for _ in 0..4 {
+    typed = typed.flat_map(start => pieces.map(piece => start + piece))
+    for text in typed {
+      if Address.read(text) is some(address) { expect Address.read(address.text()) == address }
+    }
+  }
+}
+
+test "a redirect may be relative" {
+  start = address_of("https://example.org/a/b")
+  expect start.follow("../new page") == address_of("https://example.org/new%20page")
+  expect start.follow("//other.org") == address_of("https://other.org/")
+  expect start.follow("market://details") is none
+}
+
+test "a subdomain is on its parent's site" {
+  parent = address_of("https://www.example.org/")
+  expect address_of("http://help.example.org/").is_on_site_of(parent)
+  expect parent.is_on_site_of(address_of("http://help.example.org/"))
+  expect not address_of("https://badexample.org/").is_on_site_of(parent)
+  expect not address_of("https://example.org.evil.net/").is_on_site_of(parent)
+}
+
+test "aliases share a place, and other pages don't" {
+  place = address_of("https://example.org/a?id=1").place()
+  expect address_of("http://www.example.org/a/?utm_source=gov&id=1").place() == place
+  expect address_of("https://example.org/a?id=2").place() != place
+}
