@@ -2,3 +2,15 @@
 import ./address { Address }
 
 pub fn address_of(text: Str) -> Address { Address.read(text) else panic("not an address") }
+
+pub const flood_text = """
+  Flood advice for households. Check your flood risk, sign up for flood warnings and prepare an
+  emergency kit. Move valuables upstairs, and turn off gas, water and electricity before leaving.
+  """
+
+pub const edited_flood_text = """
+  Flood advice for households, updated 3 May 2026. Check your flood risk, sign up for flood alerts
+  and pack an emergency bag. Move valuables upstairs, and turn off gas, water and electricity.
+  """
+
+pub const casino_text = "Best online casino bonuses. Play slots, poker and roulette, and win big."
