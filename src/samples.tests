@@ -3,6 +3,9 @@ import ./address { Address }
 
 pub fn address_of(text: Str) -> Address { Address.read(text) else panic("not an address") }
 
+// Days count from the start of 1970, which is in the past on any clock.
+pub fn day(number: Int) -> Moment { Moment.epoch() + 24h * (number - 1) }
+
 pub const flood_text = """
   Flood advice for households. Check your flood risk, sign up for flood warnings and prepare an
   emergency kit. Move valuables upstairs, and turn off gas, water and electricity before leaving.

@@ -1,0 +1,62 @@
+// Reads a crawler's file, which has a JSON object on each line.
+import json { Json }
+import ./address { Address }
+import ./page { Page }
+
+pub type Status = Int where 100 <= it <= 999
+
+pub type Outcome = page(Page) | failed(Failure)
+pub type Failure = no_answer(reason: Text) | bad_status(Status) | bad_redirect
+
+pub data Fetch { at: Moment, outcome: Outcome }
+
+// One fetch for each address, so a crawler's retries can't add up to several strikes.
+pub data Crawl { fetches: Map<Address, Fetch> = Map() }
+
+pub data BadLine { reason: Text }
+
+data Line is Json {
+  url: Address,
+  fetched: Moment,
+  status: Status?,
+  error: Text?,
+  redirects: List<Text> = [],
+  text: Text?,
+}
+
+// How far the crawler's clock may be ahead, as when it passes off local time as UTC.
+const clock_allowance = 24h
+
+pub fn Crawl.add_line(edit self, source: [u8], now: Moment) {
+  if source.trim().is_empty() { return }
+  line = json.decode<Line>(source) catch e { fail BadLine { reason: "{e}" } }
+
+  // A fetch dated far ahead would make every real one look old, and so be ignored.
+  if line.fetched > now + clock_allowance { fail BadLine { reason: `"fetched" is in the future` } }
+
+  fetch = Fetch { at: line.fetched, outcome: line.outcome() }
+  if @fetches.get(line.url) is some(kept) and not fetch.supersedes(kept) { return }
+  @fetches[line.url] = fetch
+}
+
+// The later fetch wins, and a page wins a tie.
+fn Fetch.supersedes(self, other: Fetch) -> Bool {
+  @at > other.at or (@at == other.at and @outcome is :page(_))
+}
+
+fn Line.outcome(self) -> Outcome {
+  if @error is some(reason) and not reason.is_blank() { return :failed(:no_answer(reason)) }
+  status = @status else fail BadLine { reason: `it needs a "status" or an "error"` }
+  if status == 304 {
+    fail BadLine { reason: "status 304 doesn't say what the page holds" }
+  }
+
+  if status is not 200..=299 { return :failed(:bad_status(status)) }
+
+  var landing = copy @url
+  for location in @redirects {
+    landing = landing.follow(location) else return :failed(:bad_redirect)
+  }
+
+  :page(Page.of(landing, @text else ""))
+}

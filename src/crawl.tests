@@ -1,0 +1,53 @@
+import ./samples { address_of, day }
+
+fn crawl_of(lines: [Str]) -> Crawl {
+  var crawl = Crawl {}
+  for line in lines { crawl.add_line(line, day(10)) }
+  crawl
+}
+
+fn line_with(fields: Str, at: Moment = day(1)) -> Text {
+  `{"url":"https://a.org/x","fetched":"` + "{at}\",{fields}}"
+}
+
+fn outcome_of(fields: Str) -> Outcome { crawl_of([line_with(fields)]).fetches.value_at(0).outcome }
+
+expect outcome_of(`"status":404,"text":"Gone"`) == :failed(:bad_status(404))
+expect outcome_of(`"status":301`) == :failed(:bad_status(301))
+expect outcome_of(`"status":null,"error":"timeout"`) == :failed(:no_answer("timeout"))
+expect outcome_of(`"status":200,"error":"cut off","text":"Flo"`) == :failed(:no_answer("cut off"))
+expect outcome_of(`"status":200,"redirects":["market://app"]`) == :failed(:bad_redirect)
+expect outcome_of(`"status":200,"error":"","ms":31`) is :page(page) and page.profile.is_blank()
+
+expect outcome_of(`"status":200,"redirects":["https://b.org/y/","z"],"text":"Flood"`)
+  == :page(Page.of(address_of("https://b.org/y/z"), "Flood"))
+
+test "a line that doesn't say what happened is refused" {
+  fields = each(`"text":"Flood"`, `"status":304`, `"status":7`, `"status":"200"`, `"status":`)
+  expect outcome_of(fields) fails BadLine { .. }
+}
+
+test "a fetch from the future is refused" {
+  expect crawl_of([line_with(`"status":200`, day(11))]).fetches.size == 1
+  expect crawl_of([line_with(`"status":200`, day(11) + 1s)]) fails BadLine { .. }
+}
+
+test "of an address's fetches the latest is kept, and a page wins a tie" {
+  failed_on = each(1, 2, 3)
+  var lines = [line_with(`"status":500`, day(failed_on)), "", line_with(`"status":200`, day(2))]
+  if each(false, true) { lines.reverse() }
+  expect crawl_of(lines.map(line => line[..])).fetches.values() is [kept]
+    and (kept.outcome is :failed(_)) == (failed_on == 3)
+}
+
+test "a damaged line is read or refused whole" (position: u8, byte: u8) {
+  var line = line_with(`"status":200,"redirects":["/y"],"text":"Flood é"`).into_bytes()
+  line[Int(position) % line.size] = byte
+  var crawl = Crawl {}
+  crawl.add_line(line, day(10)) catch _ {
+    expect crawl.fetches.is_empty()
+    return
+  }
+
+  expect crawl.fetches.size == 1
+}
