@@ -1,7 +1,10 @@
 // Sample data and helpers that the tests share.
 import ./address { Address }
+import ./page { Page }
 
 pub fn address_of(text: Str) -> Address { Address.read(text) else panic("not an address") }
+
+pub fn page_of(text: Str, at: Str = "https://a.org/flood") -> Page { Page.of(address_of(at), text) }
 
 // Days count from the start of 1970, which is in the past on any clock.
 pub fn day(number: Int) -> Moment { Moment.epoch() + 24h * (number - 1) }

@@ -1,0 +1,39 @@
+// One link's approved version, its latest fetch and its strikes.
+import ./crawl { Fetch }
+import ./diagnosis { diagnose }
+import ./page { Page }
+import ./strikes { Strikes }
+
+pub data Approval { page: Page, editor: Text, at: Moment }
+
+pub type Link {
+  pub readonly approval: Approval? = none,
+  pub readonly latest: Fetch? = none,
+  pub readonly strikes: Strikes = Strikes.new(),
+}
+
+pub type Refusal = never_fetched | fetch_failed
+
+pub fn Link.new() -> Link { Link {} }
+
+pub fn Link.approved_page(self) -> read Page? { (try @approval).page }
+
+// False for a fetch that has been recorded already, or is older than one that has.
+pub fn Link.is_news(self, fetch: Fetch) -> Bool {
+  if @latest is some(latest) { fetch.at > latest.at } else { true }
+}
+
+pub fn Link.record(edit self, fetch: Fetch) {
+  if not @is_news(fetch) { return }
+  finding = diagnose(fetch.outcome, @approved_page())
+  @strikes.record(finding, fetch.at)
+  @latest = fetch
+}
+
+// Makes the page as it was last fetched the approved version.
+pub fn Link.approve(edit self, editor: Str, now: Moment) {
+  latest = @latest else fail Refusal.never_fetched
+  :page(page) = latest.outcome else fail Refusal.fetch_failed
+  @approval = Approval { page, editor, at: now }
+  @strikes = Strikes.new()
+}

@@ -1,0 +1,46 @@
+import ./samples { casino_text, day, flood_text, page_of }
+
+fn serving(text: Str, on: Int) -> Fetch { Fetch { at: day(on), outcome: :page(page_of(text)) } }
+fn failing(on: Int) -> Fetch { Fetch { at: day(on), outcome: :failed(:bad_status(404)) } }
+
+fn approved_link(text: Str) -> Link {
+  var link = Link()
+  link.record(serving(text, on: 1))
+  link.approve("Ann", day(1))
+  link
+}
+
+// A page of twenty words, of which one is replaced every day.
+fn text_on(day_number: Int) -> Text { List.filled_by(20, n => "word{day_number + n}").join(" ") }
+
+test "small changes add up, until an editor approves them" {
+  var link = approved_link(text_on(1))
+  for today in 2..=12 {
+    link.record(serving(text_on(today), on: today))
+    expect link.strikes.standing == match today {
+      11 => :suspect(:drifted(50))
+      12 => :condemned(:drifted(55))
+      else => :sound
+    }
+  }
+
+  link.approve("Bo", day(12))
+  expect link.strikes.standing == :sound
+  link.record(serving(text_on(1), on: 13))
+  expect link.strikes.standing == :suspect(:drifted(55))
+}
+
+test "a fetch that's read again, or late, changes nothing" {
+  var link = approved_link(flood_text)
+  link.record(failing(on: 3))
+  before = copy link
+  link.record(each(failing(on: 3), failing(on: 2), serving(casino_text, on: 2)))
+  expect link == before
+}
+
+test "only a page can be approved" {
+  var link = Link()
+  expect link.approve("Ann", day(1)) fails :never_fetched
+  link.record(failing(on: 1))
+  expect link.approve("Ann", day(1)) fails :fetch_failed
+}
