@@ -1,4 +1,5 @@
 // One link's approved version, its latest fetch and its strikes.
+import json { Json }
 import ./crawl { Fetch }
 import ./diagnosis { diagnose }
 import ./page { Page }
@@ -11,6 +12,8 @@ pub type Link {
   pub readonly latest: Fetch? = none,
   pub readonly strikes: Strikes = Strikes.new(),
 }
+
+pub Link is Json
 
 pub type Refusal = never_fetched | fetch_failed
 

@@ -1,4 +1,5 @@
 // A small word profile of a page, and the drift between two of them.
+import json { Json }
 import ./words
 
 const max_words = 64
@@ -8,6 +9,8 @@ type Count = Size where it >= 1
 
 // The page's most frequent telling words, most frequent first.
 pub type Profile { counts: Map<Text, Count> }
+
+pub Profile is Json
 
 pub fn Profile.of(text: Str) -> Profile {
   all_words = words.split(text)

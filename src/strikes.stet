@@ -1,4 +1,5 @@
 // The case against a link: what has gone wrong since it was last sound or approved.
+import json { Json }
 import ./diagnosis { Problem }
 
 const strikes_to_condemn = 2
@@ -11,6 +12,8 @@ pub type Strikes {
   pub readonly since: Moment? = none,
   pub readonly standing: Standing = :sound,
 }
+
+pub Strikes is Json
 
 pub type Standing = sound | suspect(Problem) | condemned(Problem)
 
