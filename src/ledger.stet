@@ -2,7 +2,8 @@
 import json { Json }
 import ./address { Address }
 import ./citations { Audience }
-import ./link { Link }
+import ./crawl { Crawl }
+import ./link { Link, Refusal }
 
 pub type Ledger {
   pub readonly cited: Map<Address, Audience> = Map(),
@@ -22,4 +23,30 @@ pub fn Ledger.cite(edit self, take audiences: Map<Address, Audience>) {
   }
 
   @cited = audiences
+}
+
+// Records each fetch of a link that the ledger has, and returns how many were new.
+pub fn Ledger.record(edit self, crawl: Crawl) -> Int {
+  var recorded = 0
+  for address, edit link in @links {
+    if crawl.fetches.get(address) is some(fetch) and link.is_news(fetch) {
+      link.record(fetch)
+      recorded += 1
+    }
+  }
+
+  recorded
+}
+
+pub fn Ledger.approve(edit self, address: Address, editor: Str, now: Moment) {
+  edit link = @links.get(address) else fail Refusal.never_cited
+  link.approve(editor, now)
+}
+
+// The cited links that have never been approved, and whose latest fetch was sound.
+pub fn Ledger.ready_for_first_approval(self) -> List<Address> {
+  @cited.keys().filter(address => {
+    link = @links[address]
+    link.approval is none and link.latest is not none and link.strikes.standing is :sound
+  })
 }

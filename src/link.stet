@@ -15,7 +15,11 @@ pub type Link {
 
 pub Link is Json
 
-pub type Refusal = never_fetched | fetch_failed
+pub table Refusal | message: Str {
+  never_cited     | "it has never been cited"
+  never_fetched   | "no crawl has fetched it yet"
+  fetch_failed    | "its latest fetch failed"
+}
 
 pub fn Link.new() -> Link { Link {} }
 

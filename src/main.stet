@@ -2,7 +2,10 @@
 import cli
 import io
 import system
+import ./address { Address }
 import ./citations
+import ./crawl { Crawl }
+import ./report
 import ./storage
 
 // Compares crawls of outside links with the versions that editors approved.
@@ -12,8 +15,19 @@ data Options {
 }
 
 type Command =
-  | cite(citations: cli.File)  // set the links to watch, from a CSV of page, url and readers
+  | cite(citations: cli.File)     // set the links to watch, from a CSV file
+  | check(crawl: cli.FileOrDash)  // record a crawl
+  | approve(Approve)              // approve pages as they were last fetched
 
+data Approve {
+  urls: List<Address>,
+  editor: Editor,  // who is approving
+  new: Bool,       // approve every sound link that has no approved version yet
+} where new == urls.is_empty(), "name some addresses or give --new, but not both"
+
+type Editor = Text where not it.is_blank(), "can't be blank"
+
+Approve is cli.Cli { urls as "URL", editor as "--by NAME" }
 Options is cli.Cli { data as "--data FOLDER", command as "COMMAND" }
 
 // A command that can't be carried out. It has changed nothing.
@@ -45,6 +59,8 @@ fn main() -> u8 {
 fn run(folder: Path, command: Command) -> Ending {
   match command {
     :cite(file) => cite(folder, file)
+    :check(file) => check_crawl(folder, file)
+    :approve(request) => approve(folder, request)
   }
 }
 
@@ -58,6 +74,43 @@ fn cite(folder: Path, file: cli.File) -> Ending {
   storage.update(folder, (edit ledger) => ledger.cite(list.audiences))
   Console.print("Watching {list.audiences.size.with_noun("link", "links")}.")
   if list.skipped_lines.is_empty() { :done } else { :skipped_lines }
+}
+
+fn check_crawl(folder: Path, file: cli.FileOrDash) -> Ending {
+  var crawl = Crawl {}, line_number = 0, ending = Ending.done
+  io.reader_or_stdin(file.path()).each_line(line => {
+    line_number += 1
+    crawl.add_line(line, Clock.now()) catch bad {
+      warn("skipped line {line_number}: {bad.reason}")
+      ending = :skipped_lines
+    }
+  })
+
+  Console.print(storage.update(folder, (edit ledger) => {
+    recorded = ledger.record(crawl)
+    report.crawl_summary(ledger, crawl, recorded)
+  }))
+
+  ending
+}
+
+// If any address is refused, none is approved.
+fn approve(folder: Path, request: Approve) -> Ending {
+  now = Clock.now()
+  approved = storage.update(folder, (edit ledger) => {
+    addresses = if request.new { ledger.ready_for_first_approval() } else { request.urls }
+    for address in addresses {
+      ledger.approve(address, request.editor, now) catch refusal {
+        fail Refused { message: "can't approve {address}: {refusal.message}" }
+      }
+    }
+
+    addresses
+  })
+
+  for address in approved { Console.print("Approved {address}") }
+  if approved.is_empty() { Console.print("Nothing new to approve.") }
+  :done
 }
 
 fn warn(message: Str) { Log.line("linkrot: {system.unquoted_line(message)}") }

@@ -1,5 +1,7 @@
 // These tests run the real main on a simulated machine.
+import json
 import server/scenarios { CommandResult, read_file, run_command, write_file }
+import ./samples { day, flood_text }
 
 const citations_file = """
   page,url,readers
@@ -16,6 +18,23 @@ fn with_tool(scene: fn()) {
     expect run_command("cite links.csv") == CommandResult { stdout: "Watching 2 links.\n" }
     scene()
   })
+}
+
+fn crawl_line(url: Str, on: Int, status: Int, text: Str = "") -> Text {
+  line = json.object().put("url", url).put("fetched", "{day(on)}").put("status", status)
+  line.put("text", text).finish() + "\n"
+}
+
+// The flood page works, and the wind page doesn't.
+fn first_crawl() -> Text {
+  crawl_line("https://a.org/flood", 1, 200, flood_text) + crawl_line("https://b.org/wind", 1, 404)
+}
+
+// Runs a command that should succeed, and returns what it printed.
+fn output_of(arguments: Str, input: Str = "") -> Text {
+  answer = run_command(arguments, input: input)
+  expect answer.exit_code == 0 and answer.stderr == ""
+  answer.stdout
 }
 
 fn refusal(message: Str) -> CommandResult {
@@ -52,5 +71,49 @@ test "a damaged ledger isn't overwritten" with scenarios {
     answer = run_command("cite links.csv")
     expect answer.exit_code == 2 and answer.stderr.starts_with("linkrot: the ledger can't be read")
     expect read_file(ledger_file) == `{"cited":`
+  })
+}
+
+test "check says what it made of each line" with scenarios {
+  with_tool(() => {
+    expect output_of("check -", first_crawl()).lines()[0] == "Crawl: 2 recorded."
+    crawl = crawl_line("https://b.org/wind", 1, 404) + "\{}\n" + crawl_line("https://c.org", 1, 404)
+    answer = run_command("check -", input: crawl)
+    expect answer.exit_code == 1
+    expect answer.stderr == "linkrot: skipped line 2: \"url\": is needed\n"
+    expect answer.stdout.lines()[0]
+      == "Crawl: 0 recorded, 1 already recorded or older, 1 never cited, 1 cited but missing."
+  })
+}
+
+test "only cite starts a ledger" with scenarios {
+  with_tool(() => {
+    expect run_command("--data typo check -")
+      == refusal("there's no ledger: start with `linkrot cite`, or check --data")
+  })
+}
+
+test "approve --new takes only sound pages, and never replaces a version" with scenarios {
+  with_tool(() => {
+    _ = output_of("check -", first_crawl())
+    expect output_of("approve --new --by Ann") == "Approved https://a.org/flood\n"
+    _ = output_of("check -", crawl_line("https://a.org/flood", 2, 200, "{flood_text} Sandbags."))
+    expect output_of("approve --new --by Ann") == "Nothing new to approve.\n"
+  })
+}
+
+test "if one address can't be approved, none is" with scenarios {
+  with_tool(() => {
+    _ = output_of("check -", first_crawl())
+    before = read_file(ledger_file)
+    expect run_command("approve --by Ann https://a.org/flood https://b.org/wind")
+      == refusal("can't approve https://b.org/wind: its latest fetch failed")
+    expect run_command("approve --by Ann https://c.org")
+      == refusal("can't approve https://c.org/: it has never been cited")
+    for wrong in ["--new", "--by Ann", "--by ' ' --new", "--by Ann --new https://a.org/flood"] {
+      expect run_command("approve {wrong}").exit_code == 2
+    }
+
+    expect read_file(ledger_file) == before
   })
 }
