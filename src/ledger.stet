@@ -3,7 +3,7 @@ import json { Json }
 import ./address { Address }
 import ./citations { Audience }
 import ./crawl { Crawl }
-import ./link { Link, Refusal }
+import ./link { Link, Refusal, State }
 
 pub type Ledger {
   pub readonly cited: Map<Address, Audience> = Map(),
@@ -43,10 +43,6 @@ pub fn Ledger.approve(edit self, address: Address, editor: Str, now: Moment) {
   link.approve(editor, now)
 }
 
-// The cited links that have never been approved, and whose latest fetch was sound.
-pub fn Ledger.ready_for_first_approval(self) -> List<Address> {
-  @cited.keys().filter(address => {
-    link = @links[address]
-    link.approval is none and link.latest is not none and link.strikes.standing is :sound
-  })
+pub fn Ledger.cited_in_state(self, state: State) -> List<Address> {
+  @cited.keys().filter(address => @links[address].state() == state)
 }

@@ -44,3 +44,15 @@ pub fn Link.approve(edit self, editor: Str, now: Moment) {
   @approval = Approval { page, editor, at: now }
   @strikes = Strikes.new()
 }
+
+pub type State = condemned | suspect | unfetched | unapproved | sound
+
+pub fn Link.state(self) -> State {
+  match @strikes.standing {
+    :condemned(_) => :condemned
+    :suspect(_) => :suspect
+    :sound if @latest is none => :unfetched
+    :sound if @approval is none => :unapproved
+    :sound => :sound
+  }
+}

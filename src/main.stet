@@ -15,9 +15,16 @@ data Options {
 }
 
 type Command =
-  | cite(citations: cli.File)     // set the links to watch, from a CSV file
-  | check(crawl: cli.FileOrDash)  // record a crawl
-  | approve(Approve)              // approve pages as they were last fetched
+  | cite(citations: cli.File)             // set the links to watch, from a CSV file
+  | check(crawl: cli.FileOrDash, Length)  // record a crawl, and print the repair list
+  | report(Length)                        // print the repair list
+  | approve(Approve)                      // approve pages as they were last fetched
+
+data Length {
+  top: Size = 20,  // how many repairs to list
+}
+
+Length is cli.Cli { top as "--top N" }
 
 data Approve {
   urls: List<Address>,
@@ -59,7 +66,8 @@ fn main() -> u8 {
 fn run(folder: Path, command: Command) -> Ending {
   match command {
     :cite(file) => cite(folder, file)
-    :check(file) => check_crawl(folder, file)
+    :check(file, length) => check_crawl(folder, file, length.top)
+    :report(length) => finish(report.repair_list(storage.load(folder), length.top))
     :approve(request) => approve(folder, request)
   }
 }
@@ -76,7 +84,7 @@ fn cite(folder: Path, file: cli.File) -> Ending {
   if list.skipped_lines.is_empty() { :done } else { :skipped_lines }
 }
 
-fn check_crawl(folder: Path, file: cli.FileOrDash) -> Ending {
+fn check_crawl(folder: Path, file: cli.FileOrDash, top: Size) -> Ending {
   var crawl = Crawl {}, line_number = 0, ending = Ending.done
   io.reader_or_stdin(file.path()).each_line(line => {
     line_number += 1
@@ -86,11 +94,12 @@ fn check_crawl(folder: Path, file: cli.FileOrDash) -> Ending {
     }
   })
 
-  Console.print(storage.update(folder, (edit ledger) => {
+  (summary, repair_list) = storage.update(folder, (edit ledger) => {
     recorded = ledger.record(crawl)
-    report.crawl_summary(ledger, crawl, recorded)
-  }))
+    (report.crawl_summary(ledger, crawl, recorded), report.repair_list(ledger, top))
+  })
 
+  Console.print("{summary}\n\n{repair_list}")
   ending
 }
 
@@ -98,7 +107,7 @@ fn check_crawl(folder: Path, file: cli.FileOrDash) -> Ending {
 fn approve(folder: Path, request: Approve) -> Ending {
   now = Clock.now()
   approved = storage.update(folder, (edit ledger) => {
-    addresses = if request.new { ledger.ready_for_first_approval() } else { request.urls }
+    addresses = if request.new { ledger.cited_in_state(:unapproved) } else { request.urls }
     for address in addresses {
       ledger.approve(address, request.editor, now) catch refusal {
         fail Refused { message: "can't approve {address}: {refusal.message}" }
@@ -108,8 +117,12 @@ fn approve(folder: Path, request: Approve) -> Ending {
     addresses
   })
 
-  for address in approved { Console.print("Approved {address}") }
-  if approved.is_empty() { Console.print("Nothing new to approve.") }
+  if approved.is_empty() { return finish("Nothing new to approve.") }
+  finish(approved.map(address => "Approved {address}").join("\n"))
+}
+
+fn finish(output: Str) -> Ending {
+  Console.print(output)
   :done
 }
 

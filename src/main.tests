@@ -82,7 +82,7 @@ test "check says what it made of each line" with scenarios {
     expect answer.exit_code == 1
     expect answer.stderr == "linkrot: skipped line 2: \"url\": is needed\n"
     expect answer.stdout.lines()[0]
-      == "Crawl: 0 recorded, 1 already recorded or older, 1 never cited, 1 cited but missing."
+      == "Crawl: 1 already recorded or older, 1 never cited, 1 cited but missing."
   })
 }
 
@@ -115,5 +115,38 @@ test "if one address can't be approved, none is" with scenarios {
     }
 
     expect read_file(ledger_file) == before
+  })
+}
+
+test "the repair list has links that failed twice, most read first" with scenarios {
+  with_tool(() => {
+    _ = output_of("check -", first_crawl())
+    _ = output_of("check -", first_crawl())
+    expect output_of("report") == "Nothing to repair.\n\n2 links: 1 suspect, 1 unapproved.\n"
+
+    for today in [2, 3] {
+      _ = output_of(
+        "check -",
+        crawl_line("https://b.org/wind", today, 404)
+          + crawl_line("https://a.org/flood", today, 410),
+      )
+    }
+
+    expect output_of("report") == """
+      1. https://a.org/flood (9,500 readers)
+         Dead: status 410
+         Cited on /floods, /storms
+      2. https://b.org/wind (500 readers)
+         Dead: status 404
+         Cited on /storms
+
+      2 links: 2 condemned.
+
+      """
+    expect output_of("report --top 1").lines()[3] == "...and 1 more, which --top 2 would show."
+
+    write_file("fewer.csv", "page,url,readers\n")
+    _ = output_of("cite fewer.csv")
+    expect output_of("report") == "Nothing to repair.\n\nNo links are cited.\n"
   })
 }

@@ -1,19 +1,52 @@
-// The text that editors read.
+// The repair list, and the summaries around it.
 import ./crawl { Crawl }
 import ./ledger { Ledger }
+import ./link { State }
+import ./repairs { Repair }
+import ./wording
 
 pub fn crawl_summary(ledger: Ledger, crawl: Crawl, recorded: Int) -> Text {
+  if crawl.fetches.is_empty() { return "The crawl has no fetches." }
   never_cited = crawl.fetches.count((address, _) => not ledger.links.has(address))
   missing = ledger.cited.count((address, _) => not crawl.fetches.has(address))
-  others = tally([
+  tally("Crawl", [
+    (recorded, "recorded"),
     (crawl.fetches.size - recorded - never_cited, "already recorded or older"),
     (never_cited, "never cited"),
     (missing, "cited but missing"),
   ])
-  "Crawl: {recorded} recorded{others}."
 }
 
-// Lists the counts that aren't zero, each after a comma.
-fn tally(counts: [(Int, Str)]) -> Text {
-  counts.filter(((count, _)) => count > 0).map(((count, label)) => ", {count} {label}").join("")
+pub fn repair_list(ledger: Ledger, top: Size) -> Text {
+  needed = repairs.needed(ledger)
+  var lines = List<Text>()
+  for index, repair in repairs.most_read(needed, top) { lines.push(entry(index + 1, repair)) }
+  if needed.is_empty() { lines.push("Nothing to repair.") }
+  if needed.size > top {
+    lines.push("...and {needed.size - top} more, which --top {needed.size} would show.")
+  }
+
+  "{lines.join("\n")}\n\n{totals(ledger)}"
+}
+
+fn entry(rank: Int, repair: Repair) -> Text {
+  label = "{rank}. "
+  lines: List<Text> = [
+    "{label}{repair.subject} ({repair.readers.with_noun("reader", "readers")})",
+    wording.problem(repair.problem),
+    "Cited on {wording.first_few(wording.pages(repair.audience), 3)}",
+  ]
+  lines.join("\n" + " ".repeat(label.size))
+}
+
+fn totals(ledger: Ledger) -> Text {
+  if ledger.cited.is_empty() { return "No links are cited." }
+  counts = State.all.map(state => (ledger.cited_in_state(state).size, state.name))
+  tally(ledger.cited.size.with_noun("link", "links"), counts)
+}
+
+// Lists the counts that aren't zero.
+fn tally(heading: Str, counts: [(Int, Str)]) -> Text {
+  shown = counts.filter(((count, _)) => count > 0)
+  "{heading}: {shown.map(((count, label)) => "{count.with_commas()} {label}").join(", ")}."
 }

@@ -1,0 +1,26 @@
+// Short phrases that the reports share.
+import printf
+import ./citations { Audience }
+import ./diagnosis { Problem }
+
+pub fn problem(found: Problem) -> Text {
+  match found {
+    :dead(:no_answer(reason)) => "Dead: no answer ({printf.replace_control_chars(reason)})"
+    :dead(:bad_status(status)) if status is 401 | 403 | 429 =>
+      "Blocked: status {status}, perhaps only for the crawler"
+    :dead(:bad_status(status)) => "Dead: status {status}"
+    :dead(:bad_redirect) => "Dead: it redirects to something that isn't a web address"
+    :drifted(amount) => "Drifted: {amount}% different from the approved version"
+  }
+}
+
+// The names of the pages, most read first.
+pub fn pages(audience: Audience) -> List<Text> {
+  ranked = audience.entry_list().sorted_by(entry => -entry.value)
+  ranked.map(entry => printf.replace_control_chars(entry.key))
+}
+
+pub fn first_few(names: [Text], limit: Size) -> Text {
+  shown = names.first_items(limit).join(", ")
+  if names.size > limit { "{shown} and {names.size - limit} more" } else { shown }
+}
