@@ -4,16 +4,22 @@ import ./crawl { Failure, Outcome }
 import ./page { Page }
 import ./profile { Percent, drift }
 
-// At this much drift, a page no longer says what was approved.
-const drift_limit = 50
+const slight_drift = 10  // Up to this, it's plainly the same page.
+const drift_limit = 50   // From this on, it no longer says what was approved.
 
-pub type Problem = dead(Failure) | drifted(Percent)
+pub type Problem =
+  | dead(Failure)
+  | error_page(phrase: Text)
+  | blank_page
+  | for_sale(phrase: Text)
+  | other_site(host: Text)
+  | drifted(Percent)
 
-// Whether the fetch failed, as opposed to bringing back a real page that's the wrong one.
+// Whether the fetch failed, openly or in disguise, as opposed to bringing back the wrong page.
 pub fn Problem.is_failed_fetch(self) -> Bool {
   match self {
-    :dead(_) => true
-    :drifted(_) => false
+    :dead(_) | :error_page(_) | :blank_page => true
+    :for_sale(_) | :other_site(_) | :drifted(_) => false
   }
 }
 
@@ -21,11 +27,39 @@ pub fn Problem.is_failed_fetch(self) -> Bool {
 pub fn diagnose(outcome: Outcome, approved: read Page?) -> Problem? {
   match outcome {
     :failed(failure) => :dead(failure)
-    :page(page) => diagnose_page(page, approved)
+    :page(page) => if approved is some(version) { compare(page, version) } else { inspect(page) }
   }
 }
 
-fn diagnose_page(page: Page, approved: read Page?) -> Problem? {
-  amount = drift((try approved).profile, page.profile)
+// For a page that has no approved version.
+fn inspect(page: Page) -> Problem? {
+  if page.sale_phrases.first() is some(phrase) { return :for_sale(phrase) }
+  if page.error_phrases.first() is some(phrase) { return :error_page(phrase) }
+  none
+}
+
+// The more specific explanations come first.
+fn compare(page: Page, approved: Page) -> Problem? {
+  amount = drift(approved.profile, page.profile)
+  if first_new(page.sale_phrases, approved.sale_phrases) is some(phrase) {
+    return :for_sale(phrase)
+  }
+
+  if amount > slight_drift
+      and first_new(page.error_phrases, approved.error_phrases) is some(phrase) {
+    return :error_page(phrase)
+  }
+
+  is_recognized = amount < drift_limit and not page.profile.is_blank()
+  if not is_recognized and not page.landing.is_on_site_of(approved.landing) {
+    return :other_site(page.landing.host)
+  }
+
+  if page.profile.is_blank() and not approved.profile.is_blank() { return :blank_page }
   if amount >= drift_limit { :drifted(amount) } else { none }
+}
+
+// A phrase that an editor has approved is part of what the page is about.
+fn first_new(phrases: [Text], approved: [Text]) -> read Text? {
+  phrases.first_where(phrase => not approved.has(phrase))
 }

@@ -38,9 +38,9 @@ pub fn Ledger.record(edit self, crawl: Crawl) -> Int {
   recorded
 }
 
-pub fn Ledger.approve(edit self, address: Address, editor: Str, now: Moment) {
+pub fn Ledger.approve(edit self, address: Address, editor: Str, now: Moment, force: Bool) {
   edit link = @links.get(address) else fail Refusal.never_cited
-  link.approve(editor, now)
+  link.approve(editor, now, force)
 }
 
 pub fn Ledger.cited_in_state(self, state: State) -> List<Address> {

@@ -19,6 +19,7 @@ pub table Refusal | message: Str {
   never_cited     | "it has never been cited"
   never_fetched   | "no crawl has fetched it yet"
   fetch_failed    | "its latest fetch failed"
+  placeholder     | "the crawler saw an error page or a parked domain (--force overrules this)"
 }
 
 pub fn Link.new() -> Link { Link {} }
@@ -38,9 +39,17 @@ pub fn Link.record(edit self, fetch: Fetch) {
 }
 
 // Makes the page as it was last fetched the approved version.
-pub fn Link.approve(edit self, editor: Str, now: Moment) {
+pub fn Link.approve(edit self, editor: Str, now: Moment, force: Bool = false) {
   latest = @latest else fail Refusal.never_fetched
   :page(page) = latest.outcome else fail Refusal.fetch_failed
+
+  // The editor may be looking at a site that has recovered since it was crawled.
+  if not force
+      and diagnose(latest.outcome, @approved_page())
+        is some(:error_page(_) | :blank_page | :for_sale(_)) {
+    fail Refusal.placeholder
+  }
+
   @approval = Approval { page, editor, at: now }
   @strikes = Strikes.new()
 }

@@ -30,6 +30,7 @@ data Approve {
   urls: List<Address>,
   editor: Editor,  // who is approving
   new: Bool,       // approve every sound link that has no approved version yet
+  force: Bool,     // approve even what looks like an error page or a parked domain
 } where new == urls.is_empty(), "name some addresses or give --new, but not both"
 
 type Editor = Text where not it.is_blank(), "can't be blank"
@@ -109,7 +110,7 @@ fn approve(folder: Path, request: Approve) -> Ending {
   approved = storage.update(folder, (edit ledger) => {
     addresses = if request.new { ledger.cited_in_state(:unapproved) } else { request.urls }
     for address in addresses {
-      ledger.approve(address, request.editor, now) catch refusal {
+      ledger.approve(address, request.editor, now, request.force) catch refusal {
         fail Refused { message: "can't approve {address}: {refusal.message}" }
       }
     }

@@ -150,3 +150,16 @@ test "the repair list has links that failed twice, most read first" with scenari
     expect output_of("report") == "Nothing to repair.\n\nNo links are cited.\n"
   })
 }
+
+test "a parked domain isn't approved by accident" with scenarios {
+  with_tool(() => {
+    _ = output_of("check -", crawl_line("https://a.org/flood", 1, 200, "A.org is for sale!"))
+    expect output_of("approve --by Ann --new") == "Nothing new to approve.\n"
+    expect run_command("approve --by Ann https://a.org/flood") == refusal(
+      "can't approve https://a.org/flood: the crawler saw an error page or a parked domain (--force overrules this)"
+    )
+    _ = output_of("approve --by Ann --force https://a.org/flood")
+    _ = output_of("check -", crawl_line("https://a.org/flood", 2, 200, "A.org is for sale!"))
+    expect output_of("report").ends_with("2 links: 1 unfetched, 1 sound.\n")
+  })
+}

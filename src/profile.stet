@@ -12,10 +12,9 @@ pub type Profile { counts: Map<Text, Count> }
 
 pub Profile is Json
 
-pub fn Profile.of(text: Str) -> Profile {
-  all_words = words.split(text)
+pub fn Profile.of(page_words: [Text]) -> Profile {
   var counts = Map<Text, Int>()
-  for word in all_words { counts.increment(word) }
+  for word in page_words { counts.increment(word) }
 
   // Ties don't go by position, so that rearranging a page doesn't change which words are kept.
   var ranked = counts.entry_list().filter(entry => words.is_telling(entry.key))

@@ -10,6 +10,10 @@ pub fn problem(found: Problem) -> Text {
       "Blocked: status {status}, perhaps only for the crawler"
     :dead(:bad_status(status)) => "Dead: status {status}"
     :dead(:bad_redirect) => "Dead: it redirects to something that isn't a web address"
+    :error_page(phrase) => "Disguised error page: it says \"{phrase}\""
+    :blank_page => "Disguised error page: its words are gone"
+    :for_sale(phrase) => "Domain for sale: it says \"{phrase}\""
+    :other_site(host) => "Sold or taken over: it leads to an unfamiliar page on {host}"
     :drifted(amount) => "Drifted: {amount}% different from the approved version"
   }
 }
