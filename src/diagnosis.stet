@@ -1,5 +1,6 @@
 // Says what's wrong with one fetch of a link. It's given no earlier crawl to compare with, only the
 // approved version, so that small changes add up.
+import ./address { Address }
 import ./crawl { Failure, Outcome }
 import ./page { Page }
 import ./profile { Percent, drift }
@@ -13,33 +14,41 @@ pub type Problem =
   | blank_page
   | for_sale(phrase: Text)
   | other_site(host: Text)
+  | collapsed(pages: Int, landing: Address)
   | drifted(Percent)
 
 // Whether the fetch failed, openly or in disguise, as opposed to bringing back the wrong page.
 pub fn Problem.is_failed_fetch(self) -> Bool {
   match self {
     :dead(_) | :error_page(_) | :blank_page => true
-    :for_sale(_) | :other_site(_) | :drifted(_) => false
+    :for_sale(_) | :other_site(_) | :collapsed(_, _) | :drifted(_) => false
   }
 }
 
+// What only shows when a link is seen beside the others.
+pub data Context { collapsed_pages: Int? = none }
+
 // Returns none if the link is sound.
-pub fn diagnose(outcome: Outcome, approved: read Page?) -> Problem? {
+pub fn diagnose(outcome: Outcome, approved: read Page?, context: Context = Context {}) -> Problem? {
   match outcome {
     :failed(failure) => :dead(failure)
-    :page(page) => if approved is some(version) { compare(page, version) } else { inspect(page) }
+    :page(page) => if approved is some(version) {
+      compare(page, version, context)
+    } else {
+      inspect(page, context)
+    }
   }
 }
 
 // For a page that has no approved version.
-fn inspect(page: Page) -> Problem? {
+fn inspect(page: Page, context: Context) -> Problem? {
   if page.sale_phrases.first() is some(phrase) { return :for_sale(phrase) }
   if page.error_phrases.first() is some(phrase) { return :error_page(phrase) }
-  none
+  :collapsed(try context.collapsed_pages, page.landing)
 }
 
 // The more specific explanations come first.
-fn compare(page: Page, approved: Page) -> Problem? {
+fn compare(page: Page, approved: Page, context: Context) -> Problem? {
   amount = drift(approved.profile, page.profile)
   if first_new(page.sale_phrases, approved.sale_phrases) is some(phrase) {
     return :for_sale(phrase)
@@ -56,6 +65,10 @@ fn compare(page: Page, approved: Page) -> Problem? {
   }
 
   if page.profile.is_blank() and not approved.profile.is_blank() { return :blank_page }
+  if context.collapsed_pages is some(pages) and (amount > slight_drift or page.profile.is_blank()) {
+    return :collapsed(pages, page.landing)
+  }
+
   if amount >= drift_limit { :drifted(amount) } else { none }
 }
 

@@ -4,6 +4,7 @@ import ./address { Address }
 import ./citations { Audience }
 import ./crawl { Crawl }
 import ./link { Link, Refusal, State }
+import ./survey { Survey }
 
 pub type Ledger {
   pub readonly cited: Map<Address, Audience> = Map(),
@@ -27,10 +28,11 @@ pub fn Ledger.cite(edit self, take audiences: Map<Address, Audience>) {
 
 // Records each fetch of a link that the ledger has, and returns how many were new.
 pub fn Ledger.record(edit self, crawl: Crawl) -> Int {
+  survey = Survey.of(@links, crawl)
   var recorded = 0
   for address, edit link in @links {
     if crawl.fetches.get(address) is some(fetch) and link.is_news(fetch) {
-      link.record(fetch)
+      link.record(fetch, survey.context(address, link, fetch))
       recorded += 1
     }
   }

@@ -1,7 +1,7 @@
 // One link's approved version, its latest fetch and its strikes.
 import json { Json }
 import ./crawl { Fetch }
-import ./diagnosis { diagnose }
+import ./diagnosis { Context, diagnose }
 import ./page { Page }
 import ./strikes { Strikes }
 
@@ -31,9 +31,9 @@ pub fn Link.is_news(self, fetch: Fetch) -> Bool {
   if @latest is some(latest) { fetch.at > latest.at } else { true }
 }
 
-pub fn Link.record(edit self, fetch: Fetch) {
+pub fn Link.record(edit self, fetch: Fetch, context: Context = Context {}) {
   if not @is_news(fetch) { return }
-  finding = diagnose(fetch.outcome, @approved_page())
+  finding = diagnose(fetch.outcome, @approved_page(), context)
   @strikes.record(finding, fetch.at)
   @latest = fetch
 }

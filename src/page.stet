@@ -1,4 +1,5 @@
 // What's kept of a page that a link led to.
+import fnv
 import ./address { Address }
 import ./phrases { Prose }
 import ./profile { Profile }
@@ -7,6 +8,7 @@ import ./words
 pub data Page {
   landing: Address,  // Where the link ended up, after any redirects.
   profile: Profile,
+  fingerprint: Text?,  // A hash of all its words, or none if its profile is blank.
   error_phrases: List<Text>,
   sale_phrases: List<Text>,
 }
@@ -14,9 +16,11 @@ pub data Page {
 pub fn Page.of(landing: Address, text: Str) -> Page {
   page_words = words.split(text)
   prose = Prose.of(page_words)
+  profile = Profile.of(page_words)
   Page {
     landing,
-    profile: Profile.of(page_words),
+    profile,
+    fingerprint: if profile.is_blank() { none } else { fnv.hash_64(prose.spaced).hex(16) },
     error_phrases: prose.error_phrases(),
     sale_phrases: prose.sale_phrases(landing.site()),
   }

@@ -2,7 +2,7 @@
 import ./words
 
 // A page's words with a space around each, so that a phrase only matches whole words.
-pub type Prose { spaced: Text }
+pub type Prose { pub readonly spaced: Text }
 
 pub fn Prose.of(page_words: [Text]) -> Prose { Prose { spaced: " {page_words.join(" ")} " } }
 

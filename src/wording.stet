@@ -14,6 +14,7 @@ pub fn problem(found: Problem) -> Text {
     :blank_page => "Disguised error page: its words are gone"
     :for_sale(phrase) => "Domain for sale: it says \"{phrase}\""
     :other_site(host) => "Sold or taken over: it leads to an unfamiliar page on {host}"
+    :collapsed(count, landing) => "Collapsed: {count} pages have become the one at {landing}"
     :drifted(amount) => "Drifted: {amount}% different from the approved version"
   }
 }

@@ -1,0 +1,38 @@
+import ./samples { address_of, page_of }
+
+const home = "https://a.org/"
+const urls: List<Text> = ["https://a.org/flood", "https://a.org/wind", "https://a.org/snow"]
+
+fn collapses(cited: [Text], approved: fn(Str) -> Page?, now: fn(Str) -> Page) -> List<Int?> {
+  links = cited.map(url => (address_of(url), approved(url), now(url)))
+  var arrivals = List<Arrival>(), crowds = Crowds()
+  for link in links {
+    arrivals.push(Arrival { address: link.0, approved: link.1, page: link.2 })
+  }
+
+  for arrival in arrivals { crowds.add(arrival) }
+  arrivals.map(arrival => crowds.collapse_of(arrival))
+}
+
+fn own_page(url: Str) -> Page? { page_of("All about {url}", url) }
+
+test "three pages that redirect to the home page have collapsed, even if its text varies" {
+  expect collapses(urls, own_page, url => page_of("Hello from {url}", home)) == [3, 3, 3]
+  expect collapses(urls, _ => none, _ => page_of("Hello", home)) == [3, 3, 3]
+  expect collapses(urls[..2], own_page, _ => page_of("Hello", home)) == [none, none]
+}
+
+test "the home page itself hasn't" {
+  expect collapses(urls + [home], own_page, _ => page_of("Hello", home)) == [4, 4, 4, none]
+}
+
+test "one text at three addresses is a collapse, but no text isn't" {
+  expect collapses(urls, own_page, url => page_of("Heb ei ganfod", url)) == [3, 3, 3]
+  expect collapses(urls, _ => none, url => page_of("", url)) == [none, none, none]
+}
+
+test "aliases of one page may move together" {
+  moved = page_of("New advice", "https://a.org/new")
+  expect collapses(urls, url => page_of("Advice {url}", home), _ => moved) == [none, none, none]
+  expect collapses(urls, url => page_of("Advice", url), _ => moved) == [none, none, none]
+}
