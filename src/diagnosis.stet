@@ -10,6 +10,7 @@ const drift_limit = 50   // From this on, it no longer says what was approved.
 
 pub type Problem =
   | dead(Failure)
+  | host_down(Failure)
   | error_page(phrase: Text)
   | blank_page
   | for_sale(phrase: Text)
@@ -20,18 +21,18 @@ pub type Problem =
 // Whether the fetch failed, openly or in disguise, as opposed to bringing back the wrong page.
 pub fn Problem.is_failed_fetch(self) -> Bool {
   match self {
-    :dead(_) | :error_page(_) | :blank_page => true
+    :dead(_) | :host_down(_) | :error_page(_) | :blank_page => true
     :for_sale(_) | :other_site(_) | :collapsed(_, _) | :drifted(_) => false
   }
 }
 
 // What only shows when a link is seen beside the others.
-pub data Context { collapsed_pages: Int? = none }
+pub data Context { collapsed_pages: Int? = none, is_host_down: Bool = false }
 
 // Returns none if the link is sound.
 pub fn diagnose(outcome: Outcome, approved: read Page?, context: Context = Context {}) -> Problem? {
   match outcome {
-    :failed(failure) => :dead(failure)
+    :failed(failure) => if context.is_host_down { :host_down(failure) } else { :dead(failure) }
     :page(page) => if approved is some(version) {
       compare(page, version, context)
     } else {

@@ -34,3 +34,16 @@ test "a collapse is noticed with little drift, and across crawls that each see p
   _ = ledger.record(crawl_of(urls, 4, _ => :page(home)))
   expect ledger.standings() == [collapsed, collapsed, :condemned(:collapsed(3, home.landing))]
 }
+
+test "a host isn't down if it answered once, or if too few of its links were tried" {
+  var ledger = approved_site(), crawl = crawl_of(urls, 2, _ => :failed(:bad_status(503)))
+  if each(true, false) {
+    answer = each(Outcome.failed(:bad_status(404)), Outcome.page(page_of("Hello")))
+    crawl.fetches[address_of("https://a.org/uncited")] = Fetch { at: day(2), outcome: answer }
+  } else {
+    crawl.fetches.swap_remove(address_of(urls[2]))
+  }
+
+  _ = ledger.record(crawl)
+  expect ledger.standings()[0] == :suspect(:dead(:bad_status(503)))
+}

@@ -163,3 +163,26 @@ test "a parked domain isn't approved by accident" with scenarios {
     expect output_of("report").ends_with("2 links: 1 unfetched, 1 sound.\n")
   })
 }
+
+test "a host that stays down is one repair, and each page's readers count once" with scenarios {
+  with_tool(() => {
+    write_file("more.csv", "{citations_file}\n/storms,https://a.org/2,500\n/ice,https://a.org/3,7")
+    _ = output_of("cite more.csv")
+    outages = [1, 2].map(
+      today => ["flood", "2", "3"]
+        .map(path => crawl_line("https://a.org/{path}", today, 503))
+        .join("")
+    )
+    expect output_of("check -", outages[0]).contains("repair.\n\nDown for one crawl so far: a.org.")
+    expect output_of("check -", outages[1]) == """
+      Crawl: 3 recorded, 1 cited but missing.
+
+      1. a.org (9,507 readers)
+         Whole host down: status 503
+         Cited on /floods, /storms, /ice
+
+      4 links: 3 condemned, 1 unfetched.
+
+      """
+  })
+}

@@ -3,21 +3,37 @@ import ./citations { Audience, Readers }
 import ./diagnosis { Problem }
 import ./ledger { Ledger }
 
-pub data Repair { subject: Text, problem: Problem, audience: Audience, readers: Readers }
+// The subject is a link's address, or the name of a host that's down.
+pub data Repair {
+  subject: Text,
+  problem: Problem,
+  audience: Audience = Map(),
+  readers: Readers = 0,
+}
 
 pub fn needed(ledger: Ledger) -> List<Repair> {
-  var repairs = List<Repair>()
+  var repairs = Map<Text, Repair>()
   for address, audience in ledger.cited {
     :condemned(problem) = ledger.links[address].strikes.standing else continue
-    repairs.push(Repair {
-      subject: "{address}",
-      problem,
-      audience,
-      readers: audience.values().sum(),
-    })
+    subject = if problem is :host_down(_) { copy address.host } else { address.text() }
+    repairs.get_or_insert(subject, Repair { subject, problem }).add_audience(audience)
   }
 
-  repairs
+  repairs.values()
+}
+
+// A page's readers count once, even if it cites several links on the host.
+fn Repair.add_audience(edit self, audience: Audience) {
+  for page, readers in audience {
+    if @audience.put(page, readers) is none { @readers += readers }
+  }
+}
+
+// The hosts that were down at their latest crawl, but not at the one before.
+pub fn hosts_to_watch(ledger: Ledger) -> List<Text> {
+  down = ledger.cited.keys()
+    .filter(address => ledger.links[address].strikes.standing is :suspect(:host_down(_)))
+  Set.of(down.map(address => copy address.host)).keys()
 }
 
 // The first `limit` repairs by readership. Ties keep their order.

@@ -26,7 +26,14 @@ pub fn repair_list(ledger: Ledger, top: Size) -> Text {
     lines.push("...and {needed.size - top} more, which --top {needed.size} would show.")
   }
 
-  "{lines.join("\n")}\n\n{totals(ledger)}"
+  lines.push("")
+  hosts = repairs.hosts_to_watch(ledger)
+  if not hosts.is_empty() {
+    lines.push("Down for one crawl so far: {wording.first_few(hosts, 5)}.")
+  }
+
+  lines.push(totals(ledger))
+  lines.join("\n")
 }
 
 fn entry(rank: Int, repair: Repair) -> Text {

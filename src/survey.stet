@@ -5,7 +5,9 @@ import ./crowds { Arrival, Crowds }
 import ./diagnosis { Context }
 import ./link { Link }
 
-pub type Survey { crowds: Crowds }
+const fetches_in_an_outage = 3
+
+pub type Survey { crowds: Crowds, hosts_down: Set<Text> }
 
 pub fn Survey.of(links: Map<Address, Link>, crawl: Crawl) -> Survey {
   var crowds = Crowds()
@@ -20,12 +22,28 @@ pub fn Survey.of(links: Map<Address, Link>, crawl: Crawl) -> Survey {
     if arrival_of(address, link, fetch) is some(arrival) { crowds.add(arrival) }
   }
 
-  Survey { crowds }
+  Survey { crowds, hosts_down: hosts_down(crawl) }
 }
 
 pub fn Survey.context(self, address: Address, link: Link, fetch: Fetch) -> Context {
-  arrival = arrival_of(address, link, fetch) else return Context {}
+  arrival = arrival_of(address, link, fetch)
+    else return Context { is_host_down: @hosts_down.has(address.host) }
   Context { collapsed_pages: @crowds.collapse_of(arrival) }
+}
+
+fn hosts_down(crawl: Crawl) -> Set<Text> {
+  var outages = Map<Text, Int>(), answering = Set<Text>()
+  for address, fetch in crawl.fetches {
+    // A host that says "not found" is up.
+    if fetch.outcome is :failed(:no_answer(_) | :bad_status(500..=599)) {
+      outages.increment(address.host)
+    } else {
+      answering.add(address.host)
+    }
+  }
+
+  outages.retain((host, count) => count >= fetches_in_an_outage and not answering.has(host))
+  Set.of(outages.keys())
 }
 
 fn arrival_of(address: Address, link: Link, fetch: Fetch) -> Arrival? {

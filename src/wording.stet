@@ -1,21 +1,29 @@
 // Short phrases that the reports share.
 import printf
 import ./citations { Audience }
+import ./crawl { Failure }
 import ./diagnosis { Problem }
 
 pub fn problem(found: Problem) -> Text {
   match found {
-    :dead(:no_answer(reason)) => "Dead: no answer ({printf.replace_control_chars(reason)})"
     :dead(:bad_status(status)) if status is 401 | 403 | 429 =>
       "Blocked: status {status}, perhaps only for the crawler"
-    :dead(:bad_status(status)) => "Dead: status {status}"
-    :dead(:bad_redirect) => "Dead: it redirects to something that isn't a web address"
+    :dead(cause) => "Dead: {failure(cause)}"
+    :host_down(cause) => "Whole host down: {failure(cause)}"
     :error_page(phrase) => "Disguised error page: it says \"{phrase}\""
     :blank_page => "Disguised error page: its words are gone"
     :for_sale(phrase) => "Domain for sale: it says \"{phrase}\""
     :other_site(host) => "Sold or taken over: it leads to an unfamiliar page on {host}"
     :collapsed(count, landing) => "Collapsed: {count} pages have become the one at {landing}"
     :drifted(amount) => "Drifted: {amount}% different from the approved version"
+  }
+}
+
+pub fn failure(cause: Failure) -> Text {
+  match cause {
+    :no_answer(reason) => "no answer ({printf.replace_control_chars(reason)})"
+    :bad_status(status) => "status {status}"
+    :bad_redirect => "it redirects to something that isn't a web address"
   }
 }
 
