@@ -5,6 +5,8 @@ import system
 import ./address { Address }
 import ./citations
 import ./crawl { Crawl }
+import ./details
+import ./link { State }
 import ./report
 import ./storage
 
@@ -18,6 +20,8 @@ type Command =
   | cite(citations: cli.File)             // set the links to watch, from a CSV file
   | check(crawl: cli.FileOrDash, Length)  // record a crawl, and print the repair list
   | report(Length)                        // print the repair list
+  | list(Listing)                         // list the links in one state
+  | show(url: Address)                    // compare a link's latest fetch with its approved version
   | approve(Approve)                      // approve pages as they were last fetched
 
 data Length {
@@ -25,6 +29,10 @@ data Length {
 }
 
 Length is cli.Cli { top as "--top N" }
+
+data Listing { state: State }
+
+Listing is cli.Cli { state as "STATE" }
 
 data Approve {
   urls: List<Address>,
@@ -69,6 +77,8 @@ fn run(folder: Path, command: Command) -> Ending {
     :cite(file) => cite(folder, file)
     :check(file, length) => check_crawl(folder, file, length.top)
     :report(length) => finish(report.repair_list(storage.load(folder), length.top))
+    :list(listing) => finish(details.list(storage.load(folder), listing.state))
+    :show(address) => show(folder, address)
     :approve(request) => approve(folder, request)
   }
 }
@@ -102,6 +112,12 @@ fn check_crawl(folder: Path, file: cli.FileOrDash, top: Size) -> Ending {
 
   Console.print("{summary}\n\n{repair_list}")
   ending
+}
+
+fn show(folder: Path, address: Address) -> Ending {
+  text = details.show(storage.load(folder), address)
+    else fail Refused { message: "{address} has never been cited" }
+  finish(text)
 }
 
 // If any address is refused, none is approved.

@@ -1,7 +1,7 @@
 // These tests run the real main on a simulated machine.
 import json
 import server/scenarios { CommandResult, read_file, run_command, write_file }
-import ./samples { day, flood_text }
+import ./samples { casino_text, day, edited_flood_text, flood_text }
 
 const citations_file = """
   page,url,readers
@@ -184,5 +184,38 @@ test "a host that stays down is one repair, and each page's readers count once" 
       4 links: 3 condemned, 1 unfetched.
 
       """
+  })
+}
+
+test "list prints the links in one state" with scenarios {
+  with_tool(() => {
+    expect output_of("list unfetched") == "9,500  https://a.org/flood\n  500  https://b.org/wind\n"
+    _ = output_of("check -", first_crawl())
+    expect output_of("list suspect") == "500  https://b.org/wind  Dead: status 404\n"
+    expect output_of("list condemned") == "No link is condemned.\n"
+  })
+}
+
+test "show compares with the approved version, which outlasts crawls and citation lists"
+    with scenarios {
+  with_tool(() => {
+    _ = output_of("check -", first_crawl())
+    _ = output_of("approve --new --by Ann")
+    write_file("none.csv", "page,url,readers\n")
+    _ = output_of("cite none.csv")
+    _ = output_of("check -", crawl_line("https://a.org/flood", 2, 200, casino_text))
+    _ = output_of("cite links.csv")
+    _ = output_of("check -", crawl_line("https://a.org/flood", 3, 200, edited_flood_text))
+    expect output_of("show https://a.org/flood").cut_text("by Ann, ").1 == """
+      at https://a.org/flood
+      Last fetched  1970-01-03 00:00 UTC, at https://a.org/flood
+      Main words    flood, electricity, households, emergency, valuables, upstairs, updated, advice and 11 more
+      Drift         19%
+      Words lost    warnings, leaving, prepare, kit
+      Words gained  updated, alerts, pack, bag
+      Cited on      /floods, /storms
+
+      """
+    expect run_command("show https://c.org") == refusal("https://c.org/ has never been cited")
   })
 }

@@ -40,6 +40,8 @@ fn Profile.count_of(self, word: Str) -> Int {
   if @counts.get(word) is some(count) { count } else { 0 }
 }
 
+pub fn Profile.main_words(self) -> List<Text> { @counts.keys() }
+
 // The words of this profile that the other lacks, most frequent first.
 pub fn Profile.words_not_in(self, other: Profile) -> List<Text> {
   @counts.keys().filter(word => not other.counts.has(word))

@@ -21,6 +21,13 @@ pub fn Strikes.new() -> Strikes { Strikes {} }
 
 pub fn Strikes.is_condemned(self) -> Bool { @standing is :condemned(_) }
 
+pub fn Strikes.problem(self) -> Problem? {
+  match @standing {
+    :sound => none
+    :suspect(problem) | :condemned(problem) => problem
+  }
+}
+
 pub fn Strikes.record(edit self, finding: Problem?, at: Moment) {
   problem = finding else {
     self = Strikes {}

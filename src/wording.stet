@@ -1,5 +1,6 @@
 // Short phrases that the reports share.
 import printf
+import zone
 import ./citations { Audience }
 import ./crawl { Failure }
 import ./diagnosis { Problem }
@@ -37,3 +38,5 @@ pub fn first_few(names: [Text], limit: Size) -> Text {
   shown = names.first_items(limit).join(", ")
   if names.size > limit { "{shown} and {names.size - limit} more" } else { shown }
 }
+
+pub fn moment(at: Moment) -> Text { zone.format("%Y-%m-%d %H:%M UTC", at) }
