@@ -7,6 +7,8 @@ pub type Readers = Int where it >= 0
 // Some of our own pages, each with its readers.
 pub type Audience = Map<Text, Readers>
 
+pub fn readership(audience: Audience) -> i128 { audience.values().sum(readers => i128(readers)) }
+
 pub data CitationList {
   audiences: Map<Address, Audience> = Map(),
   skipped_lines: List<Int> = [],  // Those whose link isn't a web address.
@@ -46,11 +48,6 @@ fn read_rows(text: Str) -> CitationList {
     } else {
       list.skipped_lines.push(rows.line)
     }
-  }
-
-  // Every readership is a part of this total, so none can overflow.
-  if everyone.values().sum(readers => i128(readers)) > Int.max_value() {
-    fail BadCitations { reason: "there are too many readers to add up" }
   }
 
   list

@@ -20,10 +20,10 @@ test "a list whose readers can't be trusted is refused" {
     ",https://a.org,1",
     "/a,https://a.org",
     "/a,https://a.org,1\n/a,https://b.org,2",
-    "/a,https://a.org,{Int.max_value()}\n/b,https://b.org,1",
   )
   expect parse("page,url,readers\n{rows}") fails BadCitations { .. }
 }
 
+expect readership(Map.of_pairs([("/a", Int.max_value()), ("/b", 1)])) == i128(1) << 63
 expect parse("") fails BadCitations { .. }
 expect parse("page,url,readers\n").audiences.is_empty()

@@ -1,6 +1,7 @@
 // What an editor reads before repairing or approving a link.
 import unicode
 import ./address { Address }
+import ./citations { readership }
 import ./ledger { Ledger }
 import ./link { Link, State }
 import ./page { Page }
@@ -11,14 +12,14 @@ const words_shown = 8
 
 // A table of the cited links in one state, most read first.
 pub fn list(ledger: Ledger, state: State) -> Text {
-  var links = ledger.cited_in_state(state)
-    .map(address => (ledger.cited[address].values().sum(), copy address))
+  var links =
+    ledger.cited_in_state(state).map(address => (readership(ledger.cited[address]), copy address))
   if links.is_empty() { return "No link is {state.name}." }
   links.sort_by(((readers, _)) => -readers)
 
   var rows = List<List<Text>>()
   for (readers, address) in links {
-    var row: List<Text> = [readers.with_commas(), address.text()]
+    var row: List<Text> = [readers.text().with_commas(), address.text()]
     if ledger.links[address].strikes.problem() is some(problem) {
       row.push(wording.problem(problem))
     }

@@ -12,6 +12,7 @@ pub type Ledger {
   // Every link that has ever been cited, so that an incomplete list can't cost an approval.
   pub readonly links: Map<Address, Link> = Map(),
 }
+  claim every address, _ in @cited { @links.has(address) }
 
 pub Ledger is Json { is_saved = true }
 

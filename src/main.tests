@@ -66,11 +66,12 @@ test "cite refuses a missing or wrong file" with scenarios {
 }
 
 test "a damaged ledger isn't overwritten" with scenarios {
+  damaged = each(`{"cited":`, `{"cited":{"https://a.org/":{}},"links":{}}`)
   with_tool(() => {
-    write_file(ledger_file, `{"cited":`)
+    write_file(ledger_file, damaged)
     answer = run_command("cite links.csv")
     expect answer.exit_code == 2 and answer.stderr.starts_with("linkrot: the ledger can't be read")
-    expect read_file(ledger_file) == `{"cited":`
+    expect read_file(ledger_file) == damaged
   })
 }
 

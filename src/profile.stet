@@ -29,12 +29,15 @@ pub fn Profile.is_blank(self) -> Bool { @counts.is_empty() }
 
 // The share of the two profiles' words that they don't have in common, counting repeats.
 pub fn drift(before: Profile, after: Profile) -> Percent {
-  total = before.counts.values().sum() + after.counts.values().sum()
+  total = before.total() + after.total()
   if total == 0 { return 0 }
 
-  in_common = before.counts.map((word, count) => min(count, after.count_of(word))).sum()
+  in_common =
+    before.counts.map((word, count) => min(count, after.count_of(word))).sum(count => i128(count))
   Percent(100 * (total - 2 * in_common) / total)
 }
+
+fn Profile.total(self) -> i128 { @counts.values().sum(count => i128(count)) }
 
 fn Profile.count_of(self, word: Str) -> Int {
   if @counts.get(word) is some(count) { count } else { 0 }

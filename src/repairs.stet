@@ -1,15 +1,10 @@
 // Turns condemned links into a list of jobs for editors.
-import ./citations { Audience, Readers }
+import ./citations { Audience }
 import ./diagnosis { Problem }
 import ./ledger { Ledger }
 
 // The subject is a link's address, or the name of a host that's down.
-pub data Repair {
-  subject: Text,
-  problem: Problem,
-  audience: Audience = Map(),
-  readers: Readers = 0,
-}
+pub data Repair { subject: Text, problem: Problem, audience: Audience = Map(), readers: i128 = 0 }
 
 pub fn needed(ledger: Ledger) -> List<Repair> {
   var repairs = Map<Text, Repair>()

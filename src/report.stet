@@ -38,8 +38,9 @@ pub fn repair_list(ledger: Ledger, top: Size) -> Text {
 
 fn entry(rank: Int, repair: Repair) -> Text {
   label = "{rank}. "
+  noun = if repair.readers == 1 { "reader" } else { "readers" }
   lines: List<Text> = [
-    "{label}{repair.subject} ({repair.readers.with_noun("reader", "readers")})",
+    "{label}{repair.subject} ({repair.readers.text().with_commas()} {noun})",
     wording.problem(repair.problem),
     "Cited on {wording.first_few(wording.pages(repair.audience), 3)}",
   ]

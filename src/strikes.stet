@@ -7,8 +7,8 @@ const strikes_to_condemn = 2
 // Failed fetches and wrong pages are counted apart. Otherwise one failed fetch would condemn a link
 // that already had a strike for drift.
 pub type Strikes {
-  pub readonly failures: Int = 0,  // In a row.
-  pub readonly wrong_pages: Int = 0,
+  pub readonly failures: Size = 0,  // In a row.
+  pub readonly wrong_pages: Size = 0,
   pub readonly since: Moment? = none,
   pub readonly standing: Standing = :sound,
 }
