@@ -1,4 +1,5 @@
 // What an editor reads before repairing or approving a link.
+import time
 import unicode
 import ./address { Address }
 import ./citations { readership }
@@ -48,7 +49,7 @@ fn version_rows(link: Link) -> List<List<Text>> {
   if link.approval is some(approval) {
     rows.push([
       "Approved",
-      "{wording.moment(approval.at)} by {approval.editor}, at {approval.page.landing}",
+      "{time.date(approval.at)} by {approval.editor}, at {approval.page.landing}",
     ])
   }
 

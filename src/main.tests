@@ -220,3 +220,89 @@ test "show compares with the approved version, which outlasts crawls and citatio
     expect run_command("show https://c.org") == refusal("https://c.org/ has never been cited")
   })
 }
+
+table Change | arguments: Str {
+  cite       | "cite fewer.csv"
+  check      | "check second.jsonl"
+  approve    | "approve --by Ann https://a.org/flood"
+}
+
+fn prepare_changes() {
+  _ = output_of("check -", first_crawl())
+  write_file("fewer.csv", "page,url,readers\n/floods,https://a.org/flood,70\n")
+  write_file("second.jsonl", crawl_line("https://a.org/flood", 2, 200, casino_text))
+}
+
+const show_flood: List<Text> = ["show https://a.org/flood"]
+
+test "two commands at once act as if one ran after the other" (first: Change, second: Change)
+    with scenarios {
+  with_tool(() => {
+    prepare_changes()
+    scenarios.check_concurrent(first.arguments, second.arguments, reads: show_flood)
+  })
+}
+
+test "whatever fails, the ledger is the old one or the new one" with scenarios {
+  change = each(Change.all)
+  with_tool(() => {
+    prepare_changes()
+    scenarios.check_all_or_nothing(change.arguments, reads: show_flood)
+  })
+}
+
+table Serving     | status: Int | body: Str {
+  advice          | 200         | flood_text
+  casino          | 200         | casino_text
+  disguised_error | 200         | "Page not found"
+  error           | 500         | ""
+}
+
+type Event = crawl(Serving) | crawl_without_link | last_crawl_again | approval
+
+// The rules, over the whole history of one link since it was approved.
+fn expected_state(approved: Serving, history: [Serving]) -> Str {
+  bad = if history.find_last_where(seen => seen == approved) is some(at) {
+    history[at + 1..]
+  } else {
+    history
+  }
+
+  failed = bad.map(seen => seen is :error | :disguised_error)
+  failed_twice = any at in 1..failed.size { failed[at - 1] and failed[at] }
+  if failed_twice or failed.count(did_fail => not did_fail) >= 2 { return "condemned" }
+  if bad.is_empty() { "sound" } else { "suspect" }
+}
+
+test "any series of runs agrees with a model of the rules" (events: List<Event>) with scenarios {
+  with_tool(() => {
+    var last_crawl = first_crawl(), approved = Serving.advice, history = List<Serving>()
+    _ = output_of("check -", last_crawl)
+    _ = output_of("approve --by Ann --new")
+    for index, event in events {
+      match event {
+        :crawl(serving) => {
+          last_crawl = crawl_line("https://a.org/flood", index + 2, serving.status, serving.body)
+          _ = output_of("check -", last_crawl)
+          history.push(serving)
+        }
+        :crawl_without_link =>
+          _ = output_of("check -", crawl_line("https://b.org/wind", index + 2, 404))
+        :last_crawl_again => _ = output_of("check -", last_crawl)
+        :approval => {
+          latest = history.last() else approved
+          is_approved = run_command("approve --by Bo https://a.org/flood").exit_code == 0
+          expect is_approved == (latest is :advice | :casino)
+          if is_approved {
+            approved = latest
+            history.clear()
+          }
+        }
+      }
+
+      state = expected_state(approved, history)
+      expect output_of("list {state}").contains("a.org/flood")
+      expect output_of("report").contains("a.org/flood") == (state == "condemned")
+    }
+  })
+}
