@@ -31,6 +31,20 @@ pub data Context { collapsed_pages: Int? = none, is_host_down: Bool = false }
 
 // Returns none if the link is sound.
 pub fn diagnose(outcome: Outcome, approved: read Page?, context: Context = Context {}) -> Problem? {
+  claim if outcome is :failed(_) { result is some(:dead(_) | :host_down(_)) }
+
+  // The drift that's reported is from the approved version, and a page that's half changed never
+  // passes as sound.
+  claim if result is some(:drifted(amount)) {
+    outcome is :page(now) and approved is some(was) and amount == drift(was.profile, now.profile)
+  }
+
+  claim if outcome is :page(now)
+      and approved is some(was)
+      and drift(was.profile, now.profile) >= 50 {
+    result is not none
+  }
+
   match outcome {
     :failed(failure) => if context.is_host_down { :host_down(failure) } else { :dead(failure) }
     :page(page) => if approved is some(version) {

@@ -3,7 +3,7 @@ import json { Json }
 import ./address { Address }
 import ./citations { Audience }
 import ./crawl { Crawl }
-import ./link { Link, Refusal, State }
+import ./link { Link, Refusal, State, has_judged }
 import ./survey { Survey }
 
 pub type Ledger {
@@ -13,6 +13,13 @@ pub type Ledger {
   pub readonly links: Map<Address, Link> = Map(),
 }
   claim every address, _ in @cited { @links.has(address) }
+  claim every method except [approve] { keeps_approvals(old self, self) }
+
+pub spec fn keeps_approvals(was: Ledger, now: Ledger) -> Bool {
+  every address, link in was.links {
+    now.links.get(address) is some(kept) and identical(kept.approval, link.approval)
+  }
+}
 
 pub Ledger is Json { is_saved = true }
 
@@ -27,11 +34,32 @@ pub fn Ledger.cite(edit self, take audiences: Map<Address, Audience>) {
   @cited = audiences
 }
 
+// A link that's missing from a crawl is left exactly as it was.
+spec fn has_taken_in(crawl: Crawl, address: Address, was: Link, now: Link) -> Bool {
+  match crawl.fetches.get(address) {
+    some(fetch) => has_judged(was, now, fetch)
+    none => identical(now, was)
+  }
+}
+
 // Records each fetch of a link that the ledger has, and returns how many were new.
 pub fn Ledger.record(edit self, crawl: Crawl) -> Int {
+  claim every address, was in old @links {
+    @links.get(address) is some(now) and has_taken_in(crawl, address, was, now)
+  }
+
   survey = Survey.of(@links, crawl)
   var recorded = 0
   for address, edit link in @links {
+    invariant every other, was in old @links {
+      @links.get(other) is some(now)
+        and if _rest.has(other) {
+          identical(now, was)
+        } else {
+          has_taken_in(crawl, other, was, now)
+        }
+    }
+
     if crawl.fetches.get(address) is some(fetch) and link.is_news(fetch) {
       link.record(fetch, survey.context(address, link, fetch))
       recorded += 1
@@ -42,6 +70,10 @@ pub fn Ledger.record(edit self, crawl: Crawl) -> Int {
 }
 
 pub fn Ledger.approve(edit self, address: Address, editor: Str, now: Moment, force: Bool) {
+  claim every other, link in old @links {
+    other == address or (@links.get(other) is some(kept) and identical(kept, link))
+  }
+
   edit link = @links.get(address) else fail Refusal.never_cited
   link.approve(editor, now, force)
 }

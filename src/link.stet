@@ -3,6 +3,7 @@ import json { Json }
 import ./crawl { Fetch }
 import ./diagnosis { Context, diagnose }
 import ./page { Page }
+import ./profile { drift }
 import ./strikes { Strikes }
 
 pub data Approval { page: Page, editor: Text, at: Moment }
@@ -31,7 +32,39 @@ pub fn Link.is_news(self, fetch: Fetch) -> Bool {
   if @latest is some(latest) { fetch.at > latest.at } else { true }
 }
 
+// What recording a fetch does to a link.
+pub spec fn has_judged(was: Link, now: Link, fetch: Fetch) -> Bool {
+  // No fetch counts twice.
+  if was.latest is some(latest) and fetch.at <= latest.at { return identical(now, was) }
+
+  identical(now.latest, some(fetch))
+    and not (was.strikes.standing is :sound and now.strikes.is_condemned())
+    and match fetch.outcome {
+      :failed(_) => has_counted_failure(was.strikes, now.strikes)
+      :page(page) =>
+        was.approval is not some(approval) or is_held_to(approval.page, page, now.strikes)
+    }
+}
+
+spec fn has_counted_failure(was: Strikes, now: Strikes) -> Bool {
+  now.failures > 0 and now.is_condemned() == (was.is_condemned() or was.failures > 0)
+}
+
+// Whatever the earlier crawls saw, a page is held to the approved version. After a disguised
+// failure, the drift that's on record is still that of the last real page.
+spec fn is_held_to(approved: Page, page: Page, strikes: Strikes) -> Bool {
+  amount = drift(approved.profile, page.profile)
+  match strikes.problem() {
+    none => amount < 50
+    some(:drifted(reported)) => reported == amount or strikes.failures > 0
+    some(_) => true
+  }
+}
+
 pub fn Link.record(edit self, fetch: Fetch, context: Context = Context {}) {
+  claim identical(@approval, old @approval)
+  claim has_judged(old self, self, fetch)
+
   if not @is_news(fetch) { return }
   finding = diagnose(fetch.outcome, @approved_page(), context)
   @strikes.record(finding, fetch.at)
@@ -40,6 +73,13 @@ pub fn Link.record(edit self, fetch: Fetch, context: Context = Context {}) {
 
 // Makes the page as it was last fetched the approved version.
 pub fn Link.approve(edit self, editor: Str, now: Moment, force: Bool = false) {
+  claim if fails { identical(self, old self) }
+  claim if succeeds {
+    @latest?.outcome is some(:page(seen))
+      and @approval is some(approval)
+      and identical(approval.page, seen)
+  }
+
   latest = @latest else fail Refusal.never_fetched
   :page(page) = latest.outcome else fail Refusal.fetch_failed
 

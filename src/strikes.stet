@@ -12,6 +12,7 @@ pub type Strikes {
   pub readonly since: Moment? = none,
   pub readonly standing: Standing = :sound,
 }
+  claim if @standing is :sound { @failures == 0 and @wrong_pages == 0 }
 
 pub Strikes is Json
 
@@ -29,6 +30,19 @@ pub fn Strikes.problem(self) -> Problem? {
 }
 
 pub fn Strikes.record(edit self, finding: Problem?, at: Moment) {
+  spec has_failed = finding is some(found) and found.is_failed_fetch()
+  claim (@failures > 0) == has_failed
+  claim (@standing is :sound) == (finding is none)
+
+  // A failed fetch condemns a link exactly when the fetch before it failed too.
+  claim if has_failed {
+    @is_condemned() == ((old self).is_condemned() or old @failures > 0)
+  }
+
+  // Nothing that one fetch finds condemns a sound link, and only a sound fetch lets a link off.
+  claim if old @standing is :sound { not @is_condemned() }
+  claim if (old self).is_condemned() and finding is not none { @is_condemned() }
+
   problem = finding else {
     self = Strikes {}
     return
@@ -42,7 +56,7 @@ fn Strikes.add_failure(edit self, problem: Problem) {
   @failures += 1
   if @failures >= strikes_to_condemn {
     @standing = :condemned(problem)
-  } else if not @is_condemned() {
+  } else if @standing is not :condemned(_) {
     @standing = :suspect(problem)
   }
 }
@@ -52,6 +66,6 @@ fn Strikes.add_wrong_page(edit self, problem: Problem) {
   @wrong_pages += 1
 
   // A dead link that comes back as something else isn't let off.
-  is_confirmed = @wrong_pages >= strikes_to_condemn or @is_condemned()
+  is_confirmed = @wrong_pages >= strikes_to_condemn or @standing is :condemned(_)
   @standing = if is_confirmed { :condemned(problem) } else { :suspect(problem) }
 }
