@@ -79,5 +79,10 @@ pub fn Ledger.approve(edit self, address: Address, editor: Str, now: Moment, for
 }
 
 pub fn Ledger.cited_in_state(self, state: State) -> List<Address> {
+  // `approve --new` relies on this not to replace a version.
+  claim every address in result {
+    state is not :unapproved or (@links.get(address) is some(link) and link.approval is none)
+  }
+
   @cited.keys().filter(address => @links[address].state() == state)
 }

@@ -6,9 +6,18 @@ import ./address { Address }
 import ./citations
 import ./crawl { Crawl }
 import ./details
+import ./ledger { keeps_approvals }
 import ./link { State }
 import ./report
 import ./storage
+
+// Only the approve command saves a ledger whose approved versions differ from those that it loaded.
+claim before storage.save(_, now) {
+  (any cli.read<Options>(_, _, _, _, _) returned options { options.command is :approve(_) })
+    or (last storage.load returned was and keeps_approvals(was, now))
+}
+
+claim never uses files except [files.read, io.lock, storage.create, storage.save]
 
 // Compares crawls of outside links with the versions that editors approved.
 data Options {

@@ -33,6 +33,18 @@ pub fn hosts_to_watch(ledger: Ledger) -> List<Text> {
 
 // The first `limit` repairs by readership. Ties keep their order.
 pub fn most_read(repairs: [Repair], limit: Size) -> List<Repair> {
+  claim result.size == min(limit, repairs.size)
+  claim every at in 1..result.size { result[at - 1].readers >= result[at].readers }
+  claim every shown in result {
+    any repair in repairs { identical(shown, repair) }
+  }
+
+  // Nothing is left off the list for the sake of something that's less read.
+  claim every repair in repairs {
+    (any shown in result { identical(shown, repair) })
+      or (every shown in result { shown.readers >= repair.readers })
+  }
+
   var ranked = repairs.sorted_by(repair => -repair.readers)
   ranked.truncate(limit)
   ranked

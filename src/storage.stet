@@ -7,6 +7,8 @@ pub type Error = no_ledger | damaged(reason: Text)
 
 // Makes the folder and an empty ledger, unless they're there.
 pub fn create(folder: Path) {
+  claim never uses files except [files.read, io.lock, io.make_folders, io.save_new]
+
   io.make_folders(folder)
   _lock = io.lock("{folder}/")
   if not io.exists(ledger_file(folder)) { io.save_new(ledger_file(folder), json.encode(Ledger())) }
