@@ -25,11 +25,10 @@ pub fn Crowds.add(edit self, arrival: Arrival) {
 
 // If this link is part of a collapse, returns how many pages have become one.
 pub fn Crowds.collapse_of(self, arrival: Arrival) -> Int? {
-  landing = arrival.page.landing.place()
   var pages = 0
 
   // The page that the others have collapsed onto is still itself.
-  if landing != arrival.former_place() and @by_landing.get(landing) is some(crowd) {
+  if arrival.has_moved() and @by_landing.get(arrival.page.landing.place()) is some(crowd) {
     pages = crowd.former_pages()
   }
 
@@ -48,5 +47,7 @@ fn Crowd.add(edit self, arrival: Arrival) {
 
 // Links that were approved at the same place, or with the same text, were always one page.
 fn Crowd.former_pages(self) -> Int { min(@former_places.size, @former_texts.size) }
+
+pub fn Arrival.has_moved(self) -> Bool { @page.landing.place() != @former_place() }
 
 fn Arrival.former_place(self) -> Text { (@approved?.landing else @address).place() }

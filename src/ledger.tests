@@ -47,3 +47,19 @@ test "a host isn't down if it answered once, or if too few of its links were tri
   _ = ledger.record(crawl)
   expect ledger.standings()[0] == :suspect(:dead(:bad_status(503)))
 }
+
+test "a collapsed link stays so when the others die, until its own page is back" {
+  is_redirected = each(true, false)
+  var ledger = approved_site()
+  for today in [2, 3] {
+    _ = ledger.record(crawl_of(urls, today, url => {
+      if today == 3 and url != urls[0] { return :failed(:bad_status(404)) }
+      landing = if is_redirected { "https://a.org/" } else { url }
+      :page(page_of("{flood_text} Welcome home, visitor", landing))
+    }))
+  }
+
+  expect ledger.standings()[0] is :condemned(:collapsed(3, _))
+  _ = ledger.record(crawl_of(urls[..1], 4, url => :page(page_of("{flood_text} New kit list", url))))
+  expect ledger.standings()[0] == :sound
+}
