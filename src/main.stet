@@ -39,7 +39,9 @@ data Length {
 
 Length is cli.Cli { top as "--top N" }
 
-data Listing { state: State }
+data Listing {
+  state: State,  // condemned, suspect, unfetched, unapproved or sound
+}
 
 Listing is cli.Cli { state as "STATE" }
 

@@ -14,8 +14,10 @@ pub fn problem(found: Problem) -> Text {
     :error_page(phrase) => "Disguised error page: it says \"{phrase}\""
     :blank_page => "Disguised error page: its words are gone"
     :for_sale(phrase) => "Domain for sale: it says \"{phrase}\""
-    :other_site(host) => "Sold or taken over: it leads to an unfamiliar page on {host}"
+    :other_site(host) => "Sold or moved: it leads to an unfamiliar page on {host}"
     :collapsed(count, landing) => "Collapsed: {count} pages have become the one at {landing}"
+    :drifted(amount) if amount >= 90 =>
+      "Replaced or sold: {amount}% different from the approved version"
     :drifted(amount) => "Drifted: {amount}% different from the approved version"
   }
 }

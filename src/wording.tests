@@ -1,4 +1,6 @@
 expect problem(:dead(:no_answer("a\u{1b}[2J\nb"))) == "Dead: no answer (a\u{fffd}[2J\u{fffd}b)"
 expect problem(:dead(:bad_status(429))) == "Blocked: status 429, perhaps only for the crawler"
+expect problem(:drifted(89)) == "Drifted: 89% different from the approved version"
+expect problem(:drifted(90)) == "Replaced or sold: 90% different from the approved version"
 expect first_few(["a", "b"], 2) == "a, b"
 expect first_few(["a", "b", "c"], 2) == "a, b and 1 more"

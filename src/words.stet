@@ -30,9 +30,9 @@ fn is_unspaced(c: Char) -> Bool {
 }
 
 // Whether a word says something about a page's subject. Numbers don't, since dates and counters
-// change while the page stays the same.
+// change while the page stays the same. Nor do very long words, which are mostly session ids.
 pub fn is_telling(word: Str) -> Bool {
-  word.char_count() > 1 and word.chars.any(unicode.is_letter) and not common_words.has(word)
+  2 <= word.char_count() <= 30 and word.chars.any(unicode.is_letter) and not common_words.has(word)
 }
 
 const common_words: Set<Text> = Set.of(split("""
