@@ -1,0 +1,35 @@
+#!/bin/sh
+set -e
+# Runs 20,000 links, with 500 words on each page, through every command.
+
+awk 'BEGIN {
+  print "page,url,readers"
+  for (i = 0; i < 20000; i++) printf "/p%d,https://h%d.example/%d,%d\n", i, i % 20, i, i
+}' > citations.csv
+
+# After day 1, host 0 is down, and all the pages of host 1 redirect to its home page.
+crawl() {
+  awk -v day="$1" 'BEGIN {
+    for (w = 0; w < 500; w++) body = body " word" w % 200
+    for (i = 0; i < 20000; i++) {
+      host = i % 20
+      printf "{\"url\":\"https://h%d.example/%d\",", host, i
+      printf "\"fetched\":\"2026-01-0%dT00:00:00Z\",", day
+      if (day > 1 && host == 0) print "\"error\":\"timeout\"}"
+      else if (day > 1 && host == 1) print "\"status\":200,\"redirects\":[\"/\"],\"text\":\"Home\"}"
+      else printf "\"status\":200,\"text\":\"topic%d%s\"}\n", i, body
+    }
+  }'
+}
+
+"$PROGRAM" cite citations.csv
+crawl 1 | "$PROGRAM" check -
+test "$("$PROGRAM" approve --new --by Ann | wc -l)" -eq 20000
+crawl 2 | "$PROGRAM" check -
+crawl 3 | "$PROGRAM" check - > out
+grep -x '20,000 links: 2,000 condemned, 18,000 sound.' out
+"$PROGRAM" report --top 2 > out
+grep -x '1. h0.example (9,990,000 readers)' out
+grep -x '2. https://h1.example/19981 (19,981 readers)' out
+test "$("$PROGRAM" list condemned | wc -l)" -eq 2000
+"$PROGRAM" show https://h1.example/1 | grep 'Collapsed: 1000 pages'
