@@ -62,7 +62,7 @@ A page's profile is its 64 most frequent words, apart from numbers and common En
 A strike makes a link suspect. Two failures in a row condemn it, and so do two wrong pages. A sound fetch or an approval clears it. A host is down if a crawl tried three or more of its addresses, and each got no answer or a 5xx. Its condemned links make one repair.
 
 ## What's proved
-- A failed fetch condemns a link exactly when the fetch before it failed too. No one crawl condemns a sound link, and a fetch that's no newer than the last one recorded changes nothing.
+- A failed fetch condemns a link exactly when the fetch before it failed too. No one crawl condemns a sound link, and a fetch that's no newer than the last one recorded changes nothing. Telling a disguised failure from a real page is only tested.
 - A link that's missing from a crawl is left exactly as it was.
 - The drift that's recorded is measured from the approved version, and a page that has drifted by 50% or more is never judged sound. The measure itself is only tested.
 - No command but `approve` saves a change to any link's approved version. Approving one link leaves the others alone.

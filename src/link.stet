@@ -39,8 +39,9 @@ pub spec fn has_judged(was: Link, now: Link, fetch: Fetch) -> Bool {
 
   identical(now.latest, some(fetch))
     and not (was.strikes.standing is :sound and now.strikes.is_condemned())
+    and (now.strikes.failures == 0 or has_counted_failure(was.strikes, now.strikes))
     and match fetch.outcome {
-      :failed(_) => has_counted_failure(was.strikes, now.strikes)
+      :failed(_) => now.strikes.failures > 0
       :page(page) =>
         was.approval is not some(approval) or is_held_to(approval.page, page, now.strikes)
     }
