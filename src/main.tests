@@ -20,9 +20,9 @@ fn with_tool(scene: fn()) {
   })
 }
 
-fn crawl_line(url: Str, on: Int, status: Int, text: Str = "") -> Text {
+fn crawl_line(url: Str, on: Int, status: Int, text: Str = "", via: List<Text> = []) -> Text {
   line = json.object().put("url", url).put("fetched", "{day(on)}").put("status", status)
-  line.put("text", text).finish() + "\n"
+  line.put("redirects", via).put("text", text).finish() + "\n"
 }
 
 // The flood page works, and the wind page doesn't.
@@ -162,6 +162,108 @@ test "a parked domain isn't approved by accident" with scenarios {
     _ = output_of("approve --by Ann --force https://a.org/flood")
     _ = output_of("check -", crawl_line("https://a.org/flood", 2, 200, "A.org is for sale!"))
     expect output_of("report").ends_with("2 links: 1 unfetched, 1 sound.\n")
+  })
+}
+
+// Links that lead to a subdomain, a casino, a parked domain and a PDF behind a link shortener.
+const redirected_citations = """
+  page,url,readers
+  /flooding,http://floodhelp.example/kit,52000
+  /money-worries,https://debtline.example/advice,31000
+  /caring,https://carers.example/grants,8400
+  /research,https://short.example/r7,900
+  """
+
+fn redirected_crawl(on: Int, is_debtline_sold: Bool = true) -> Text {
+  kit = "Pack a flood kit with a torch, water and medicines."
+  to_kit: List<Text> = ["https://www.floodhelp.example/kit", "https://advice.floodhelp.example/kit"]
+  slots = "Play slots and roulette. Claim your jackpot bonus."
+  advice = "Free debt advice on budgets, arrears and bailiffs."
+  sale = "Buy this domain today."
+  debtline = if is_debtline_sold {
+    crawl_line("https://debtline.example/advice", on, 200, slots, ["https://casino.example/"])
+  } else {
+    crawl_line("https://debtline.example/advice", on, 200, advice)
+  }
+
+  crawl_line("http://floodhelp.example/kit", on, 200, kit, to_kit)
+    + debtline
+    + crawl_line("https://carers.example/grants", on, 200, sale, ["https://parking.example/lot"])
+    + crawl_line("https://short.example/r7", on, 200, via: ["https://journal.example/study.pdf"])
+}
+
+test "a link that left its site before its first approval needs an editor" with scenarios {
+  scenarios.run(main, autostart: false, files: [("citations.csv", redirected_citations)], () => {
+    expect output_of("cite citations.csv") == "Watching 4 links.\n"
+    expect output_of("check -", redirected_crawl(1))
+      == "Crawl: 4 recorded.\n\nNothing to repair.\n\n4 links: 3 suspect, 1 unapproved.\n"
+    expect output_of("list suspect") == """
+      31,000  https://debtline.example/advice  Sold or moved: it leads to an unfamiliar page on casino.example
+       8,400  https://carers.example/grants    Domain for sale: it says "buy this domain"
+         900  https://short.example/r7         Sold or moved: it leads to an unfamiliar page on journal.example
+
+      """
+    expect output_of("approve --new --by Ann") == "Approved http://floodhelp.example/kit\n"
+    expect output_of("check -", redirected_crawl(8)) == """
+      Crawl: 4 recorded.
+
+      1. https://debtline.example/advice (31,000 readers)
+         Sold or moved: it leads to an unfamiliar page on casino.example
+         Cited on /money-worries
+      2. https://carers.example/grants (8,400 readers)
+         Domain for sale: it says "buy this domain"
+         Cited on /caring
+      3. https://short.example/r7 (900 readers)
+         Sold or moved: it leads to an unfamiliar page on journal.example
+         Cited on /research
+
+      4 links: 3 condemned, 1 sound.
+
+      """
+    expect output_of("approve --by Ann https://short.example/r7")
+      == "Approved https://short.example/r7\n"
+    expect output_of("check -", redirected_crawl(15, is_debtline_sold: false)) == """
+      Crawl: 4 recorded.
+
+      1. https://carers.example/grants (8,400 readers)
+         Domain for sale: it says "buy this domain"
+         Cited on /caring
+
+      4 links: 1 condemned, 1 unapproved, 2 sound.
+
+      """
+  })
+}
+
+// As an earlier release saved it. The flood link leads to a casino, and has no strike for that. The
+// wind link was approved on another site.
+const older_ledger = `{"cited":{"https://a.org/flood":{"/floods":9000},`
+  + `"https://b.org/wind":{"/storms":500}},"links":{`
+  + `"https://a.org/flood":{"latest":{"at":"1970-01-01T00:00:00.000Z","outcome":{"page":{`
+  + `"landing":"https://win.bet/","profile":{"counts":{"slots":1}},`
+  + `"fingerprint":"eb43ebbcc76bdce0","error_phrases":[],"sale_phrases":[]}}},`
+  + `"strikes":{"failures":0,"wrong_pages":0,"standing":"sound"}},`
+  + `"https://b.org/wind":{"approval":{"page":{"landing":"https://new.org/wind",`
+  + `"profile":{"counts":{}},"error_phrases":[],"sale_phrases":[]},`
+  + `"editor":"Ann","at":"1970-01-01T09:00:00.000Z"},`
+  + `"latest":{"at":"1970-01-01T00:00:00.000Z","outcome":{"page":{"landing":"https://new.org/wind",`
+  + `"profile":{"counts":{}},"error_phrases":[],"sale_phrases":[]}}},`
+  + `"strikes":{"failures":0,"wrong_pages":0,"standing":"sound"}}}}`
+
+test "an older ledger keeps its states until a fetch, but no casino is approved in bulk"
+    with scenarios {
+  options = each("--new", "--new --force")
+  with_tool(() => {
+    write_file(ledger_file, older_ledger)
+    expect output_of("approve --by Ann {options}") == "Nothing new to approve.\n"
+    expect output_of("report").ends_with("2 links: 1 unapproved, 1 sound.\n")
+
+    // Day 1's crawl is the one that the ledger already has.
+    for (today, state) in [(1, "unapproved"), (2, "suspect"), (3, "condemned")] {
+      crawl = crawl_line("https://a.org/flood", today, 200, "Slots", ["https://win.bet/"])
+        + crawl_line("https://b.org/wind", today, 200, via: ["https://new.org/wind"])
+      expect output_of("check -", crawl).ends_with("2 links: 1 {state}, 1 sound.\n")
+    }
   })
 }
 
