@@ -3,7 +3,7 @@ import json { Json }
 import ./address { Address }
 import ./citations { Audience }
 import ./crawl { Crawl }
-import ./link { Link, Refusal, State, has_judged }
+import ./link { Link, Refusal, State, has_judged, is_held_to_site }
 import ./survey { Survey }
 
 pub type Ledger {
@@ -18,6 +18,15 @@ pub type Ledger {
 pub spec fn keeps_approvals(was: Ledger, now: Ledger) -> Bool {
   every address, link in was.links {
     now.links.get(address) is some(kept) and identical(kept.approval, link.approval)
+  }
+}
+
+// Apart from the named links, each that has gained its first version has it on its own site.
+pub spec fn approves_no_move(was: Ledger, now: Ledger, named: [Address]) -> Bool {
+  every address, link in was.links {
+    if link.approval is none and now.links.get(address)?.approval is some(first) {
+      named.has(address) or first.page.landing.is_on_site_of(address)
+    }
   }
 }
 
@@ -37,7 +46,7 @@ pub fn Ledger.cite(edit self, take audiences: Map<Address, Audience>) {
 // A link that's missing from a crawl is left exactly as it was.
 spec fn has_taken_in(crawl: Crawl, address: Address, was: Link, now: Link) -> Bool {
   match crawl.fetches.get(address) {
-    some(fetch) => has_judged(was, now, fetch)
+    some(fetch) => has_judged(was, now, fetch) and is_held_to_site(address, was, now, fetch)
     none => identical(now, was)
   }
 }

@@ -1,5 +1,6 @@
 // One link's approved version, its latest fetch and its strikes.
 import json { Json }
+import ./address { Address }
 import ./crawl { Fetch }
 import ./diagnosis { Context, diagnose }
 import ./page { Page }
@@ -60,6 +61,18 @@ spec fn is_held_to(approved: Page, page: Page, strikes: Strikes) -> Bool {
     some(:drifted(reported)) => reported == amount or strikes.failures > 0
     some(_) => true
   }
+}
+
+// Until it has an approved version, a link is held to the site that it's cited at.
+pub spec fn is_held_to_site(cited: Address, was: Link, now: Link, fetch: Fetch) -> Bool {
+  :page(page) = fetch.outcome else return true
+  if was.approval is not none or not was.is_news(fetch) { return true }
+
+  // A disguised error page is a failed fetch, wherever it is.
+  if now.strikes.failures > 0 { return not page.error_phrases.is_empty() }
+  if page.landing.is_on_site_of(cited) { return now.strikes.problem() is not some(:other_site(_)) }
+  now.strikes.wrong_pages == was.strikes.wrong_pages + 1
+    and now.strikes.is_condemned() == (was.strikes.is_condemned() or was.strikes.wrong_pages > 0)
 }
 
 pub fn Link.record(edit self, fetch: Fetch, context: Context = Context {}) {

@@ -6,7 +6,7 @@ import ./address { Address }
 import ./citations
 import ./crawl { Crawl }
 import ./details
-import ./ledger { keeps_approvals }
+import ./ledger { approves_no_move, keeps_approvals }
 import ./link { State }
 import ./report
 import ./storage
@@ -15,6 +15,15 @@ import ./storage
 claim before storage.save(_, now) {
   (any cli.read<Options>(_, _, _, _, _) returned options { options.command is :approve(_) })
     or (last storage.load returned was and keeps_approvals(was, now))
+}
+
+// A page on another site only becomes a link's first version if the editor names that link.
+claim before storage.save(_, now) {
+  last storage.load returned was
+    and (keeps_approvals(was, now)
+      or (any cli.read<Options>(_, _, _, _, _) returned options {
+        options.command is :approve(request) and approves_no_move(was, now, request.urls)
+      }))
 }
 
 claim never uses files except [files.read, io.lock, storage.create, storage.save]
