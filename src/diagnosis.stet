@@ -26,8 +26,12 @@ pub fn Problem.is_failed_fetch(self) -> Bool {
   }
 }
 
-// What only shows when a link is seen beside the others.
-pub data Context { collapsed_pages: Int? = none, is_host_down: Bool = false }
+// What only shows when a fetch is seen beside its cited address and the other links.
+pub data Context {
+  collapsed_pages: Int? = none,
+  is_host_down: Bool = false,
+  has_left_cited_site: Bool = false,
+}
 
 // Returns none if the link is sound.
 pub fn diagnose(outcome: Outcome, approved: read Page?, context: Context = Context {}) -> Problem? {
@@ -59,7 +63,8 @@ pub fn diagnose(outcome: Outcome, approved: read Page?, context: Context = Conte
 fn inspect(page: Page, context: Context) -> Problem? {
   if page.sale_phrases.first() is some(phrase) { return :for_sale(phrase) }
   if page.error_phrases.first() is some(phrase) { return :error_page(phrase) }
-  :collapsed(try context.collapsed_pages, page.landing)
+  if context.collapsed_pages is some(pages) { return :collapsed(pages, page.landing) }
+  if context.has_left_cited_site { :other_site(page.landing.host) } else { none }
 }
 
 // The more specific explanations come first.

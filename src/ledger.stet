@@ -95,3 +95,11 @@ pub fn Ledger.cited_in_state(self, state: State) -> List<Address> {
 
   @cited.keys().filter(address => @links[address].state() == state)
 }
+
+// An older ledger may hold a page on another site with no strike against it, so a link's state
+// isn't enough to go by.
+pub fn Ledger.approvable_in_bulk(self) -> List<Address> {
+  @cited_in_state(:unapproved).filter(address => {
+    @links[address].latest?.outcome is some(:page(page)) and page.landing.is_on_site_of(address)
+  })
+}

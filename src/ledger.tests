@@ -1,5 +1,5 @@
 import ./crawl { Fetch, Outcome }
-import ./samples { address_of, day, flood_text, page_of }
+import ./samples { address_of, casino_text, day, flood_text, page_of }
 import ./strikes { Standing }
 
 const urls: List<Text> = ["https://a.org/kit", "https://a.org/maps", "https://a.org/claims"]
@@ -13,10 +13,15 @@ fn crawl_of(fetched: [Text], on: Int, outcome: fn(Str) -> Outcome) -> Crawl {
   }
 }
 
-// Three approved pages on one site, which have most of their words in common.
-fn approved_site() -> Ledger {
+fn cited_site() -> Ledger {
   var ledger = Ledger()
   ledger.cite(Map.of(urls, url => (address_of(url), Audience())))
+  ledger
+}
+
+// Three approved pages on one site, which have most of their words in common.
+fn approved_site() -> Ledger {
+  var ledger = cited_site()
   _ = ledger.record(crawl_of(urls, 1, url => :page(page_of("{flood_text} {url}", url))))
   for url in urls { ledger.approve(address_of(url), "Ann", day(1), force: false) }
   ledger
@@ -61,5 +66,42 @@ test "a collapsed link stays so when the others die, until its own page is back"
 
   expect ledger.standings()[0] is :condemned(:collapsed(3, _))
   _ = ledger.record(crawl_of(urls[..1], 4, url => :page(page_of("{flood_text} New kit list", url))))
+  expect ledger.standings()[0] == :sound
+}
+
+test "before approval, another site is the wrong page, until the link is back on its own" {
+  host = each("win.bet", "nota.org", "a.org.win.bet")
+  elsewhere = page_of(each(casino_text, flood_text, ""), "https://{host}/kit")
+  back = page_of(flood_text, each("http://a.org/kit", "https://www.a.org/", "https://help.a.org/"))
+  var ledger = cited_site()
+  _ = ledger.record(crawl_of(urls[..1], 1, _ => :page(elsewhere)))
+  expect ledger.standings()[0] == :suspect(:other_site(host))
+  _ = ledger.record(crawl_of(urls[..1], 2, _ => :failed(:bad_status(404))))
+  expect ledger.standings()[0] == :suspect(:dead(:bad_status(404)))
+  _ = ledger.record(crawl_of(urls[..1], 3, _ => :page(elsewhere)))
+  expect ledger.standings()[0] == :condemned(:other_site(host))
+  expect ledger.approvable_in_bulk().is_empty()
+
+  _ = ledger.record(crawl_of(urls[..1], 4, _ => :page(back)))
+  expect ledger.cited_in_state(:unapproved) == [address_of(urls[0])]
+  expect ledger.approvable_in_bulk() == [address_of(urls[0])]
+}
+
+test "a sale, an error page or a collapse on another site is reported as that" {
+  findings: List<(Text, Standing)> = [
+    ("Buy this domain", :suspect(:for_sale("buy this domain"))),
+    ("Page not found", :suspect(:error_page("page not found"))),
+    (casino_text, :suspect(:collapsed(3, address_of("https://win.bet/")))),
+  ]
+  for (text, standing) in findings {
+    var ledger = cited_site()
+    _ = ledger.record(crawl_of(urls, 1, _ => :page(page_of(text, "https://win.bet/"))))
+    expect ledger.standings() == [standing, standing, standing]
+  }
+}
+
+test "an approved page that's recognized on another site is sound" {
+  var ledger = approved_site()
+  _ = ledger.record(crawl_of(urls[..1], 2, _ => :page(page_of(flood_text, "https://new.org/"))))
   expect ledger.standings()[0] == :sound
 }

@@ -144,7 +144,7 @@ fn show(folder: Path, address: Address) -> Ending {
 fn approve(folder: Path, request: Approve) -> Ending {
   now = Clock.now()
   approved = storage.update(folder, (edit ledger) => {
-    addresses = if request.new { ledger.cited_in_state(:unapproved) } else { request.urls }
+    addresses = if request.new { ledger.approvable_in_bulk() } else { request.urls }
     for address in addresses {
       ledger.approve(address, request.editor, now, request.force) catch refusal {
         fail Refused { message: "can't approve {address}: {refusal.message}" }

@@ -28,7 +28,10 @@ pub fn Survey.of(links: Map<Address, Link>, crawl: Crawl) -> Survey {
 pub fn Survey.context(self, address: Address, link: Link, fetch: Fetch) -> Context {
   arrival = arrival_of(address, link, fetch)
     else return Context { is_host_down: @hosts_down.has(address.host) }
-  Context { collapsed_pages: @crowds.collapse_of(arrival) else earlier_collapse(link, arrival) }
+  Context {
+    collapsed_pages: @crowds.collapse_of(arrival) else earlier_collapse(link, arrival),
+    has_left_cited_site: not arrival.page.landing.is_on_site_of(address),
+  }
 }
 
 // A link that still leads to the page it collapsed onto isn't let off because its crowd has shrunk.
