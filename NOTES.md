@@ -1,11 +1,7 @@
 # Notes
 
 ## Open questions
-- **What does the crawler write?** SPEC.md gives no format, so README.md defines one. Each line needs the time of its fetch, which is how a crawl that's read twice is told from a second failure.
-- **Where does readership come from?** Taken to be a list of the citing pages and their readers, which is given apart from the crawls.
-- **Does citing a link approve it?** Taken as no: by its first crawl a page may already have rotted. Until an editor approves a version, a link is checked for everything but drift.
-- **How many failed fetches condemn a link?** SPEC.md only rules out one. Taken as two in a row, from separate crawl files however close in time.
-- **What about a site that turns the crawler away?** A 401, 403 or 429 is taken as a failed fetch, since it can hide a dead page. It's listed as "Blocked", and as there's no page to approve, it stays until the crawler gets in or the link is no longer cited.
+- **May `approve --new` take a link that was once on another site, and is now back on its own?** Taken as yes: it's `unapproved` again, and the page that's approved is the one on its own site. Rule 7 goes by the latest fetch.
 
 ## Rules that must always hold
 1. One failed fetch never condemns a link, even if its crawl is read twice.
@@ -14,8 +10,17 @@
 4. Only an editor's approval replaces that version, however many runs go by.
 5. A link that keeps failing reaches the repair list, and stays until it's seen to be sound, is approved or is no longer cited.
 6. The repair list puts the most read first, and never drops a repair in favor of one that's less read.
+7. A link that a crawl finds on another site before it has an approved version is never approved in bulk, only by its address.
+8. Once a link has an approved version, a move is judged from that version, and not from the cited address.
 
 ## Other rules
+- A crawl has the format in README.md. The time of each fetch is how a crawl that's read twice is told from a second failure.
+- Readership comes from the list of citations, which is given apart from the crawls.
+- Citing a link doesn't approve it. Until an editor approves a version, a link is checked for everything but drift.
+- Two strikes of a kind condemn a link. They have to come from separate crawl files, however close in time.
+- A 401, 403 or 429 is a failed fetch, and is listed as "Blocked". As there's no page to approve, it stays until the crawler gets in or the link is no longer cited.
+- A link with no approved version that leads to another site is worded as "Sold or moved", unless the page is for sale, an error page or collapsed. Approving it needs no `--force`. If it comes back sound on its own site, it's `unapproved` again.
+- An older ledger may have such a link as `unapproved`. It stays so until its next fetch, but `approve --new` passes over it.
 - Addresses match whatever the case of the scheme and host, a usual port, a sign-in or a fragment. A non-ASCII host doesn't match its `xn--` form.
 - If a crawl has an address more than once, its latest fetch counts, and a page wins a tie.
 - A crawl's line is skipped, with a warning, if it can't be read, has status 304 or is dated more than a day ahead.
@@ -23,7 +28,8 @@
 - A link that's no longer cited keeps its approved version and its strikes, and its fetches are still recorded. It's in no list.
 - A failed fetch between two wrong pages doesn't excuse them, and a condemned link that comes back as the wrong page stays condemned.
 - A page within 10% drift of its approved version isn't taken for an error page or a collapse, unless it has no words to go by.
-- A page may move to another site if it has drifted by less than 50%. One with no words, such as a PDF, needs approving again. A subdomain is the same site as its parent.
+- An approved page may move to another site if it has drifted by less than 50%. One with no words, such as a PDF, needs approving again.
+- https and www make no difference to a site. A subdomain is the same site as its parent, but not as another subdomain beside it.
 - Links that were approved at the same address or with the same text count as one page toward a collapse. So do addresses that differ only in https, www, a final slash or `utm_` parameters.
 - A collapsed link stays so while it leads to the same page, even if the others no longer do.
 - Drift of 90% or more is worded as "Replaced or sold".

@@ -36,7 +36,7 @@ For each one, either mend the citing page and `cite` the new list, or look at th
 | `list STATE` | Lists the links that are `condemned`, `suspect`, `unfetched`, `unapproved` or `sound`. |
 | `show URL` | Compares a link's latest fetch with its approved version. |
 | `approve --by NAME URL...` | Approves pages as they were last fetched, and clears their strikes. What looks like an error page or a parked domain needs `--force`. |
-| `approve --by NAME --new` | Approves the `unapproved` links: those with no approved version and nothing against them. |
+| `approve --by NAME --new` | Approves the `unapproved` links: those with no approved version and nothing against them. It passes over any that leads to another site. |
 
 What's remembered is in `linkrot-data/`, or the folder that `--data` names. The exit code is 0 when the work was done, even if there are repairs, 1 when some lines of input were skipped, and 2 when the command failed.
 
@@ -57,7 +57,7 @@ What's remembered is in `linkrot-data/`, or the folder that `--data` names. The 
 A page's profile is its 64 most frequent words, apart from numbers and common English words. Drift is the share of two profiles' words that they don't have in common. A fetch earns a strike in one of two ways:
 
 - **It failed:** there was no answer, the status wasn't 2xx, or the page has lost all its words or newly says something like "page not found".
-- **It brought the wrong page:** one that newly says something like "buy this domain", is an unfamiliar page on another site, has drifted by 50% or more, or is what three or more different pages have all become.
+- **It brought the wrong page:** one that newly says something like "buy this domain", is an unfamiliar page on another site, has drifted by 50% or more, or is what three or more different pages have all become. Until a link has an approved version, any page on another site than its cited address is unfamiliar, with or without words.
 
 A strike makes a link suspect. Two failures in a row condemn it, and so do two wrong pages. A sound fetch or an approval clears it. A host is down if a crawl tried three or more of its addresses, and each got no answer or a 5xx. Its condemned links make one repair.
 
@@ -66,9 +66,12 @@ A strike makes a link suspect. Two failures in a row condemn it, and so do two w
 - A link that's missing from a crawl is left exactly as it was.
 - The drift that's recorded is measured from the approved version, and a page that has drifted by 50% or more is never judged sound. The measure itself is only tested.
 - No command but `approve` saves a change to any link's approved version. Approving one link leaves the others alone.
+- If a link with no approved version brings a page on another site, that counts as a wrong page, or as a failed fetch if it reads like an error page. Such a page only becomes the link's first version if the editor names its address, so never by `approve --new`, whatever the ledger holds. Following redirects and telling one site from another are only tested.
 - The short list is in order of readership, and no repair is left off it for a less read one. Gathering the repairs and adding up their readers are only tested.
 
 The rest is tested: reading files and addresses, recognizing error pages, sold domains, collapses and outages, what's printed, and that the ledger survives crashes and runs at the same time.
 
 ## Limits
 The phrases are English, so in other languages an error page shows up as drift or a collapse. A profile can't see a small change that matters, such as a new phone number. `--by` is recorded and not verified: anyone who can write to the data folder is an editor.
+
+Until a link has an approved version, a crawl can't tell a sold domain from an honest move or a link shortener, so all of them are listed as "Sold or moved". Look at the page, and if it's the right one, approve it by its address. A domain that was sold before its first approval, and serves the buyer's page without a redirect, can still pass as `unapproved`.
