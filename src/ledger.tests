@@ -69,6 +69,27 @@ test "a collapsed link stays so when the others die, until its own page is back"
   expect ledger.standings()[0] == :sound
 }
 
+test "failed fetches don't excuse a collapsed link that comes back as the same page" {
+  is_redirected = each(true, false)
+  failure = each(Outcome.failed(:no_answer("timeout")), Outcome.page(page_of("Page not found")))
+  back_on = each(4, 5)
+  home = "{flood_text} Welcome home, visitor"
+  var ledger = approved_site()
+  _ = ledger.record(crawl_of(urls, 2, url => {
+    :page(page_of(home, if is_redirected { "https://a.org/" } else { url }))
+  }))
+
+  collapsed =
+    crawl_of(urls[..1], back_on, _ => ledger.links.value_at(0).latest?.outcome else failure)
+  _ = ledger.record(crawl_of(urls[1..], 3, _ => :failed(:bad_status(404))))
+  for today in 3..back_on { _ = ledger.record(crawl_of(urls[..1], today, _ => failure)) }
+
+  // The next run only knows what was saved.
+  ledger = json.decode_saved<Ledger>(json.encode(ledger))
+  _ = ledger.record(collapsed)
+  expect ledger.standings()[0] is :condemned(:collapsed(3, _))
+}
+
 test "before approval, another site is the wrong page, until the link is back on its own" {
   host = each("win.bet", "nota.org", "a.org.win.bet")
   elsewhere = page_of(each(casino_text, flood_text, ""), "https://{host}/kit")

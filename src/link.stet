@@ -9,10 +9,16 @@ import ./strikes { Strikes }
 
 pub data Approval { page: Page, editor: Text, at: Moment }
 
+// The page that a link has collapsed onto, and how many pages had become it.
+pub data Collapse { pages: Int, landing: Address, fingerprint: Text? }
+
 pub type Link {
   pub readonly approval: Approval? = none,
   pub readonly latest: Fetch? = none,
   pub readonly strikes: Strikes = Strikes.new(),
+
+  // Kept while fetches fail, since they take its place in `latest` and `strikes`.
+  interrupted_collapse: Collapse? = none,
 }
 
 pub Link is Json
@@ -31,6 +37,14 @@ pub fn Link.approved_page(self) -> read Page? { (try @approval).page }
 // False for a fetch that has been recorded already, or is older than one that has.
 pub fn Link.is_news(self, fetch: Fetch) -> Bool {
   if @latest is some(latest) { fetch.at > latest.at } else { true }
+}
+
+// The collapse that the link was part of when it last brought a real page.
+pub fn Link.collapse(self) -> Collapse? {
+  if @interrupted_collapse is some(collapse) { return collapse }
+  some(:collapsed(pages, landing)) = @strikes.problem() else return none
+  fingerprint = if @latest?.outcome is some(:page(seen)) { seen.fingerprint } else { none }
+  Collapse { pages, landing, fingerprint }
 }
 
 // What recording a fetch does to a link.
@@ -78,9 +92,12 @@ pub spec fn is_held_to_site(cited: Address, was: Link, now: Link, fetch: Fetch) 
 pub fn Link.record(edit self, fetch: Fetch, context: Context = Context {}) {
   claim identical(@approval, old @approval)
   claim has_judged(old self, self, fetch)
+  claim if @strikes.failures > 0 { @collapse() == (old self).collapse() }
 
   if not @is_news(fetch) { return }
   finding = diagnose(fetch.outcome, @approved_page(), context)
+  has_failed = finding is some(problem) and problem.is_failed_fetch()
+  @interrupted_collapse = if has_failed { @collapse() } else { none }
   @strikes.record(finding, fetch.at)
   @latest = fetch
 }
@@ -106,6 +123,7 @@ pub fn Link.approve(edit self, editor: Str, now: Moment, force: Bool = false) {
 
   @approval = Approval { page, editor, at: now }
   @strikes = Strikes.new()
+  @interrupted_collapse = none
 }
 
 pub type State = condemned | suspect | unfetched | unapproved | sound

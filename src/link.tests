@@ -44,3 +44,17 @@ test "only a page can be approved" {
   link.record(failing(on: 1))
   expect link.approve("Ann", day(1)) fails :fetch_failed
 }
+
+test "a collapse is forgotten once the link is sound or approved" {
+  var link = approved_link(flood_text)
+  link.record(serving(casino_text, on: 2), Context { collapsed_pages: 3 })
+  link.record(serving("Page not found", on: 3))
+  expect link.collapse()?.pages == 3
+  if each(true, false) {
+    link.record(serving(flood_text, on: 4))
+  } else {
+    link.approve("Bo", day(4), force: true)
+  }
+
+  expect link.collapse() is none
+}

@@ -36,12 +36,11 @@ pub fn Survey.context(self, address: Address, link: Link, fetch: Fetch) -> Conte
 
 // A link that still leads to the page it collapsed onto isn't let off because its crowd has shrunk.
 fn earlier_collapse(link: Link, arrival: Arrival) -> Int? {
-  some(:collapsed(pages, landing)) = link.strikes.problem() else return none
-  has_same_landing = arrival.has_moved() and arrival.page.landing.place() == landing.place()
-  has_same_text = link.latest?.outcome is some(:page(seen))
-    and seen.fingerprint is some(text)
-    and arrival.page.fingerprint == text
-  if has_same_landing or has_same_text { pages } else { none }
+  collapse = try link.collapse()
+  has_same_landing =
+    arrival.has_moved() and arrival.page.landing.place() == collapse.landing.place()
+  has_same_text = collapse.fingerprint is some(text) and arrival.page.fingerprint == text
+  if has_same_landing or has_same_text { collapse.pages } else { none }
 }
 
 fn hosts_down(crawl: Crawl) -> Set<Text> {
