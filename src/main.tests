@@ -408,3 +408,117 @@ test "any series of runs agrees with a model of the rules" (events: List<Event>)
     }
   })
 }
+
+// A link for each way to rot. Three of them make an outage, and three a collapse.
+table Fate    | url: Str          | finding: Str {
+  healthy     | "https://a.org/"  | ""
+  dead        | "https://b.org/"  | "Dead: status 404"
+  blocked     | "https://c.org/"  | "Blocked: status 403, perhaps only for the crawler"
+  misdirected | "https://d.org/"  | "Dead: it redirects to something that isn't a web address"
+  disguised   | "https://e.org/"  | `Disguised error page: it says "page not found"`
+  blank       | "https://f.org/"  | "Disguised error page: its words are gone"
+  parked      | "https://g.org/"  | `Domain for sale: it says "buy this domain"`
+  moved       | "https://h.org/"  | "Sold or moved: it leads to an unfamiliar page on win.bet"
+  replaced    | "https://i.org/"  | "Replaced or sold: 100% different from the approved version"
+  down_1      | "https://j.org/1" | "Whole host down: status 503"
+  down_2      | "https://j.org/2" | "Whole host down: status 503"
+  down_3      | "https://j.org/3" | "Whole host down: status 503"
+  merged_1    | "https://k.org/1" | "Collapsed: 3 pages have become the one at https://k.org/"
+  merged_2    | "https://k.org/2" | "Collapsed: 3 pages have become the one at https://k.org/"
+  merged_3    | "https://k.org/3" | "Collapsed: 3 pages have become the one at https://k.org/"
+}
+
+fn Fate.healthy_line(self, on: Int) -> Text { crawl_line(@url, on, 200, "Advice{Int(self)}") }
+
+fn Fate.rotten_line(self, on: Int) -> Text {
+  match self {
+    :healthy => @healthy_line(on)
+    :dead => crawl_line(@url, on, 404)
+    :blocked => crawl_line(@url, on, 403)
+    :misdirected => crawl_line(@url, on, 200, via: ["market://app"])
+    :disguised => crawl_line(@url, on, 200, "Page not found")
+    :blank => crawl_line(@url, on, 200)
+    :parked => crawl_line(@url, on, 200, "Buy this domain")
+    :moved => crawl_line(@url, on, 200, "Slots", ["https://win.bet/"])
+    :replaced => crawl_line(@url, on, 200, casino_text)
+    :down_1 | :down_2 | :down_3 => crawl_line(@url, on, 503)
+    :merged_1 | :merged_2 | :merged_3 => crawl_line(@url, on, 200, "Welcome", ["/"])
+  }
+}
+
+fn Fate.subject(self) -> Str {
+  if self is :down_1 | :down_2 | :down_3 { "j.org" } else { @url }
+}
+
+table OurPage | readers: Int {
+  unread      | 0
+  obscure     | 1
+  popular     | 9000
+}
+
+fn cite_all(cited: [(OurPage, Fate)]) {
+  rows = cited.map(((page, fate)) => "/{page.name},{fate.url},{page.readers}\n")
+  write_file("fates.csv", "page,url,readers\n{rows.join("")}")
+  _ = output_of("cite fates.csv")
+}
+
+// The entries of the repair list, worked out from the citations alone.
+fn expected_entries(cited: [(OurPage, Fate)]) -> List<Text> {
+  var jobs = List<(Fate, List<OurPage>)>()
+  for (_, fate) in cited {
+    if fate is :healthy or jobs.any(job => job.0.subject() == fate.subject()) { continue }
+    pages = OurPage.all.reversed().filter(page => {
+      cited.any(other => other.0 == page and other.1.subject() == fate.subject())
+    })
+
+    jobs.push((fate, pages))
+  }
+
+  var entries = List<Text>()
+  while jobs.find_max_by(job => job.1.sum(page => page.readers)) is some(at) {
+    (fate, pages) = jobs.remove(at)
+    readers = pages.sum(page => page.readers).with_noun("reader", "readers")
+    label = "{entries.size + 1}. "
+    margin = " ".repeat(label.size)
+    entries.push("""
+      {label}{fate.subject()} ({readers})
+      {margin}{fate.finding}
+      {margin}Cited on {pages.map(page => "/{page.name}").join(", ")}
+
+      """)
+  }
+
+  entries
+}
+
+fn expect_repair_list(cited: [(OurPage, Fate)], top: Size) {
+  with_tool(() => {
+    cite_all(Fate.all.map(fate => (OurPage.obscure, fate)))
+    _ = output_of("check -", Fate.all.map(fate => fate.healthy_line(1)).join(""))
+    _ = output_of("approve --by Ann --new")
+    cite_all(cited)
+    _ = output_of("check -", Fate.all.map(fate => fate.rotten_line(2)).join(""))
+    checked = output_of("check - --top {top}", Fate.all.map(fate => fate.rotten_line(3)).join(""))
+
+    entries = expected_entries(cited)
+    var expected = entries.first_items(top).join("")
+    if entries.is_empty() { expected.add("Nothing to repair.\n") }
+    if entries.size > top {
+      expected.add("...and {entries.size - top} more, which --top {entries.size} would show.\n")
+    }
+
+    report = output_of("report --top {top}")
+    expect report.cut_text("\n\n").0 + "\n" == expected
+    expect checked.cut_text("\n\n").1 == report
+  })
+}
+
+test "every kind of rot is listed, even if nobody reads it, and ties keep their order"
+    with scenarios {
+  page = each(OurPage.all)
+  expect_repair_list(Fate.all.reversed().map(fate => (page, fate)), top: 20)
+}
+
+test "the repair list agrees with a model" (cited: List<(OurPage, Fate)>, top: u8) with scenarios {
+  expect_repair_list(cited, top % 16)
+}

@@ -1,14 +1,69 @@
 // Turns condemned links into a list of jobs for editors.
+import ./address { Address }
 import ./citations { Audience }
 import ./diagnosis { Problem }
 import ./ledger { Ledger }
 
-// The subject is a link's address, or the name of a host that's down.
-pub data Repair { subject: Text, problem: Problem, audience: Audience = Map(), readers: i128 = 0 }
+pub type Repair {
+  pub readonly subject: Text,  // A link's address, or the name of a host that's down.
+  pub readonly problem: Problem,
+  pub readonly audience: Audience = Map(),
+  pub readonly readers: i128 = 0,
+}
+  claim @readers == @audience.values().sum()
+
+// Whether this link is condemned, and belongs under this subject.
+pub spec fn is_listed_as(ledger: Ledger, address: Address, subject: Str) -> Bool {
+  some(link) = ledger.links.get(address) else return false
+  match link.strikes.standing {
+    :condemned(:host_down(_)) => subject == address.host
+    :condemned(_) => subject == address.text()
+    :sound | :suspect(_) => false
+  }
+}
+
+// Whether a repair stands for this link, and counts every page that cites it.
+pub spec fn covers(repair: Repair, ledger: Ledger, address: Address) -> Bool {
+  is_listed_as(ledger, address, repair.subject)
+    and ledger.cited.get(address) is some(audience)
+    and every page, _ in audience { repair.audience.has(page) }
+}
+
+// Whether a repair's problem, and each of its pages, comes from a cited link that it stands for.
+spec fn is_founded(repair: Repair, ledger: Ledger) -> Bool {
+  (any address, _ in ledger.cited {
+    is_listed_as(ledger, address, repair.subject)
+      and ledger.links.get(address)?.strikes.problem() == repair.problem
+  })
+    and every page, readers in repair.audience {
+      any address, audience in ledger.cited {
+        is_listed_as(ledger, address, repair.subject) and audience.get(page) == readers
+      }
+    }
+}
 
 pub fn needed(ledger: Ledger) -> List<Repair> {
+  claim every address, _ in ledger.cited {
+    if ledger.links[address].strikes.is_condemned() {
+      any repair in result { covers(repair, ledger, address) }
+    }
+  }
+
+  claim every repair in result { is_founded(repair, ledger) }
+  claim result.all_distinct(repair => repair.subject)
+
   var repairs = Map<Text, Repair>()
   for address, audience in ledger.cited {
+    invariant every subject, repair in repairs {
+      repair.subject == subject and is_founded(repair, ledger)
+    }
+
+    invariant every done, _ in ledger.cited {
+      if not _rest.has(done) and ledger.links[done].strikes.is_condemned() {
+        any _, repair in repairs { covers(repair, ledger, done) }
+      }
+    }
+
     :condemned(problem) = ledger.links[address].strikes.standing else continue
     subject = if problem is :host_down(_) { copy address.host } else { address.text() }
     repairs.get_or_insert(subject, Repair { subject, problem }).add_audience(audience)
@@ -19,8 +74,15 @@ pub fn needed(ledger: Ledger) -> List<Repair> {
 
 // A page's readers count once, even if it cites several links on the host.
 fn Repair.add_audience(edit self, audience: Audience) {
+  claim @subject == old @subject and @problem == old @problem
+  claim every page: Text {
+    @audience.get(page) == ((old @audience).get(page) else audience.get(page))
+  }
+
   for page, readers in audience {
-    if @audience.put(page, readers) is none { @readers += readers }
+    if @audience.has(page) { continue }
+    @audience[page] = readers
+    @readers += readers
   }
 }
 
