@@ -93,6 +93,18 @@ fn main() -> u8 {
 }
 
 fn run(folder: Path, command: Command) -> Ending {
+  // `report` prints the repair list of the ledger that it loaded, and `check` of the one it saved.
+  claim if succeeds and command is :report(length) {
+    last storage.load returned loaded
+      and io.printed() == "{report.repair_list(loaded, length.top)}\n".bytes
+  }
+
+  claim if succeeds and command is :check(_, length) {
+    last storage.save(_, saved) returned _
+      and io.printed() is some(output)
+      and output.ends_with("\n\n{report.repair_list(saved, length.top)}\n")
+  }
+
   match command {
     :cite(file) => cite(folder, file)
     :check(file, length) => check_crawl(folder, file, length.top)

@@ -101,6 +101,10 @@ pub fn most_read(repairs: [Repair], limit: Size) -> List<Repair> {
     any repair in repairs { identical(shown, repair) }
   }
 
+  // No repair is repeated in place of another.
+  claim every shown in result { result.count_of(shown) <= repairs.count_of(shown) }
+  claim if limit >= repairs.size { is_permutation(result, repairs) }
+
   // Nothing is left off the list for the sake of something that's less read.
   claim every repair in repairs {
     (any shown in result { identical(shown, repair) })

@@ -18,12 +18,26 @@ pub fn crawl_summary(ledger: Ledger, crawl: Crawl, recorded: Int) -> Text {
 }
 
 pub fn repair_list(ledger: Ledger, top: Size) -> Text {
+  claim result.starts_with(numbered(repairs.most_read(repairs.needed(ledger), top)))
+
   needed = repairs.needed(ledger)
+  numbered(repairs.most_read(needed, top)) + footer(ledger, needed.size, top)
+}
+
+// An entry for each repair, in the order given.
+fn numbered(ranked: [Repair]) -> Text {
+  claim result == range_list(0, ranked.size).flat_map(at => entry(at + 1, ranked[at]).bytes)
+
+  var text = ""
+  for at, repair in ranked { text.add(entry(at + 1, repair)) }
+  text
+}
+
+fn footer(ledger: Ledger, needed: Size, top: Size) -> Text {
   var lines = List<Text>()
-  for index, repair in repairs.most_read(needed, top) { lines.push(entry(index + 1, repair)) }
-  if needed.is_empty() { lines.push("Nothing to repair.") }
-  if needed.size > top {
-    lines.push("...and {needed.size - top} more, which --top {needed.size} would show.")
+  if needed == 0 { lines.push("Nothing to repair.") }
+  if needed > top {
+    lines.push("...and {needed - top} more, which --top {needed} would show.")
   }
 
   lines.push("")
@@ -37,6 +51,8 @@ pub fn repair_list(ledger: Ledger, top: Size) -> Text {
 }
 
 fn entry(rank: Int, repair: Repair) -> Text {
+  claim result.starts_with("{rank}. {repair.subject} ({repair.readers.text().with_commas()} reader")
+
   label = "{rank}. "
   noun = if repair.readers == 1 { "reader" } else { "readers" }
   lines: List<Text> = [
@@ -44,7 +60,7 @@ fn entry(rank: Int, repair: Repair) -> Text {
     wording.problem(repair.problem),
     "Cited on {wording.first_few(wording.pages(repair.audience), 3)}",
   ]
-  lines.join("\n" + " ".repeat(label.size))
+  lines.join("\n" + " ".repeat(label.size)) + "\n"
 }
 
 fn totals(ledger: Ledger) -> Text {
