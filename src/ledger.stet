@@ -3,7 +3,9 @@ import json { Json }
 import ./address { Address }
 import ./citations { Audience }
 import ./crawl { Crawl }
-import ./link { Link, Refusal, State, has_judged, is_held_to_site }
+import ./link {
+  Link, Refusal, State, awaits_first_approval, has_approved, has_judged, is_held_to_site,
+}
 import ./survey { Survey }
 
 pub type Ledger {
@@ -27,6 +29,23 @@ pub spec fn approves_no_move(was: Ledger, now: Ledger, named: [Address]) -> Bool
     if link.approval is none and now.links.get(address)?.approval is some(first) {
       named.has(address) or first.page.landing.is_on_site_of(address)
     }
+  }
+}
+
+// Each named link has been approved. Any other is as it was, or is cited and has been given its
+// first version.
+pub spec fn approves_only(was: Ledger, now: Ledger, named: [Address]) -> Bool {
+  every address, link in was.links {
+    now.links.get(address) is some(kept)
+      and if named.has(address) {
+        has_approved(link, kept)
+      } else {
+        identical(kept, link)
+          or (named.is_empty()
+            and was.cited.has(address)
+            and awaits_first_approval(address, link)
+            and has_approved(link, kept))
+      }
   }
 }
 
@@ -83,14 +102,24 @@ pub fn Ledger.approve(edit self, address: Address, editor: Str, now: Moment, for
     other == address or (@links.get(other) is some(kept) and identical(kept, link))
   }
 
+  claim identical(@cited, old @cited)
+  claim if succeeds {
+    (old @links).get(address) is some(was)
+      and @links.get(address) is some(link)
+      and has_approved(was, link)
+  }
+
   edit link = @links.get(address) else fail Refusal.never_cited
   link.approve(editor, now, force)
 }
 
 pub fn Ledger.cited_in_state(self, state: State) -> List<Address> {
-  // `approve --new` relies on this not to replace a version.
   claim every address in result {
     state is not :unapproved or (@links.get(address) is some(link) and link.approval is none)
+  }
+
+  claim every address: Address {
+    result.has(address) == (@cited.has(address) and @links[address].state() == state)
   }
 
   @cited.keys().filter(address => @links[address].state() == state)
@@ -99,6 +128,10 @@ pub fn Ledger.cited_in_state(self, state: State) -> List<Address> {
 // An older ledger may hold a page on another site with no strike against it, so a link's state
 // isn't enough to go by.
 pub fn Ledger.approvable_in_bulk(self) -> List<Address> {
+  claim every address: Address {
+    result.has(address) == (@cited.has(address) and awaits_first_approval(address, @links[address]))
+  }
+
   @cited_in_state(:unapproved).filter(address => {
     @links[address].latest?.outcome is some(:page(page)) and page.landing.is_on_site_of(address)
   })

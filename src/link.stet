@@ -102,14 +102,35 @@ pub fn Link.record(edit self, fetch: Fetch, context: Context = Context {}) {
   @latest = fetch
 }
 
+// What approving a link does to it.
+pub spec fn has_approved(was: Link, now: Link) -> Bool {
+  identical(now.latest, was.latest)
+    and was.latest?.outcome is some(:page(seen))
+    and now.approval is some(approval)
+    and identical(approval.page, seen)
+    and now.strikes.standing is :sound
+}
+
+// Whether `approve --new` may take a link: it has no version, no strike, and a page on its own
+// site.
+pub spec fn awaits_first_approval(cited: Address, link: Link) -> Bool {
+  link.approval is none
+    and link.strikes.standing is :sound
+    and link.latest?.outcome is some(:page(seen))
+    and seen.landing.is_on_site_of(cited)
+}
+
+spec fn is_ordinary(page: Page) -> Bool {
+  page.error_phrases.is_empty() and page.sale_phrases.is_empty() and not page.profile.is_blank()
+}
+
 // Makes the page as it was last fetched the approved version.
 pub fn Link.approve(edit self, editor: Str, now: Moment, force: Bool = false) {
   claim if fails { identical(self, old self) }
-  claim if succeeds {
-    @latest?.outcome is some(:page(seen))
-      and @approval is some(approval)
-      and identical(approval.page, seen)
-  }
+  claim if succeeds { has_approved(old self, self) }
+
+  // An ordinary page can always be approved, and so can any page by force.
+  claim if old @latest?.outcome is some(:page(seen)) and (force or is_ordinary(seen)) { succeeds }
 
   latest = @latest else fail Refusal.never_fetched
   :page(page) = latest.outcome else fail Refusal.fetch_failed

@@ -6,8 +6,8 @@ import ./address { Address }
 import ./citations
 import ./crawl { Crawl }
 import ./details
-import ./ledger { approves_no_move, keeps_approvals }
-import ./link { State }
+import ./ledger { approves_no_move, approves_only, keeps_approvals }
+import ./link { State, has_approved }
 import ./report
 import ./storage
 
@@ -24,6 +24,15 @@ claim before storage.save(_, now) {
       or (any cli.read<Options>(_, _, _, _, _) returned options {
         options.command is :approve(request) and approves_no_move(was, now, request.urls)
       }))
+}
+
+// `approve` replaces the versions that the editor names and no others, so `--new` replaces none.
+claim before storage.save(_, now) {
+  every cli.read<Options>(_, _, _, _, _) returned options {
+    if options.command is :approve(request) {
+      last storage.load returned was and approves_only(was, now, request.urls)
+    }
+  }
 }
 
 claim never uses files except [files.read, io.lock, storage.create, storage.save]
@@ -157,7 +166,18 @@ fn approve(folder: Path, request: Approve) -> Ending {
   now = Clock.now()
   approved = storage.update(folder, (edit ledger) => {
     addresses = if request.new { ledger.approvable_in_bulk() } else { request.urls }
-    for address in addresses {
+    spec was = ledger
+    for done, address in addresses {
+      invariant identical(ledger.cited, was.cited)
+      invariant every other, link in was.links {
+        ledger.links.get(other) is some(kept)
+          and if addresses[..done].has(other) {
+            has_approved(link, kept)
+          } else {
+            identical(kept, link)
+          }
+      }
+
       ledger.approve(address, request.editor, now, request.force) catch refusal {
         fail Refused { message: "can't approve {address}: {refusal.message}" }
       }
