@@ -57,6 +57,8 @@ pub fn Address.site(self) -> Str { @host.trim_prefix("www.") }
 
 // Whether the hosts are the same, or one is a subdomain of the other.
 pub fn Address.is_on_site_of(self, other: Address) -> Bool {
+  claim if @host == other.host { result }
+
   ".{@site()}".ends_with(".{other.site()}") or ".{other.site()}".ends_with(".{@site()}")
 }
 

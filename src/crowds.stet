@@ -50,4 +50,8 @@ fn Crowd.former_pages(self) -> Int { min(@former_places.size, @former_texts.size
 
 pub fn Arrival.has_moved(self) -> Bool { @page.landing.place() != @former_place() }
 
-fn Arrival.former_place(self) -> Text { (@approved?.landing else @address).place() }
+fn Arrival.former_place(self) -> Text {
+  claim if @approved is some(version) { result == version.landing.place() }
+
+  (@approved?.landing else @address).place()
+}

@@ -5,6 +5,7 @@ import ./citations { Audience }
 import ./crawl { Crawl }
 import ./link {
   Link, Refusal, State, awaits_first_approval, has_approved, has_judged, is_held_to_site,
+  is_sound_if_unchanged,
 }
 import ./survey { Survey }
 
@@ -64,8 +65,11 @@ pub fn Ledger.cite(edit self, take audiences: Map<Address, Audience>) {
 
 // A link that's missing from a crawl is left exactly as it was.
 spec fn has_taken_in(crawl: Crawl, address: Address, was: Link, now: Link) -> Bool {
+  opaque
   match crawl.fetches.get(address) {
-    some(fetch) => has_judged(was, now, fetch) and is_held_to_site(address, was, now, fetch)
+    some(fetch) => has_judged(was, now, fetch)
+      and is_held_to_site(address, was, now, fetch)
+      and is_sound_if_unchanged(was, now, fetch)
     none => identical(now, was)
   }
 }
@@ -88,10 +92,18 @@ pub fn Ledger.record(edit self, crawl: Crawl) -> Int {
         }
     }
 
+    spec before = link
     if crawl.fetches.get(address) is some(fetch) and link.is_news(fetch) {
       link.record(fetch, survey.context(address, link, fetch))
       recorded += 1
+
+      // Taken one at a time, these keep the proof quick.
+      prove is_held_to_site(address, before, link, fetch)
+      prove is_sound_if_unchanged(before, link, fetch)
     }
+
+    // So does this.
+    prove has_taken_in(crawl, address, before, link)
   }
 
   recorded

@@ -126,3 +126,26 @@ test "an approved page that's recognized on another site is sound" {
   _ = ledger.record(crawl_of(urls[..1], 2, _ => :page(page_of(flood_text, "https://new.org/"))))
   expect ledger.standings()[0] == :sound
 }
+
+test "once it's approved on another site, a link is held to that one" {
+  text = each(flood_text, "")
+  moved = page_of(text, "https://new.org/kit")
+  var ledger = cited_site()
+  _ = ledger.record(crawl_of(urls[..1], 1, _ => :page(moved)))
+  ledger.approve(address_of(urls[0]), "Ann", day(1), force: false)
+  _ = ledger.record(crawl_of(urls[..1], 2, _ => :page(moved)))
+  expect ledger.standings()[0] == :sound
+  _ = ledger.record(crawl_of(urls[..1], 3, _ => :page(page_of(casino_text, "https://new.org/kit"))))
+  expect ledger.standings()[0] == :suspect(:drifted(100))
+  _ = ledger.record(crawl_of(urls[..1], 4, url => :page(page_of(casino_text, url))))
+  expect ledger.standings()[0] == :condemned(:other_site("a.org"))
+}
+
+test "pages without words have collapsed if they leave for one address, but not the one that's there" {
+  var ledger = cited_site()
+  _ = ledger.record(crawl_of(urls, 1, url => :page(page_of("", url))))
+  for url in urls { ledger.approve(address_of(url), "Ann", day(1), force: false) }
+  _ = ledger.record(crawl_of(urls, 2, _ => :page(page_of("", urls[0]))))
+  collapsed = Standing.suspect(:collapsed(3, address_of(urls[0])))
+  expect ledger.standings() == [:sound, collapsed, collapsed]
+}

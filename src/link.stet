@@ -57,13 +57,22 @@ pub spec fn has_judged(was: Link, now: Link, fetch: Fetch) -> Bool {
     and (now.strikes.failures == 0 or has_counted_failure(was.strikes, now.strikes))
     and match fetch.outcome {
       :failed(_) => now.strikes.failures > 0
-      :page(page) =>
-        was.approval is not some(approval) or is_held_to(approval.page, page, now.strikes)
+      :page(page) => was.approval is not some(approval)
+        or (is_held_to(approval.page, page, now.strikes)
+          and is_compared_with(approval.page, page, was.strikes, now.strikes))
     }
 }
 
 spec fn has_counted_failure(was: Strikes, now: Strikes) -> Bool {
-  now.failures > 0 and now.is_condemned() == (was.is_condemned() or was.failures > 0)
+  now.failures > 0
+    and now.wrong_pages == was.wrong_pages
+    and now.is_condemned() == (was.is_condemned() or was.failures > 0)
+}
+
+spec fn has_counted_wrong_page(was: Strikes, now: Strikes) -> Bool {
+  now.failures == 0
+    and now.wrong_pages == was.wrong_pages + 1
+    and now.is_condemned() == (was.is_condemned() or was.wrong_pages > 0)
 }
 
 // Whatever the earlier crawls saw, a page is held to the approved version. After a disguised
@@ -77,6 +86,52 @@ spec fn is_held_to(approved: Page, page: Page, strikes: Strikes) -> Bool {
   }
 }
 
+// Which strike a page earns once there's an approved version. The cited address has no part in it.
+spec fn is_compared_with(approved: Page, page: Page, was: Strikes, now: Strikes) -> Bool {
+  amount = drift(approved.profile, page.profile)
+  is_blank = page.profile.is_blank()
+  if has_new_phrase(page.sale_phrases, approved.sale_phrases) {
+    return has_counted_wrong_page(was, now)
+  }
+
+  if amount > 10 and has_new_phrase(page.error_phrases, approved.error_phrases) {
+    return has_counted_failure(was, now)
+  }
+
+  if (is_blank or amount >= 50) and not page.landing.is_on_site_of(approved.landing) {
+    return has_counted_wrong_page(was, now) and now.problem() == :other_site(page.landing.host)
+  }
+
+  if is_blank and not approved.profile.is_blank() { return has_counted_failure(was, now) }
+  if amount >= 50 {
+    return has_counted_wrong_page(was, now)
+      and now.problem() is some(:drifted(_) | :collapsed(_, _))
+  }
+
+  now.standing is :sound
+    or ((is_blank or amount > 10)
+      and has_counted_wrong_page(was, now)
+      and now.problem() is some(:collapsed(_, _)))
+}
+
+spec fn has_new_phrase(phrases: [Text], approved: [Text]) -> Bool {
+  any phrase in phrases { not approved.has(phrase) }
+}
+
+// A page that's just as it was approved is sound, whatever has become of the other links.
+pub spec fn is_sound_if_unchanged(was: Link, now: Link, fetch: Fetch) -> Bool {
+  :page(page) = fetch.outcome else return true
+  some(approval) = was.approval else return true
+
+  // Page.of gives no other kind of page.
+  is_well_formed = (page.fingerprint is none) == page.profile.is_blank()
+  if is_well_formed and page == approval.page and was.is_news(fetch) {
+    now.strikes.standing is :sound
+  } else {
+    true
+  }
+}
+
 // Until it has an approved version, a link is held to the site that it's cited at.
 pub spec fn is_held_to_site(cited: Address, was: Link, now: Link, fetch: Fetch) -> Bool {
   :page(page) = fetch.outcome else return true
@@ -85,13 +140,19 @@ pub spec fn is_held_to_site(cited: Address, was: Link, now: Link, fetch: Fetch) 
   // A disguised error page is a failed fetch, wherever it is.
   if now.strikes.failures > 0 { return not page.error_phrases.is_empty() }
   if page.landing.is_on_site_of(cited) { return now.strikes.problem() is not some(:other_site(_)) }
-  now.strikes.wrong_pages == was.strikes.wrong_pages + 1
-    and now.strikes.is_condemned() == (was.strikes.is_condemned() or was.strikes.wrong_pages > 0)
+  has_counted_wrong_page(was.strikes, now.strikes)
 }
 
 pub fn Link.record(edit self, fetch: Fetch, context: Context = Context {}) {
   claim identical(@approval, old @approval)
   claim has_judged(old self, self, fetch)
+  claim every cited: Address {
+    if fetch.outcome is :page(page)
+        and context.has_left_cited_site == not page.landing.is_on_site_of(cited) {
+      is_held_to_site(cited, old self, self, fetch)
+    }
+  }
+
   claim if @strikes.failures > 0 { @collapse() == (old self).collapse() }
 
   if not @is_news(fetch) { return }

@@ -14,6 +14,9 @@ pub data Page {
 }
 
 pub fn Page.of(landing: Address, text: Str) -> Page {
+  claim result.landing == landing and identical(result.profile, Profile.of(words.split(text)))
+  claim (result.fingerprint is none) == result.profile.is_blank()
+
   page_words = words.split(text)
   prose = Prose.of(page_words)
   profile = Profile.of(page_words)

@@ -39,6 +39,13 @@ pub fn Strikes.record(edit self, finding: Problem?, at: Moment) {
     @is_condemned() == ((old self).is_condemned() or old @failures > 0)
   }
 
+  // A wrong page condemns it exactly when there has been another, whatever failed in between.
+  claim if has_failed { @wrong_pages == old @wrong_pages }
+  claim if finding is not none and not has_failed {
+    @wrong_pages == old @wrong_pages + 1
+      and @is_condemned() == ((old self).is_condemned() or old @wrong_pages > 0)
+  }
+
   // Nothing that one fetch finds condemns a sound link, and only a sound fetch lets a link off.
   claim if old @standing is :sound { not @is_condemned() }
   claim if (old self).is_condemned() and finding is not none { @is_condemned() }
@@ -68,4 +75,15 @@ fn Strikes.add_wrong_page(edit self, problem: Problem) {
   // A dead link that comes back as something else isn't let off.
   is_confirmed = @wrong_pages >= strikes_to_condemn or @standing is :condemned(_)
   @standing = if is_confirmed { :condemned(problem) } else { :suspect(problem) }
+}
+
+// A link can't stay off the repair list by going wrong in different ways.
+pub fn four_strikes_condemn(take strikes: Strikes, problems: [Problem; 4], at: Moment) -> Bool {
+  claim result
+
+  strikes.record(problems[0], at)
+  strikes.record(problems[1], at)
+  strikes.record(problems[2], at)
+  strikes.record(problems[3], at)
+  strikes.is_condemned()
 }

@@ -2,7 +2,7 @@
 import ./address { Address }
 import ./crawl { Crawl, Fetch }
 import ./crowds { Arrival, Crowds }
-import ./diagnosis { Context }
+import ./diagnosis { Context, diagnose }
 import ./link { Link }
 
 const fetches_in_an_outage = 3
@@ -26,6 +26,18 @@ pub fn Survey.of(links: Map<Address, Link>, crawl: Crawl) -> Survey {
 }
 
 pub fn Survey.context(self, address: Address, link: Link, fetch: Fetch) -> Context {
+  claim if fetch.outcome is :page(page) {
+    result.has_left_cited_site == not page.landing.is_on_site_of(address)
+  }
+
+  // A page without words is only in a collapse if it has left the place where it was approved.
+  claim if fetch.outcome is :page(page)
+      and link.approval is some(approval)
+      and page.fingerprint is none
+      and page.landing == approval.page.landing {
+    result.collapsed_pages is none
+  }
+
   arrival = arrival_of(address, link, fetch)
     else return Context { is_host_down: @hosts_down.has(address.host) }
   Context {
@@ -61,4 +73,18 @@ fn hosts_down(crawl: Crawl) -> Set<Text> {
 fn arrival_of(address: Address, link: Link, fetch: Fetch) -> Arrival? {
   :page(page) = fetch.outcome else return none
   Arrival { address, approved: link.approved_page(), page }
+}
+
+// Once a link has an approved version, the address that it's cited at has no bearing on a page.
+pub proof fn cited_address_is_ignored(
+  survey: Survey,
+  link: Link,
+  fetch: Fetch,
+  one: Address,
+  other: Address,
+) {
+  require link.approval is not none and fetch.outcome is :page(_)
+
+  claim diagnose(fetch.outcome, link.approved_page(), survey.context(one, link, fetch))
+    == diagnose(fetch.outcome, link.approved_page(), survey.context(other, link, fetch))
 }
