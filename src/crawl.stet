@@ -28,6 +28,9 @@ data Line is Json {
 const clock_allowance = 24h
 
 pub fn Crawl.add_line(edit self, source: [u8], now: Moment) {
+  // A line that's skipped counts against no link.
+  claim if fails { identical(self, old self) }
+
   if source.trim().is_empty() { return }
   line = json.decode<Line>(source) catch e { fail BadLine { reason: "{e}" } }
 

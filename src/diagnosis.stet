@@ -49,6 +49,14 @@ pub fn diagnose(outcome: Outcome, approved: read Page?, context: Context = Conte
     result is not none
   }
 
+  // The page that was approved is sound. One without words could only be taken for a collapse.
+  claim if outcome is :page(now)
+      and approved is some(was)
+      and now == was
+      and (context.collapsed_pages is none or not now.profile.is_blank()) {
+    result is none
+  }
+
   match outcome {
     :failed(failure) => if context.is_host_down { :host_down(failure) } else { :dead(failure) }
     :page(page) => if approved is some(version) {

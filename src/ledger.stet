@@ -50,12 +50,41 @@ pub spec fn approves_only(was: Ledger, now: Ledger, named: [Address]) -> Bool {
   }
 }
 
+// No link is condemned without an earlier strike and a new fetch, and none is let off unless it has
+// brought a new page or is one of those that the editor named.
+pub spec fn is_fair(was: Ledger, now: Ledger, named: [Address]) -> Bool {
+  every address, link in was.links {
+    now.links.get(address) is some(kept) and has_cause(link, kept, named.has(address))
+  }
+}
+
+spec fn has_cause(was: Link, now: Link, is_named: Bool) -> Bool {
+  if was.strikes.is_condemned() == now.strikes.is_condemned() { return true }
+  is_fetched = now.latest is some(fetch) and was.is_news(fetch)
+  if now.strikes.is_condemned() { return is_fetched and was.strikes.standing is :suspect(_) }
+  now.strikes.standing is :sound
+    and (is_named or (is_fetched and now.latest?.outcome is some(:page(_))))
+}
+
 pub Ledger is Json { is_saved = true }
 
 pub fn Ledger.new() -> Ledger { Ledger {} }
 
+// No link has changed, and any that's new has no version, fetch or strike.
+pub spec fn keeps_links(was: Ledger, now: Ledger) -> Bool {
+  (every address, _ in was.links { now.links.has(address) }) and every address, link in now.links {
+    match was.links.get(address) {
+      some(earlier) => identical(link, earlier)
+      none => link.approval is none and link.state() is :unfetched
+    }
+  }
+}
+
 // Replaces the list of citations.
 pub fn Ledger.cite(edit self, take audiences: Map<Address, Audience>) {
+  claim identical(@cited, old audiences)
+  claim keeps_links(old self, self)
+
   for address, _ in audiences {
     if not @links.has(address) { @links[address] = Link() }
   }
@@ -74,11 +103,16 @@ spec fn has_taken_in(crawl: Crawl, address: Address, was: Link, now: Link) -> Bo
   }
 }
 
+pub spec fn has_recorded(was: Ledger, now: Ledger, crawl: Crawl) -> Bool {
+  identical(now.cited, was.cited) and every address, link in was.links {
+    now.links.get(address) is some(kept) and has_taken_in(crawl, address, link, kept)
+  }
+}
+
 // Records each fetch of a link that the ledger has, and returns how many were new.
 pub fn Ledger.record(edit self, crawl: Crawl) -> Int {
-  claim every address, was in old @links {
-    @links.get(address) is some(now) and has_taken_in(crawl, address, was, now)
-  }
+  claim has_recorded(old self, self, crawl)
+  claim is_fair(old self, self, [])
 
   survey = Survey.of(@links, crawl)
   var recorded = 0

@@ -36,6 +36,8 @@ pub fn Link.approved_page(self) -> read Page? { (try @approval).page }
 
 // False for a fetch that has been recorded already, or is older than one that has.
 pub fn Link.is_news(self, fetch: Fetch) -> Bool {
+  claim result == not (@latest is some(seen) and fetch.at <= seen.at)
+
   if @latest is some(latest) { fetch.at > latest.at } else { true }
 }
 
@@ -54,6 +56,7 @@ pub spec fn has_judged(was: Link, now: Link, fetch: Fetch) -> Bool {
 
   identical(now.latest, some(fetch))
     and not (was.strikes.standing is :sound and now.strikes.is_condemned())
+    and not (was.strikes.is_condemned() and now.strikes.standing is :suspect(_))
     and (now.strikes.failures == 0 or has_counted_failure(was.strikes, now.strikes))
     and match fetch.outcome {
       :failed(_) => now.strikes.failures > 0
@@ -153,6 +156,11 @@ pub fn Link.record(edit self, fetch: Fetch, context: Context = Context {}) {
     }
   }
 
+  claim if fetch.outcome is :page(page)
+      and (page.fingerprint is not none or context.collapsed_pages is none) {
+    is_sound_if_unchanged(old self, self, fetch)
+  }
+
   claim if @strikes.failures > 0 { @collapse() == (old self).collapse() }
 
   if not @is_news(fetch) { return }
@@ -211,6 +219,10 @@ pub fn Link.approve(edit self, editor: Str, now: Moment, force: Bool = false) {
 pub type State = condemned | suspect | unfetched | unapproved | sound
 
 pub fn Link.state(self) -> State {
+  claim (result is :condemned) == @strikes.is_condemned()
+  claim (result is :condemned | :suspect) == (@strikes.standing is not :sound)
+  claim if result is :sound { @approval is not none }
+
   match @strikes.standing {
     :condemned(_) => :condemned
     :suspect(_) => :suspect

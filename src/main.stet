@@ -6,7 +6,9 @@ import ./address { Address }
 import ./citations
 import ./crawl { Crawl }
 import ./details
-import ./ledger { approves_no_move, approves_only, keeps_approvals }
+import ./ledger {
+  approves_no_move, approves_only, has_recorded, is_fair, keeps_approvals, keeps_links,
+}
 import ./link { State, has_approved }
 import ./report
 import ./storage
@@ -34,6 +36,32 @@ claim before storage.save(_, now) {
     }
   }
 }
+
+// `cite` changes no link, `check` saves just what one crawl does, and no other command saves.
+claim before storage.save(_, now) {
+  last storage.load returned was and any cli.read<Options>(_, _, _, _, _) returned options {
+    match options.command {
+      :cite(_) => keeps_links(was, now)
+      :check(_, _) => last read_crawl returned input and has_recorded(was, now, input.0)
+      :approve(_) => identical(now.cited, was.cited)
+      :report(_) | :list(_) | :show(_) => false
+    }
+  }
+}
+
+// No run puts a link on the repair list, or takes one off, without cause.
+claim before storage.save(_, now) {
+  last storage.load returned was and any cli.read<Options>(_, _, _, _, _) returned options {
+    if options.command is :approve(request) {
+      is_fair(was, now, request.urls)
+    } else {
+      is_fair(was, now, [])
+    }
+  }
+}
+
+// A run saves at most once, so these rules hold of the whole run.
+claim before storage.save(_, _) { not storage.save called }
 
 claim never uses files except [files.read, io.lock, storage.create, storage.save]
 
@@ -102,6 +130,8 @@ fn main() -> u8 {
 }
 
 fn run(folder: Path, command: Command) -> Ending {
+  claim if succeeds and command is :cite(_) | :check(_, _) | :approve(_) { storage.save returned _ }
+
   // `report` prints the repair list of the ledger that it loaded, and `check` of the one it saved.
   claim if succeeds and command is :report(length) {
     last storage.load returned loaded
@@ -137,6 +167,17 @@ fn cite(folder: Path, file: cli.File) -> Ending {
 }
 
 fn check_crawl(folder: Path, file: cli.FileOrDash, top: Size) -> Ending {
+  (crawl, ending) = read_crawl(file)
+  (summary, repair_list) = storage.update(folder, (edit ledger) => {
+    recorded = ledger.record(crawl)
+    (report.crawl_summary(ledger, crawl, recorded), report.repair_list(ledger, top))
+  })
+
+  Console.print("{summary}\n\n{repair_list}")
+  ending
+}
+
+fn read_crawl(file: cli.FileOrDash) -> (Crawl, Ending) {
   var crawl = Crawl {}, line_number = 0, ending = Ending.done
   io.reader_or_stdin(file.path()).each_line(line => {
     line_number += 1
@@ -146,13 +187,7 @@ fn check_crawl(folder: Path, file: cli.FileOrDash, top: Size) -> Ending {
     }
   })
 
-  (summary, repair_list) = storage.update(folder, (edit ledger) => {
-    recorded = ledger.record(crawl)
-    (report.crawl_summary(ledger, crawl, recorded), report.repair_list(ledger, top))
-  })
-
-  Console.print("{summary}\n\n{repair_list}")
-  ending
+  (crawl, ending)
 }
 
 fn show(folder: Path, address: Address) -> Ending {
