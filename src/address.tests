@@ -50,4 +50,5 @@ test "aliases share a place, and other pages don't" {
   place = address_of("https://example.org/a?id=1").place()
   expect address_of("http://www.example.org/a/?utm_source=gov&id=1").place() == place
   expect address_of("https://example.org/a?id=2").place() != place
+  expect address_of("https://example.org:8443/a?id=1").place() != place
 }

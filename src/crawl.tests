@@ -22,6 +22,18 @@ expect outcome_of(`"status":200,"error":"","ms":31`) is :page(page) and page.pro
 expect outcome_of(`"status":200,"redirects":["https://b.org/y/","z"],"text":"Flood"`)
   == :page(Page.of(address_of("https://b.org/y/z"), "Flood"))
 
+test "exactly the 2xx statuses bring a page" {
+  for status in 100..=999 {
+    if status == 304 { continue }
+    outcome = outcome_of(`"status":` + "{status}")
+    expect if status / 100 == 2 {
+      outcome is :page(_)
+    } else {
+      outcome == :failed(:bad_status(status))
+    }
+  }
+}
+
 test "a line that doesn't say what happened is refused" {
   fields = each(`"text":"Flood"`, `"status":304`, `"status":7`, `"status":"200"`, `"status":`)
   expect outcome_of(fields) fails BadLine { .. }

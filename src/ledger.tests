@@ -1,5 +1,5 @@
-import ./crawl { Fetch, Outcome }
-import ./samples { address_of, casino_text, day, flood_text, page_of }
+import ./crawl { Failure, Fetch, Outcome }
+import ./samples { address_of, casino_text, day, edited_flood_text, flood_text, page_of }
 import ./strikes { Standing }
 
 const urls: List<Text> = ["https://a.org/kit", "https://a.org/maps", "https://a.org/claims"]
@@ -148,4 +148,47 @@ test "pages without words have collapsed if they leave for one address, but not 
   _ = ledger.record(crawl_of(urls, 2, _ => :page(page_of("", urls[0]))))
   collapsed = Standing.suspect(:collapsed(3, address_of(urls[0])))
   expect ledger.standings() == [:sound, collapsed, collapsed]
+}
+
+test "a host is down if each address gave no answer or a 5xx" {
+  failures: List<(Failure, Bool)> = [
+    (:no_answer("timeout"), true),
+    (:bad_status(499), false),
+    (:bad_status(500), true),
+    (:bad_status(599), true),
+    (:bad_status(600), false),
+    (:bad_redirect, false),
+  ]
+  for (failure, is_down) in failures {
+    var ledger = cited_site()
+    _ = ledger.record(crawl_of(urls, 1, _ => :failed(failure)))
+    standing = Standing.suspect(if is_down { :host_down(failure) } else { :dead(failure) })
+    expect ledger.standings() == [standing, standing, standing]
+  }
+}
+
+test "fetches that are out of date don't make a collapse" {
+  home = page_of(edited_flood_text, "https://a.org/")
+  var ledger = approved_site(), crawl = crawl_of(urls, 1, _ => :page(home))
+  crawl.fetches[address_of(urls[0])].at = day(2)
+  expect ledger.record(crawl) == 1
+  expect ledger.standings() == [:sound, :sound, :sound]
+}
+
+test "a link that collapsed at its own address is let off when it has its own text again" {
+  var ledger = approved_site()
+  _ = ledger.record(
+    crawl_of(urls, 2, url => :page(page_of("{flood_text} Welcome home, visitor", url)))
+  )
+  expect ledger.standings()[0] is :suspect(:collapsed(3, _))
+  _ = ledger.record(crawl_of(urls[..1], 3, url => :page(page_of(edited_flood_text, url))))
+  expect ledger.standings()[0] == :sound
+}
+
+test "links that were approved as one page don't collapse when it's edited" {
+  var ledger = cited_site()
+  _ = ledger.record(crawl_of(urls, 1, _ => :page(page_of(flood_text, "https://new.org/"))))
+  for url in urls { ledger.approve(address_of(url), "Ann", day(1), force: false) }
+  _ = ledger.record(crawl_of(urls, 2, _ => :page(page_of(edited_flood_text, "https://new.org/"))))
+  expect ledger.standings() == [:sound, :sound, :sound]
 }

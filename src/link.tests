@@ -58,3 +58,10 @@ test "a collapse is forgotten once the link is sound or approved" {
 
   expect link.collapse() is none
 }
+
+test "a page that has lost its words is only approved by force" {
+  var link = approved_link(flood_text)
+  link.record(serving("", on: 2))
+  expect link.approve("Bo", day(2)) fails :placeholder
+  expect link.approve("Bo", day(2), force: true) succeeds
+}

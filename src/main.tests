@@ -1,5 +1,6 @@
 // These tests run the real main on a simulated machine.
 import json
+import time
 import server/scenarios { CommandResult, read_file, run_command, write_file }
 import ./samples { casino_text, day, edited_flood_text, flood_text }
 
@@ -87,8 +88,36 @@ test "check says what it made of each line" with scenarios {
   })
 }
 
+// Rule 1 needs the time of a fetch to be saved just as it was read.
+test "a crawl that's read twice is one strike, and one that's a moment later is another"
+    with scenarios {
+  (first, later) = each(
+    ("2026-01-01T00:00:00.1234567Z", "2026-01-01T00:00:00.125Z"),
+    ("2026-01-01T01:00:00+01:00", "2026-01-01T00:00:01Z"),
+    ("1969-12-31T23:59:59.9985Z", "1970-01-01T00:00:00Z"),
+  )
+  with_tool(() => {
+    for (fetched, state) in [(first, "suspect"), (first, "suspect"), (later, "condemned")] {
+      line =
+        json.object().put("url", "https://b.org/wind").put("fetched", fetched).put("status", 404)
+      expect output_of("check -", line.finish()).ends_with("2 links: 1 {state}, 1 unfetched.\n")
+    }
+  })
+}
+
+test "an empty crawl changes nothing" with scenarios {
+  with_tool(() => {
+    _ = output_of("check -", first_crawl())
+    before = read_file(ledger_file)
+    expect output_of("check -", "\n").lines()[0] == "The crawl has no fetches."
+    expect read_file(ledger_file) == before
+  })
+}
+
 test "only cite starts a ledger" with scenarios {
   with_tool(() => {
+    expect run_command("--data typo report")
+      == refusal("there's no ledger: start with `linkrot cite`, or check --data")
     expect run_command("--data typo check -")
       == refusal("there's no ledger: start with `linkrot cite`, or check --data")
   })
@@ -296,6 +325,51 @@ test "list prints the links in one state" with scenarios {
     _ = output_of("check -", first_crawl())
     expect output_of("list suspect") == "500  https://b.org/wind  Dead: status 404\n"
     expect output_of("list condemned") == "No link is condemned.\n"
+  })
+}
+
+test "the most read come first in a list, and a report has 20 of them" with scenarios {
+  with_tool(() => {
+    rows = List.filled_by(21, n => "/p{n},https://h{n}.org/,{n}\n/p{n},https://b.org/wind,{n}\n")
+    write_file("many.csv", "page,url,readers\n{rows.join("")}")
+    _ = output_of("cite many.csv")
+    for today in [1, 2] {
+      crawl = List.filled_by(21, n => crawl_line("https://h{n}.org/", today, 404)).join("")
+      _ = output_of("check -", crawl + crawl_line("https://b.org/wind", today, 404))
+    }
+
+    listed = output_of("list condemned").lines().map(line => line.words().first()?.to_int())
+    expect listed.first() == 210 and listed[1..] == List.filled_by(21, n => some(20 - n))
+
+    report = output_of("report")
+    expect report.lines()[2] == "   Cited on /p20, /p19, /p18 and 18 more"
+    expect report.lines()[57] == "20. https://h2.org/ (2 readers)"
+    expect report.lines()[60] == "...and 2 more, which --top 22 would show."
+  })
+}
+
+test "show says who approved a link and when, and since when it has been failing" with scenarios {
+  with_tool(() => {
+    expect output_of("show https://b.org/wind")
+      == "Link      https://b.org/wind\nState     unfetched\nCited on  /storms\n"
+    _ = output_of("check -", first_crawl())
+    _ = output_of("approve --new --by Ann")
+    for today in [2, 3] {
+      _ = output_of("check -", crawl_line("https://a.org/flood", today, 410))
+    }
+
+    write_file("none.csv", "page,url,readers\n")
+    _ = output_of("cite none.csv")
+    expect output_of("show https://a.org/flood") == """
+      Link          https://a.org/flood
+      State         condemned
+      Problem       Dead: status 410
+      First strike  1970-01-02 00:00 UTC
+      Approved      {time.date(Clock.now())} by Ann, at https://a.org/flood
+      Last fetched  1970-01-03 00:00 UTC, status 410
+      Cited on      no page any more
+
+      """
   })
 }
 
