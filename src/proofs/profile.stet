@@ -18,10 +18,6 @@ spec fn pairs_of(a: MapEntry<Text, Count>, b: MapEntry<Text, Count>) -> Int {
 proof fn pairs_in(entry: MapEntry<Text, Count>, other: Profile) {
   claim other.counts.entry_list().sum(each => pairs_of(entry, each))
     == min(entry.value, other.counts.get(entry.key) else 0)
-
-  if other.counts.entry_list().find_where(each => each.key == entry.key) is some(at) {
-    sum_differs_at(other.counts.entry_list(), at, each => pairs_of(entry, each), _ => 0)
-  }
 }
 
 proof fn pairs_either_way(a: Profile, b: Profile) {
@@ -32,13 +28,6 @@ proof fn pairs_either_way(a: Profile, b: Profile) {
       == b.counts.entry_list().sum(column => pairs_of(row, column))
   } by {
     pairs_in(row, b)
-  }
-
-  prove every column in b.counts.entry_list() {
-    min(column.value, a.counts.get(column.key) else 0)
-      == a.counts.entry_list().sum(row => pairs_of(row, column))
-  } by {
-    pairs_in(column, a)
   }
 
   sum_by_rows_or_columns(
