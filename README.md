@@ -62,14 +62,32 @@ A page's profile is its 64 most frequent words, apart from numbers and common En
 A strike makes a link suspect. Two failures in a row condemn it, and so do two wrong pages. A sound fetch or an approval clears it. A host is down if a crawl tried three or more of its addresses, and each got no answer or a 5xx. Its condemned links make one repair.
 
 ## What's proved
-- A failed fetch condemns a link exactly when the fetch before it failed too. No one crawl condemns a sound link, and a fetch that's no newer than the last one recorded changes nothing. Telling a disguised failure from a real page is only tested.
-- A link that's missing from a crawl is left exactly as it was.
-- The drift that's recorded is measured from the approved version, and a page that has drifted by 50% or more is never judged sound. The measure itself is only tested.
-- No command but `approve` saves a change to any link's approved version. Approving one link leaves the others alone.
-- If a link with no approved version brings a page on another site, that counts as a wrong page, or as a failed fetch if it reads like an error page. Such a page only becomes the link's first version if the editor names its address, so never by `approve --new`, whatever the ledger holds. Following redirects and telling one site from another are only tested.
-- The short list is in order of readership, and no repair is left off it for a less read one. Gathering the repairs and adding up their readers are only tested.
+The proofs start from the citations and the crawl as they were read, and hold for any ledger that loads. Reading those files, and writing the ledger and reading it back, are only tested.
 
-The rest is tested: reading files and addresses, recognizing error pages, sold domains, collapses and outages, what's printed, and that the ledger survives crashes and runs at the same time.
+**Strikes**
+- A failed fetch condemns a link exactly when the fetch before it failed too. A wrong page does so exactly when there has been another since the link was last sound or approved, so four strikes of any kinds always do.
+- No run condemns a link that had no strike, and a fetch that's no newer than the last one recorded changes nothing.
+- A link that's missing from a crawl is left exactly as it was. `cite` changes no link, and `report`, `list` and `show` save nothing.
+- A condemned link stays so until it brings a page that's judged sound, or an editor approves it by its address.
+
+**Judging a page**
+- Drift is the share of two profiles' words that they don't have in common, and the drift that's recorded is measured from the approved version. A profile has the page's 64 most frequent telling words, or all of them if there are fewer. Splitting text into words, and which words are telling, are only tested.
+- A page that's just as it was approved is sound. One that has drifted by 50% or more, or newly says that it's for sale, never is.
+- Once a link has an approved version, a page counts as a failed fetch, a wrong page or sound by the rules above, and a move is judged from that version and not from the cited address.
+- If a link with no approved version brings a page on another site, that counts as a wrong page, or as a failed fetch if it reads like an error page.
+- Finding the phrases, following redirects, telling one site from another, and finding collapses and outages are only tested.
+
+**Approvals**
+- No command but `approve` saves a change to any link's approved version. It approves each link that's named, as it was last fetched, and leaves the others alone.
+- `approve --new` never replaces a version. It only takes cited links that have no version, no strike and a page on their own site. That it takes all of them, and what needs `--force`, are only tested.
+
+**The repair list**
+- Every condemned link that's cited has one repair, by its address or by its host if that's down. Nothing else has one.
+- A repair's readers are the sum over the pages that cite its links, and each page counts once.
+- The short list is in order of readership, and as long as `--top` allows. No repair is repeated, or left off for a less read one.
+- `report` prints that list, and `check` prints it for the ledger that it saved. Each entry begins with its rank, its subject and its readers. The rest of the wording, the order of ties, and what `list` and `show` print are only tested.
+
+A ledger is checked as it's loaded: every cited link has to have a record, and a sound one no strikes. Tests also cover crashes and runs at the same time, and compare a link's history and the whole repair list with simple models.
 
 ## Limits
 The phrases are English, so in other languages an error page shows up as drift or a collapse. A profile can't see a small change that matters, such as a new phone number. `--by` is recorded and not verified: anyone who can write to the data folder is an editor.
