@@ -62,7 +62,11 @@ pub fn Profile.of(page_words: [Text]) -> Profile {
 }
 
 // Whether there are no words to go by, as for a picture or a PDF that the crawler didn't read.
-pub fn Profile.is_blank(self) -> Bool { @counts.is_empty() }
+pub fn Profile.is_blank(self) -> Bool {
+  claim result == (word_total(self) == 0)
+
+  @counts.is_empty()
+}
 
 spec fn word_total(profile: Profile) -> Int {
   profile.counts.entry_list().sum(entry => entry.value)
