@@ -194,6 +194,17 @@ test "a parked domain isn't approved by accident" with scenarios {
   })
 }
 
+test "a parked domain is known by its name, wherever the link ends up" with scenarios {
+  landing = each("http://ww1.a.org/", "https://broker.example/lot")
+  with_tool(() => {
+    parked = crawl_line("https://a.org/flood", 1, 200, "A.org is for sale!", [landing])
+    _ = output_of("check -", parked)
+    expect output_of("approve --by Ann --new") == "Nothing new to approve.\n"
+    expect run_command("approve --by Ann https://a.org/flood").exit_code == 2
+    expect output_of("list suspect").ends_with("Domain for sale: it says \"a.org is for sale\"\n")
+  })
+}
+
 // Links that lead to a subdomain, a casino, a parked domain and a PDF behind a link shortener.
 const redirected_citations = """
   page,url,readers
