@@ -63,3 +63,32 @@ test "a damaged line is read or refused whole" (position: u8, byte: u8) {
 
   expect crawl.fetches.size == 1
 }
+
+table Host | host: Str           | domain: Str {
+  bare     | "floods.org"        | "floods.org"
+  www      | "www.floods.org"    | "floods.org"
+  parking  | "ww1.floods.org"    | "floods.org"
+  deep     | "a.help.floods.org" | "floods.org"
+  british  | "help.rain.co.uk"   | "rain.co.uk"
+  neighbor | "www.cars.co.uk"    | "cars.co.uk"
+  german   | "ww1.hochwasser.de" | "hochwasser.de"
+  broker   | "broker.example"    | "broker.example"
+}
+
+test "a page is for sale exactly if it says so of a domain that the link passed through" (
+  cited: Host,
+  redirects: List<Host>,
+  named: Host,
+  is_sure: Bool,
+) {
+  text = "{named.domain} {if is_sure { "is" } else { "may be" }} for sale!"
+  line = json.object()
+    .put("url", "https://{cited.host}/x")
+    .put("fetched", "{day(1)}")
+    .put("status", 200)
+    .put("redirects", redirects.map(to => "//{to.host}/"))
+    .put("text", text)
+  is_own = cited.domain == named.domain or redirects.any(to => to.domain == named.domain)
+  expect crawl_of([line.finish()]).fetches.value_at(0).outcome is :page(page)
+    and page.sale_phrases.is_empty() == not is_own
+}
