@@ -26,6 +26,7 @@
 - A crawl's line is skipped, with a warning, if it can't be read, has status 304 or is dated more than a day ahead.
 - A citation that isn't an http or https address is skipped with a warning. Any other fault refuses the whole list, including a page that's given two numbers of readers.
 - A link that's no longer cited keeps its approved version and its strikes, and its fetches are still recorded. It's in no list.
+- A page that says "NAME is for sale" is a parked domain if NAME is the domain of the cited address or of any redirect. A label of up to three letters under a country's code, as in co.uk, is taken for a registry and not a domain.
 - A failed fetch between two wrong pages doesn't excuse them, and a condemned link that comes back as the wrong page stays condemned.
 - A page within 10% drift of its approved version isn't taken for an error page or a collapse, unless it has no words to go by.
 - An approved page may move to another site if it has drifted by less than 50%. One with no words, such as a PDF, needs approving again.

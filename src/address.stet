@@ -55,6 +55,14 @@ pub fn Address.follow(self, location: Str) -> Address? {
 // The host, as people think of it.
 pub fn Address.site(self) -> Str { @host.trim_prefix("www.") }
 
+// The name that the site's owner registered, without subdomains. There's no list of registries to
+// go by, so a short label under a country's code is taken for one, as in co.uk or gov.au.
+pub fn Address.domain(self) -> Text {
+  labels = @site().split('.').list()
+  has_registry = labels is [.., second, top] and second.size <= 3 and top.size == 2
+  labels.last_items(if has_registry { 3 } else { 2 }).join(".")
+}
+
 // Whether the hosts are the same, or one is a subdomain of the other.
 pub fn Address.is_on_site_of(self, other: Address) -> Bool {
   claim if @host == other.host { result }

@@ -46,6 +46,10 @@ test "a subdomain is on its parent's site" {
   expect not address_of("https://example.org.evil.net/").is_on_site_of(parent)
 }
 
+expect address_of("https://www.dw.de/").domain() == "dw.de"
+expect address_of("https://a.b.charity.org.uk/").domain() == "charity.org.uk"
+expect address_of("https://intranet/").domain() == "intranet"
+
 test "aliases share a place, and other pages don't" {
   place = address_of("https://example.org/a?id=1").place()
   expect address_of("http://www.example.org/a/?utm_source=gov&id=1").place() == place

@@ -56,10 +56,11 @@ fn Line.outcome(self) -> Outcome {
 
   if status is not 200..=299 { return :failed(:bad_status(status)) }
 
-  var landing = copy @url
+  var landing = copy @url, via = List<Address>()
   for location in @redirects {
+    via.push(landing)
     landing = landing.follow(location) else return :failed(:bad_redirect)
   }
 
-  :page(Page.of(landing, @text else ""))
+  :page(Page.of(landing, @text else "", via))
 }

@@ -13,7 +13,8 @@ pub data Page {
   sale_phrases: List<Text>,
 }
 
-pub fn Page.of(landing: Address, text: Str) -> Page {
+// `via` has the addresses that redirected to it.
+pub fn Page.of(landing: Address, text: Str, via: [Address] = []) -> Page {
   claim result.landing == landing and identical(result.profile, Profile.of(words.split(text)))
   claim (result.fingerprint is none) == result.profile.is_blank()
 
@@ -25,6 +26,15 @@ pub fn Page.of(landing: Address, text: Str) -> Page {
     profile,
     fingerprint: if profile.is_blank() { none } else { fnv.hash_64(prose.spaced).hex(16) },
     error_phrases: prose.error_phrases(),
-    sale_phrases: prose.sale_phrases(landing.site()),
+    sale_phrases: prose.sale_phrases(site_names(landing, via)),
   }
+}
+
+// A parked domain often redirects, to a subdomain or a broker, before it says that it's for sale.
+fn site_names(landing: Address, via: [Address]) -> List<Text> {
+  var names = Set<Text>()
+  names.add(landing.site())
+  names.add(landing.domain())
+  for address in via { names.add(address.domain()) }
+  names.keys()
 }

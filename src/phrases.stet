@@ -8,9 +8,14 @@ pub fn Prose.of(page_words: [Text]) -> Prose { Prose { spaced: " {page_words.joi
 
 pub fn Prose.error_phrases(self) -> List<Text> { error_phrases.filter(phrase => @says(phrase)) }
 
-pub fn Prose.sale_phrases(self, site: Str) -> List<Text> {
-  naming_site: List<Text> = ["{site} is for sale", "{site} may be for sale"]
-  (sale_phrases + naming_site).filter(phrase => @says(phrase))
+// `names` are those that the page's own site goes by.
+pub fn Prose.sale_phrases(self, names: [Text]) -> List<Text> {
+  var phrases = copy sale_phrases
+  for name in names {
+    phrases.append(["{name} is for sale", "{name} may be for sale"])
+  }
+
+  phrases.filter(phrase => @says(phrase))
 }
 
 fn Prose.says(self, phrase: Str) -> Bool { @spaced.contains(Prose.of(words.split(phrase)).spaced) }

@@ -75,7 +75,7 @@ fn arrival_of(address: Address, link: Link, fetch: Fetch) -> Arrival? {
   Arrival { address, approved: link.approved_page(), page }
 }
 
-// Once a link has an approved version, the address that it's cited at has no bearing on a page.
+// Once a link has an approved version, the address that it's cited at has no bearing on a move.
 pub proof fn cited_address_is_ignored(
   survey: Survey,
   link: Link,
