@@ -275,6 +275,15 @@ test "a link that left its site before its first approval needs an editor" with 
   })
 }
 
+test "a redirect can't hide another site behind a backslash" with scenarios {
+  location = each(`https://win.bet\@a.org/`, `https://win.bet\.a.org/`, `/\win.bet`)
+  with_tool(() => {
+    _ = output_of("check -", crawl_line("https://a.org/flood", 1, 200, casino_text, [location]))
+    expect output_of("approve --by Ann --new") == "Nothing new to approve.\n"
+    expect output_of("list suspect").ends_with("an unfamiliar page on win.bet\n")
+  })
+}
+
 // As an earlier release saved it. The flood link leads to a casino, and has no strike for that. The
 // wind link was approved on another site.
 const older_ledger = `{"cited":{"https://a.org/flood":{"/floods":9000},`
