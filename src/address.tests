@@ -38,6 +38,26 @@ test "a redirect may be relative" {
   expect start.follow("market://details") is none
 }
 
+// By the URL Standard, a browser takes a backslash before the query for a slash, and passes over
+// tabs and line breaks.
+test "a redirect leads where a browser would go, however it's spelled" (marks: [u8; 32]) {
+  (plain, landing) = each(
+    ("https://win.bet/@a.org/", "https://win.bet/@a.org/"),
+    ("http://win.bet/.a.org", "http://win.bet/.a.org"),
+    ("//win.bet/x/y", "https://win.bet/x/y"),
+    ("../x/y?z", "https://a.org/x/y?z"),
+  )
+  var spelled = ""
+  for at, c in plain.char_list() {
+    spelled.add(if c == '/' and marks[at] % 2 == 1 { `\` } else { "{c}" })
+    spelled.add(["", "\t", "\r", "\n"][Int(marks[at]) / 2 % 4])
+  }
+
+  expect address_of("https://a.org/a/b").follow(spelled)?.text() == landing
+}
+
+expect address_of("https://a.org/").follow(`x\y?q=\`)?.text() == "https://a.org/x/y?q=%5C"
+
 test "a subdomain is on its parent's site" {
   parent = address_of("https://www.example.org/")
   expect address_of("http://help.example.org/").is_on_site_of(parent)
