@@ -49,7 +49,15 @@ pub Address is FromText {
 
 // Where a redirect from this address leads. Its location may be relative.
 pub fn Address.follow(self, location: Str) -> Address? {
-  Address.read(try url.resolve_as_written(@text(), location.trim().percent_encode(unescaped)))
+  escaped = as_a_browser_reads(location).percent_encode(unescaped)
+  Address.read(try url.resolve_as_written(@text(), escaped))
+}
+
+// A browser passes over tabs and line breaks, and takes a backslash before the query for a slash.
+fn as_a_browser_reads(location: Str) -> Text {
+  joined = location.trim().split_in(ascii_set("\t\r\n")).join("")
+  query_at = joined.find_or_end('?')
+  joined[..query_at].replace(`\`, "/") + joined[query_at..]
 }
 
 // The host, as people think of it.
