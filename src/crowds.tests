@@ -36,3 +36,16 @@ test "aliases of one page may move together" {
   expect collapses(urls, url => page_of("Advice {url}", home), _ => moved) == [none, none, none]
   expect collapses(urls, url => page_of("Advice", url), _ => moved) == [none, none, none]
 }
+
+test "two pages that merge aren't a collapse, though each was cited under two names" {
+  cited: List<Text> = ["https://a.org/0", "https://a.org/1", "https://a.org/2", "https://a.org/3"]
+  approved = [
+    page_of("Flood advice at noon", "https://a.org/flood"),
+    page_of("Flood advice at night", "https://a.org/flood"),
+    page_of("Wind advice", cited[2]),
+    page_of("Wind advice", cited[3]),
+  ]
+  merged = page_of("Weather advice", "https://a.org/weather")
+  expect collapses(cited, url => approved[try cited.find(url)], _ => merged)
+    == [none, none, none, none]
+}
