@@ -49,3 +49,48 @@ test "two pages that merge aren't a collapse, though each was cited under two na
   expect collapses(cited, url => approved[try cited.find(url)], _ => merged)
     == [none, none, none, none]
 }
+
+// Where a link was approved, and with what text. One without words has no text to match.
+data Former { place: Few, text: Few? }
+type Few = Int where 0 <= it <= 4
+
+fn Former.page(self) -> Page {
+  page_of(if @text is some(text) { "Advice{text}" } else { "" }, "https://a.org/was{@place}")
+}
+
+// How many different pages there were. A link brings in all that share its place or its text.
+fn pages_among(formers: [Former]) -> Int {
+  var groups = List<List<Former>>()
+  for former in formers {
+    var joined: List<Former> = [former], apart = List<List<Former>>()
+    for group in groups {
+      is_same = group.any(other => {
+        other.place == former.place or (other.text is not none and other.text == former.text)
+      })
+
+      if is_same { joined.extend(group) } else { apart.push(group) }
+    }
+
+    groups = apart + [joined]
+  }
+
+  groups.size
+}
+
+// Link number n was approved as formers[n], and now leads to now(n).
+fn collapses_from(formers: [Former], now: fn(Int) -> Page) -> List<Int?> {
+  cited = List.filled_by(formers.size, n => "https://a.org/cited{n}")
+  collapses(
+    cited,
+    url => formers[try cited.find(url)].page(),
+    url => now(cited.find(url) else panic("not cited")),
+  )
+}
+
+test "links that redirect to one address count as the different pages that they were" (
+  formers: List<Former>,
+) {
+  pages = pages_among(formers)
+  expected = if pages >= 3 { some(pages) } else { none }
+  expect collapses_from(formers, n => page_of("Hello{n}", home)).all(found => found == expected)
+}
