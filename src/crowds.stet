@@ -1,4 +1,5 @@
 // Notices addresses that used to be different pages, and now all lead to one.
+import graph { UnionFind }
 import ./address { Address }
 import ./page { Page }
 
@@ -10,9 +11,11 @@ pub data Arrival { address: read Address, approved: read Page?, page: read Page 
 // A site may redirect its lost pages to one address, or serve the same text at each of them.
 pub type Crowds { by_landing: Map<Text, Crowd> = Map(), by_text: Map<Text, Crowd> = Map() }
 
+// Links that were approved at the same place, or with the same text, were always one page.
 type Crowd {
-  former_places: Set<Text> = Set(),
-  former_texts: Set<Text> = Set(),
+  former_names: Map<Text, Size> = Map(),  // A number for each place and each fingerprint.
+  same_page: UnionFind = UnionFind(),
+  former_pages: Int = 0,
   landings: Set<Text> = Set(),
 }
 
@@ -29,24 +32,28 @@ pub fn Crowds.collapse_of(self, arrival: Arrival) -> Int? {
 
   // The page that the others have collapsed onto is still itself.
   if arrival.has_moved() and @by_landing.get(arrival.page.landing.place()) is some(crowd) {
-    pages = crowd.former_pages()
+    pages = crowd.former_pages
   }
 
   if arrival.page.fingerprint is some(text) and @by_text.get(text) is some(crowd) {
-    pages = max(pages, min(crowd.former_pages(), crowd.landings.size))
+    pages = max(pages, min(crowd.former_pages, crowd.landings.size))
   }
 
   if pages >= pages_in_a_collapse { pages } else { none }
 }
 
 fn Crowd.add(edit self, arrival: Arrival) {
-  @former_places.add(arrival.former_place())
-  @former_texts.add(arrival.approved?.fingerprint else arrival.former_place())
   @landings.add(arrival.page.landing.place())
+  place = @number_of(arrival.former_place())
+  text = @number_of(arrival.approved?.fingerprint else return)
+  if @same_page.union(place, text) { @former_pages -= 1 }
 }
 
-// Links that were approved at the same place, or with the same text, were always one page.
-fn Crowd.former_pages(self) -> Int { min(@former_places.size, @former_texts.size) }
+// A new name counts as a page of its own until it's joined to another.
+fn Crowd.number_of(edit self, name: Str) -> Size {
+  if not @former_names.has(name) { @former_pages += 1 }
+  @former_names.get_or_insert(name, @former_names.size)
+}
 
 pub fn Arrival.has_moved(self) -> Bool { @page.landing.place() != @former_place() }
 
