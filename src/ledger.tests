@@ -40,6 +40,16 @@ test "a collapse is noticed with little drift, and across crawls that each see p
   expect ledger.standings() == [collapsed, collapsed, :condemned(:collapsed(3, home.landing))]
 }
 
+test "a collapse is noticed when some pages redirect to the home page, and one serves its text" {
+  var ledger = approved_site()
+  _ = ledger.record(crawl_of(urls, 2, url => {
+    landing = if url == urls[0] { url } else { "https://a.org/" }
+    :page(page_of("{flood_text} Welcome home, visitor", landing))
+  }))
+
+  expect ledger.standings().all(standing => standing is :suspect(:collapsed(3, _)))
+}
+
 test "a host isn't down if it answered once, or if too few of its links were tried" {
   var ledger = approved_site(), crawl = crawl_of(urls, 2, _ => :failed(:bad_status(503)))
   if each(true, false) {
