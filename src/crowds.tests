@@ -94,3 +94,25 @@ test "links that redirect to one address count as the different pages that they 
   expected = if pages >= 3 { some(pages) } else { none }
   expect collapses_from(formers, n => page_of("Hello{n}", home)).all(found => found == expected)
 }
+
+// A link stays where it was approved, or leads to where some link may have been.
+data Fate { former: Former, redirected_to: Few? }
+
+fn Fate.landing(self) -> Few { @redirected_to else @former.place }
+fn Fate.has_moved(self) -> Bool { @landing() != @former.place }
+
+test "different pages that now have one text have collapsed, however each is reached" (
+  fates: List<Fate>,
+) {
+  formers = fates.map(fate => fate.former)
+  pages = pages_among(formers)
+  found = collapses_from(formers, n => page_of("Hello", "https://a.org/was{fates[n].landing()}"))
+  landings = Set.of(fates.map(fate => fate.landing())).size
+  for n, fate in fates {
+    // A page that others redirect to is still itself, unless its text is at two more addresses.
+    is_itself = not fate.has_moved()
+      and fates.any(other => other.has_moved() and other.landing() == fate.landing())
+      and landings < 3
+    expect (found[n] is not none) == (pages >= 3 and not is_itself)
+  }
+}
