@@ -33,6 +33,7 @@
 - An approved page may move to another site if it has drifted by less than 50%. One with no words, such as a PDF, needs approving again.
 - https and www make no difference to a site. A subdomain is the same site as its parent, but not as another subdomain beside it.
 - Links that were approved at the same address or with the same text count as one page toward a collapse. So do addresses that differ only in https, www, a final slash or `utm_` parameters.
+- Pages that now have one text have collapsed, whichever of them redirect. A page that's still at its own address, and that others redirect to, hasn't, unless its text is at three or more addresses.
 - A collapsed link stays so while it leads to the same page, even if the others no longer do, and whatever failed fetches come between.
 - Drift of 90% or more is worded as "Replaced or sold".
 - A host's readership counts each citing page once. Repairs with equal readership keep the order of the citations.

@@ -9,7 +9,11 @@ const pages_in_a_collapse = 3
 pub data Arrival { address: read Address, approved: read Page?, page: read Page }
 
 // A site may redirect its lost pages to one address, or serve the same text at each of them.
-pub type Crowds { by_landing: Map<Text, Crowd> = Map(), by_text: Map<Text, Crowd> = Map() }
+pub type Crowds {
+  by_landing: Map<Text, Crowd> = Map(),
+  by_text: Map<Text, Crowd> = Map(),
+  moved_onto: Set<Text> = Set(),  // The places that some link has moved to.
+}
 
 // Links that were approved at the same place, or with the same text, were always one page.
 type Crowd {
@@ -22,21 +26,24 @@ type Crowd {
 pub fn Crowds.new() -> Crowds { Crowds {} }
 
 pub fn Crowds.add(edit self, arrival: Arrival) {
-  @by_landing.get_or_insert(arrival.page.landing.place(), Crowd {}).add(arrival)
+  place = arrival.page.landing.place()
+  if arrival.has_moved() { @moved_onto.add(place) }
+  @by_landing.get_or_insert(place, Crowd {}).add(arrival)
   if arrival.page.fingerprint is some(text) { @by_text.get_or_insert(text, Crowd {}).add(arrival) }
 }
 
 // If this link is part of a collapse, returns how many pages have become one.
 pub fn Crowds.collapse_of(self, arrival: Arrival) -> Int? {
+  place = arrival.page.landing.place()
   var pages = 0
+  if arrival.has_moved() and @by_landing.get(place) is some(crowd) { pages = crowd.former_pages }
 
-  // The page that the others have collapsed onto is still itself.
-  if arrival.has_moved() and @by_landing.get(arrival.page.landing.place()) is some(crowd) {
-    pages = crowd.former_pages
-  }
-
-  if arrival.page.fingerprint is some(text) and @by_text.get(text) is some(crowd) {
-    pages = max(pages, min(crowd.former_pages, crowd.landings.size))
+  // The page that others have moved onto is still itself, unless its text is served all over.
+  is_itself = not arrival.has_moved() and @moved_onto.has(place)
+  if arrival.page.fingerprint is some(text)
+      and @by_text.get(text) is some(crowd)
+      and (not is_itself or crowd.landings.size >= pages_in_a_collapse) {
+    pages = max(pages, crowd.former_pages)
   }
 
   if pages >= pages_in_a_collapse { pages } else { none }
