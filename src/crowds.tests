@@ -116,3 +116,14 @@ test "different pages that now have one text have collapsed, however each is rea
     expect (found[n] is not none) == (pages >= 3 and not is_itself)
   }
 }
+
+test "links that were one page are still one when the link that joined them is elsewhere" {
+  formers = [
+    Former { place: 0, text: 2 },
+    Former { place: 1, text: none },
+    Former { place: 2, text: none },
+    Former { place: 1, text: 2 },
+  ]
+  expect collapses_from(formers, n => if n == 3 { formers[3].page() } else { page_of("Hi", home) })
+    == [none, none, none, none]
+}
