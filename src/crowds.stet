@@ -15,51 +15,59 @@ pub type Crowds {
   moved_onto: Set<Text> = Set(),  // The places that some link has moved to.
 }
 
-// Links that were approved at the same place, or with the same text, were always one page.
-type Crowd {
-  former_names: Map<Text, Size> = Map(),  // A number for each place and each fingerprint.
-  same_page: UnionFind = UnionFind(),
-  former_pages: Int = 0,
-  landings: Set<Text> = Set(),
+type Crowd { former_pages: Set<Size> = Set(), landings: Set<Text> = Set() }
+
+pub fn Crowds.of(arrivals: [Arrival]) -> Crowds {
+  var crowds = Crowds {}
+  for at, former_page in former_pages(arrivals) {
+    arrival = arrivals[at]
+    place = arrival.page.landing.place()
+    if arrival.has_moved() { crowds.moved_onto.add(place) }
+    crowds.by_landing.get_or_insert(place, Crowd {}).add(former_page, place)
+    if arrival.page.fingerprint is some(text) {
+      crowds.by_text.get_or_insert(text, Crowd {}).add(former_page, place)
+    }
+  }
+
+  crowds
 }
 
-pub fn Crowds.new() -> Crowds { Crowds {} }
+// Numbers the page that each link used to be. Links that were approved at the same place, or with
+// the same text, were always one page.
+fn former_pages(arrivals: [Arrival]) -> List<Size> {
+  var same_page = UnionFind(), first_at = Map<Text, Size>(), first_with = Map<Text, Size>()
+  for at, arrival in arrivals {
+    _ = same_page.union(at, first_at.get_or_insert(arrival.former_place(), at))
+    if arrival.approved?.fingerprint is some(text) {
+      _ = same_page.union(at, first_with.get_or_insert(text, at))
+    }
+  }
 
-pub fn Crowds.add(edit self, arrival: Arrival) {
-  place = arrival.page.landing.place()
-  if arrival.has_moved() { @moved_onto.add(place) }
-  @by_landing.get_or_insert(place, Crowd {}).add(arrival)
-  if arrival.page.fingerprint is some(text) { @by_text.get_or_insert(text, Crowd {}).add(arrival) }
+  same_page.labels(arrivals.size)
 }
 
 // If this link is part of a collapse, returns how many pages have become one.
 pub fn Crowds.collapse_of(self, arrival: Arrival) -> Int? {
   place = arrival.page.landing.place()
   var pages = 0
-  if arrival.has_moved() and @by_landing.get(place) is some(crowd) { pages = crowd.former_pages }
+  if arrival.has_moved() and @by_landing.get(place) is some(crowd) {
+    pages = crowd.former_pages.size
+  }
 
   // The page that others have moved onto is still itself, unless its text is served all over.
   is_itself = not arrival.has_moved() and @moved_onto.has(place)
   if arrival.page.fingerprint is some(text)
       and @by_text.get(text) is some(crowd)
       and (not is_itself or crowd.landings.size >= pages_in_a_collapse) {
-    pages = max(pages, crowd.former_pages)
+    pages = max(pages, crowd.former_pages.size)
   }
 
   if pages >= pages_in_a_collapse { pages } else { none }
 }
 
-fn Crowd.add(edit self, arrival: Arrival) {
-  @landings.add(arrival.page.landing.place())
-  place = @number_of(arrival.former_place())
-  text = @number_of(arrival.approved?.fingerprint else return)
-  if @same_page.union(place, text) { @former_pages -= 1 }
-}
-
-// A new name counts as a page of its own until it's joined to another.
-fn Crowd.number_of(edit self, name: Str) -> Size {
-  if not @former_names.has(name) { @former_pages += 1 }
-  @former_names.get_or_insert(name, @former_names.size)
+fn Crowd.add(edit self, former_page: Size, landing: Str) {
+  @former_pages.add(former_page)
+  @landings.add(landing)
 }
 
 pub fn Arrival.has_moved(self) -> Bool { @page.landing.place() != @former_place() }

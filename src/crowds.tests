@@ -5,12 +5,12 @@ const urls: List<Text> = ["https://a.org/flood", "https://a.org/wind", "https://
 
 fn collapses(cited: [Text], approved: fn(Str) -> Page?, now: fn(Str) -> Page) -> List<Int?> {
   links = cited.map(url => (address_of(url), approved(url), now(url)))
-  var arrivals = List<Arrival>(), crowds = Crowds()
+  var arrivals = List<Arrival>()
   for link in links {
     arrivals.push(Arrival { address: link.0, approved: link.1, page: link.2 })
   }
 
-  for arrival in arrivals { crowds.add(arrival) }
+  crowds = Crowds.of(arrivals)
   arrivals.map(arrival => crowds.collapse_of(arrival))
 }
 

@@ -10,7 +10,7 @@ const fetches_in_an_outage = 3
 pub type Survey { crowds: Crowds, hosts_down: Set<Text> }
 
 pub fn Survey.of(links: Map<Address, Link>, crawl: Crawl) -> Survey {
-  var crowds = Crowds()
+  var arrivals = List<Arrival>()
   for address, link in links {
     // A link that this crawl has no news of is taken to be where it was last seen.
     fetch = if crawl.fetches.get(address) is some(new) and link.is_news(new) {
@@ -19,10 +19,10 @@ pub fn Survey.of(links: Map<Address, Link>, crawl: Crawl) -> Survey {
       link.latest else continue
     }
 
-    if arrival_of(address, link, fetch) is some(arrival) { crowds.add(arrival) }
+    if arrival_of(address, link, fetch) is some(arrival) { arrivals.push(arrival) }
   }
 
-  Survey { crowds, hosts_down: hosts_down(crawl) }
+  Survey { crowds: Crowds.of(arrivals), hosts_down: hosts_down(crawl) }
 }
 
 pub fn Survey.context(self, address: Address, link: Link, fetch: Fetch) -> Context {
