@@ -118,6 +118,15 @@ test "before approval, another site is the wrong page, until the link is back on
   expect ledger.approvable_in_bulk() == [address_of(urls[0])]
 }
 
+test "a collapse that was seen across two crawls isn't approved in bulk" {
+  home = page_of("Welcome home, visitor", "https://a.org/")
+  var ledger = cited_site()
+  _ = ledger.record(crawl_of(urls[..2], 1, _ => :page(home)))
+  _ = ledger.record(crawl_of(urls[2..], 2, _ => :page(home)))
+  expect ledger.standings() == [:sound, :sound, :suspect(:collapsed(3, home.landing))]
+  expect ledger.approvable_in_bulk().is_empty()
+}
+
 test "a sale, an error page or a collapse on another site is reported as that" {
   findings: List<(Text, Standing)> = [
     ("Buy this domain", :suspect(:for_sale("buy this domain"))),
