@@ -211,3 +211,27 @@ test "links that were approved as one page don't collapse when it's edited" {
   _ = ledger.record(crawl_of(urls, 2, _ => :page(page_of(edited_flood_text, "https://new.org/"))))
   expect ledger.standings() == [:sound, :sound, :sound]
 }
+
+// What a new link brings, and which of a crawl's files has it.
+data Sighting { is_redirected: Bool, has_own_text: Bool, file: FileNumber }
+type FileNumber = Int where 0 <= it <= 2
+
+fn bulk_after(sightings: [Sighting], file_of: fn(Sighting) -> Int) -> List<Address> {
+  cited = List.filled_by(sightings.size, n => address_of("https://a.org/{n}"))
+  var ledger = Ledger(), files = List.filled(3, Crawl {})
+  ledger.cite(Map.of(cited, address => (copy address, Audience())))
+  for n, seen in sightings {
+    text = if seen.has_own_text { "Advice{n}" } else { "Welcome" }
+    page = page_of(text, if seen.is_redirected { "https://a.org/" } else { cited[n].text() })
+    files[file_of(seen)].fetches[cited[n]] = Fetch { at: day(1), outcome: :page(page) }
+  }
+
+  for crawl in files { _ = ledger.record(crawl) }
+  ledger.approvable_in_bulk()
+}
+
+test "splitting a crawl into files doesn't change what's approved in bulk" (
+  sightings: List<Sighting>,
+) {
+  expect bulk_after(sightings, seen => seen.file) == bulk_after(sightings, _ => 0)
+}
