@@ -21,6 +21,7 @@
 - A 401, 403 or 429 is a failed fetch, and is listed as "Blocked". As there's no page to approve, it stays until the crawler gets in or the link is no longer cited.
 - A link with no approved version that leads to another site is worded as "Sold or moved", unless the page is for sale, an error page or collapsed. Approving it needs no `--force`. If it comes back sound on its own site, it's `unapproved` again.
 - An older ledger may have such a link as `unapproved`. It stays so until its next fetch, but `approve --new` passes over it.
+- A link that was fetched before the rest of its collapse was seen gains no strike until its next fetch, but `approve --new` passes over it.
 - Addresses match whatever the case of the scheme and host, a usual port, a sign-in or a fragment. A non-ASCII host doesn't match its `xn--` form.
 - A redirect is read as a browser would read it, so a backslash before its query is a slash. In a cited address, it isn't.
 - If a crawl has an address more than once, its latest fetch counts, and a page wins a tie.

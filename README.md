@@ -36,7 +36,7 @@ For each one, either mend the citing page and `cite` the new list, or look at th
 | `list STATE` | Lists the links that are `condemned`, `suspect`, `unfetched`, `unapproved` or `sound`. |
 | `show URL` | Compares a link's latest fetch with its approved version. |
 | `approve --by NAME URL...` | Approves pages as they were last fetched, and clears their strikes. What looks like an error page or a parked domain needs `--force`. |
-| `approve --by NAME --new` | Approves the `unapproved` links: those with no approved version and nothing against them. It passes over any that leads to another site. |
+| `approve --by NAME --new` | Approves the `unapproved` links: those with no approved version and nothing against them. It passes over any that leads to another site or is part of a collapse. |
 
 What's remembered is in `linkrot-data/`, or the folder that `--data` names. The exit code is 0 when the work was done, even if there are repairs, 1 when some lines of input were skipped, and 2 when the command failed.
 

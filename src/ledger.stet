@@ -171,14 +171,21 @@ pub fn Ledger.cited_in_state(self, state: State) -> List<Address> {
   @cited.keys().filter(address => @links[address].state() == state)
 }
 
-// An older ledger may hold a page on another site with no strike against it, so a link's state
-// isn't enough to go by.
+// A link's state isn't enough to go by. The rest of its collapse may have been seen since it was
+// fetched, and an older ledger may hold a page on another site with no strike against it.
 pub fn Ledger.approvable_in_bulk(self) -> List<Address> {
   claim every address: Address {
-    result.has(address) == (@cited.has(address) and awaits_first_approval(address, @links[address]))
+    result.has(address)
+      == (@cited.has(address)
+        and awaits_first_approval(address, @links[address])
+        and not Survey.of(@links, Crawl {}).finds_collapsed(address, @links[address]))
   }
 
+  survey = Survey.of(@links, Crawl {})
   @cited_in_state(:unapproved).filter(address => {
-    @links[address].latest?.outcome is some(:page(page)) and page.landing.is_on_site_of(address)
+    link = @links[address]
+    link.latest?.outcome is some(:page(page))
+      and page.landing.is_on_site_of(address)
+      and not survey.finds_collapsed(address, link)
   })
 }

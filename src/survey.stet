@@ -46,6 +46,11 @@ pub fn Survey.context(self, address: Address, link: Link, fetch: Fetch) -> Conte
   }
 }
 
+// Whether the page that a link last brought is part of a collapse.
+pub fn Survey.finds_collapsed(self, address: Address, link: Link) -> Bool {
+  link.latest is some(fetch) and @context(address, link, fetch).collapsed_pages is not none
+}
+
 // A link that still leads to the page it collapsed onto isn't let off because its crowd has shrunk.
 fn earlier_collapse(link: Link, arrival: Arrival) -> Int? {
   collapse = try link.collapse()
