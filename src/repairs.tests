@@ -1,0 +1,40 @@
+import ./crawl { Crawl, Fetch, Outcome }
+import ./samples { address_of, day, page_of }
+
+const urls: List<Text> = List.filled_by(4, n => "https://a.org/{n}")
+
+// Which of the host's links a crawl tried, and whether the host answered.
+data Visit { tried: [Bool; 4], is_up: Bool }
+
+fn ledger_after(visits: [Visit]) -> Ledger {
+  var ledger = Ledger()
+  ledger.cite(Map.of(urls, url => (address_of(url), Audience())))
+  for at, visit in visits {
+    var crawl = Crawl {}
+    for n, url in urls {
+      outcome: Outcome = if visit.is_up {
+        :page(page_of("Advice{n}", url))
+      } else {
+        :failed(:bad_status(503))
+      }
+
+      if visit.tried[n] {
+        crawl.fetches[address_of(url)] = Fetch { at: day(at + 1), outcome }
+      }
+    }
+
+    _ = ledger.record(crawl)
+  }
+
+  ledger
+}
+
+test "a host isn't down for one crawl once it's been down for two, or has come back" {
+  first = Visit { tried: [true, true, true, false], is_up: false }
+  second = each(
+    Visit { tried: [true, true, true, true], is_up: false },
+    Visit { tried: [true, true, false, true], is_up: true },
+  )
+  expect hosts_to_watch(ledger_after([first])) == ["a.org"]
+  expect hosts_to_watch(ledger_after([first, second])).is_empty()
+}
