@@ -38,3 +38,20 @@ test "a host isn't down for one crawl once it's been down for two, or has come b
   expect hosts_to_watch(ledger_after([first])) == ["a.org"]
   expect hosts_to_watch(ledger_after([first, second])).is_empty()
 }
+
+fn Visit.is_outage(self) -> Bool { not @is_up and @tried.count(is_tried => is_tried) >= 3 }
+fn Visit.has_answer(self) -> Bool { @is_up and @tried.has(true) }
+
+test "a host is watched from an outage until it answers, unless it has a repair" (
+  visits: List<Visit>,
+) {
+  ledger = ledger_after(visits)
+  is_watched = hosts_to_watch(ledger).has("a.org")
+  has_repair = needed(ledger).any(repair => repair.subject == "a.org")
+  if is_watched {
+    expect not has_repair
+    expect visits.last_where(visit => visit.is_outage() or visit.has_answer())?.is_up == false
+  }
+
+  if visits.last() is some(visit) and visit.is_outage() { expect is_watched or has_repair }
+}
