@@ -37,6 +37,7 @@
 - Pages that now have one text have collapsed, whichever of them redirect. A page that's still at its own address, and that others redirect to, hasn't, unless its text is at three or more addresses.
 - A collapsed link stays so while it leads to the same page, even if the others no longer do, and whatever failed fetches come between.
 - Drift of 90% or more is worded as "Replaced or sold".
+- A host is named as "Down for one crawl so far" from a crawl that finds it down until it has a repair or one of its links answers.
 - A host's readership counts each citing page once. Repairs with equal readership keep the order of the citations.
 - If `approve` refuses one address, it approves none.
 - Only `cite` starts a ledger. A damaged ledger is refused, and never overwritten.

@@ -8,6 +8,11 @@ pub type Status = Int where 100 <= it <= 999
 pub type Outcome = page(Page) | failed(Failure)
 pub type Failure = no_answer(reason: Text) | bad_status(Status) | bad_redirect
 
+// A host that says "not found" is up.
+pub fn Outcome.shows_host_is_up(self) -> Bool {
+  self is not :failed(:no_answer(_) | :bad_status(500..=599))
+}
+
 pub data Fetch { at: Moment, outcome: Outcome }
 
 // One fetch for each address, so a crawler's retries can't add up to several strikes.

@@ -86,11 +86,27 @@ fn Repair.add_audience(edit self, audience: Audience) {
   }
 }
 
-// The hosts that were down at their latest crawl, but not at the one before.
-pub fn hosts_to_watch(ledger: Ledger) -> List<Text> {
-  down = ledger.cited.keys()
-    .filter(address => ledger.links[address].strikes.standing is :suspect(:host_down(_)))
-  Set.of(down.map(address => copy address.host)).keys()
+// The hosts that a crawl found down, apart from those that have a repair or have answered since.
+pub fn hosts_to_watch(ledger: Ledger, repairs: [Repair]) -> List<Text> {
+  var down_at = Map<Text, Moment>()
+  for address, _ in ledger.cited {
+    link = ledger.links[address]
+    if link.strikes.standing is :suspect(:host_down(_)) and link.latest is some(fetch) {
+      down_at[address.host] = max(fetch.at, down_at.get(address.host) else fetch.at)
+    }
+  }
+
+  var settled = Set.of(repairs.map(repair => copy repair.subject))
+  for address, link in ledger.links {
+    fetch = link.latest else continue
+    if fetch.outcome.shows_host_is_up()
+        and down_at.get(address.host) is some(at)
+        and fetch.at > at {
+      settled.add(address.host)
+    }
+  }
+
+  down_at.keys().filter(host => not settled.has(host))
 }
 
 // The first `limit` repairs by readership. Ties keep their order.

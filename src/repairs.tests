@@ -29,14 +29,16 @@ fn ledger_after(visits: [Visit]) -> Ledger {
   ledger
 }
 
+fn watched(ledger: Ledger) -> List<Text> { hosts_to_watch(ledger, needed(ledger)) }
+
 test "a host isn't down for one crawl once it's been down for two, or has come back" {
   first = Visit { tried: [true, true, true, false], is_up: false }
   second = each(
     Visit { tried: [true, true, true, true], is_up: false },
     Visit { tried: [true, true, false, true], is_up: true },
   )
-  expect hosts_to_watch(ledger_after([first])) == ["a.org"]
-  expect hosts_to_watch(ledger_after([first, second])).is_empty()
+  expect watched(ledger_after([first])) == ["a.org"]
+  expect watched(ledger_after([first, second])).is_empty()
 }
 
 fn Visit.is_outage(self) -> Bool { not @is_up and @tried.count(is_tried => is_tried) >= 3 }
@@ -46,7 +48,7 @@ test "a host is watched from an outage until it answers, unless it has a repair"
   visits: List<Visit>,
 ) {
   ledger = ledger_after(visits)
-  is_watched = hosts_to_watch(ledger).has("a.org")
+  is_watched = watched(ledger).has("a.org")
   has_repair = needed(ledger).any(repair => repair.subject == "a.org")
   if is_watched {
     expect not has_repair

@@ -21,7 +21,7 @@ pub fn repair_list(ledger: Ledger, top: Size) -> Text {
   claim result.starts_with(numbered(repairs.most_read(repairs.needed(ledger), top)))
 
   needed = repairs.needed(ledger)
-  numbered(repairs.most_read(needed, top)) + footer(ledger, needed.size, top)
+  numbered(repairs.most_read(needed, top)) + footer(ledger, needed, top)
 }
 
 // An entry for each repair, in the order given.
@@ -33,15 +33,15 @@ fn numbered(ranked: [Repair]) -> Text {
   text
 }
 
-fn footer(ledger: Ledger, needed: Size, top: Size) -> Text {
+fn footer(ledger: Ledger, needed: [Repair], top: Size) -> Text {
   var lines = List<Text>()
-  if needed == 0 { lines.push("Nothing to repair.") }
-  if needed > top {
-    lines.push("...and {needed - top} more, which --top {needed} would show.")
+  if needed.is_empty() { lines.push("Nothing to repair.") }
+  if needed.size > top {
+    lines.push("...and {needed.size - top} more, which --top {needed.size} would show.")
   }
 
   lines.push("")
-  hosts = repairs.hosts_to_watch(ledger)
+  hosts = repairs.hosts_to_watch(ledger, needed)
   if not hosts.is_empty() {
     lines.push("Down for one crawl so far: {wording.first_few(hosts, 5)}.")
   }

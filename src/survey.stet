@@ -63,11 +63,10 @@ fn earlier_collapse(link: Link, arrival: Arrival) -> Int? {
 fn hosts_down(crawl: Crawl) -> Set<Text> {
   var outages = Map<Text, Int>(), answering = Set<Text>()
   for address, fetch in crawl.fetches {
-    // A host that says "not found" is up.
-    if fetch.outcome is :failed(:no_answer(_) | :bad_status(500..=599)) {
-      outages.increment(address.host)
-    } else {
+    if fetch.outcome.shows_host_is_up() {
       answering.add(address.host)
+    } else {
+      outages.increment(address.host)
     }
   }
 
