@@ -74,6 +74,7 @@ The proofs start from the citations and the crawl as they were read, and hold fo
 - Drift is the share of two profiles' words that they don't have in common, and the drift that's recorded is measured from the approved version. A profile has the page's 64 most frequent telling words, or all of them if there are fewer. Splitting text into words, and which words are telling, are only tested.
 - A page that's just as it was approved is sound. One that has drifted by 50% or more, or newly says that it's for sale, never is.
 - Once a link has an approved version, a page counts as a failed fetch, a wrong page or sound by the rules above, and a move is judged from that version and not from the cited address.
+- Before that, a page that says it's for sale is a wrong page, and otherwise one that reads like an error page is a failed fetch. Any other page on the link's own site is sound, unless it's found to have collapsed.
 - If a link with no approved version brings a page on another site, that counts as a wrong page, or as a failed fetch if it reads like an error page.
 - Finding the phrases, following redirects, telling one site from another, and finding collapses and outages are only tested.
 

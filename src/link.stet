@@ -60,9 +60,11 @@ pub spec fn has_judged(was: Link, now: Link, fetch: Fetch) -> Bool {
     and (now.strikes.failures == 0 or has_counted_failure(was.strikes, now.strikes))
     and match fetch.outcome {
       :failed(_) => now.strikes.failures > 0
-      :page(page) => was.approval is not some(approval)
-        or (is_held_to(approval.page, page, now.strikes)
-          and is_compared_with(approval.page, page, was.strikes, now.strikes))
+      :page(page) => match was.approval {
+        some(approval) => is_held_to(approval.page, page, now.strikes)
+          and is_compared_with(approval.page, page, was.strikes, now.strikes)
+        none => is_inspected(page, was.strikes, now.strikes)
+      }
     }
 }
 
@@ -115,6 +117,15 @@ spec fn is_compared_with(approved: Page, page: Page, was: Strikes, now: Strikes)
     or ((is_blank or amount > 10)
       and has_counted_wrong_page(was, now)
       and now.problem() is some(:collapsed(_, _)))
+}
+
+// Which strike a page earns before there's an approved version. `is_held_to_site` covers a move.
+spec fn is_inspected(page: Page, was: Strikes, now: Strikes) -> Bool {
+  if not page.sale_phrases.is_empty() { return has_counted_wrong_page(was, now) }
+  if not page.error_phrases.is_empty() { return has_counted_failure(was, now) }
+  now.standing is :sound
+    or (has_counted_wrong_page(was, now)
+      and now.problem() is some(:collapsed(_, _) | :other_site(_)))
 }
 
 spec fn has_new_phrase(phrases: [Text], approved: [Text]) -> Bool {
