@@ -1,7 +1,12 @@
 # Notes
 
 ## Open questions
-- **May `approve --new` take a link that was once on another site, and is now back on its own?** Taken as yes: it's `unapproved` again, and the page that's approved is the one on its own site. Rule 7 goes by the latest fetch.
+- **May `approve --new` take a link that was once on another site or for sale, and now has an ordinary page on its own site?** Taken as yes: it's `unapproved` again, and rule 7 goes by the latest fetch. So a buyer who serves a casino at the cited address takes the link off the repair list, and the casino is approved in bulk. The alternative is to remember such a link, and only ever approve it by its address.
+- **Should a link with no approved version be compared with its first sound fetch?** Taken as no, since citing isn't approving. So its page can be replaced, or lose all its words, without a strike. The alternative is to keep that fetch as a provisional version.
+- **Is a host down if it answers each time, with a redirect to another site that fails?** Taken as yes, by the final status. That makes one repair of a site that moved and then died, but it also blames a link shortener for three dead targets. The alternative is to list each such link by its address.
+- **Should an error phrase count on a page whose profile is all menus?** Taken as no, by the 10% rule below. If 64 menu words each come twice, "Page not found" in place of the article can be 0% drift, and sound. The alternative is to count any new error phrase, and so also strike a real page that gains one.
+- **Should a 304 end a run of failures, and should `"status": 0` with an `error` be a failed fetch?** Taken as no: both lines are skipped with a warning. So two failures with only 304s between them condemn a link, and a crawler that writes status 0 never gets a dead host listed.
+- **Should a non-ASCII host match its `xn--` form?** Taken as no. So a redirect from one to the other is "Sold or moved" until it's approved, and a crawl that respells the cited address misses the link. Matching them would change the ledger's keys.
 
 ## Rules that must always hold
 1. One failed fetch never condemns a link, even if its crawl is read twice.
@@ -16,7 +21,7 @@
 ## Other rules
 - A crawl has the format in README.md. The time of each fetch is how a crawl that's read twice is told from a second failure.
 - Readership comes from the list of citations, which is given apart from the crawls.
-- Citing a link doesn't approve it. Until an editor approves a version, a link is checked for everything but drift.
+- Citing a link doesn't approve it. Until an editor approves a version, a link is checked for everything but drift and the loss of its words.
 - Two strikes of a kind condemn a link. They have to come from separate crawl files, however close in time.
 - A 401, 403 or 429 is a failed fetch, and is listed as "Blocked". As there's no page to approve, it stays until the crawler gets in or the link is no longer cited.
 - A link with no approved version that leads to another site is worded as "Sold or moved", unless the page is for sale, an error page or collapsed. Approving it needs no `--force`. If it comes back sound on its own site, it's `unapproved` again.

@@ -38,7 +38,7 @@ For each one, either mend the citing page and `cite` the new list, or look at th
 | `approve --by NAME URL...` | Approves pages as they were last fetched, and clears their strikes. What looks like an error page or a parked domain needs `--force`. |
 | `approve --by NAME --new` | Approves the `unapproved` links: those with no approved version and nothing against them. It passes over any that leads to another site or is part of a collapse. |
 
-What's remembered is in `linkrot-data/`, or the folder that `--data` names. The exit code is 0 when the work was done, even if there are repairs, 1 when some lines of input were skipped, and 2 when the command failed.
+What's remembered is in `linkrot-data/`, or the folder that `--data` names. The exit code is 0 when the work was done, even if there are repairs, 1 when some lines of input were skipped, and 2 when the command failed. It's 101 if the output couldn't be written, or 141 for a closed pipe, and then any change has still been saved.
 
 ## Input
 **Citations** are CSV with the columns `page` (one of yours), `url` (an outside link on it) and `readers` (of your page, over any one period). A link's readership is the sum over the pages that cite it.
@@ -80,7 +80,7 @@ The proofs start from the citations and the crawl as they were read, and hold fo
 
 **Approvals**
 - No command but `approve` saves a change to any link's approved version. It approves each link that's named, as it was last fetched, and leaves the others alone.
-- `approve --new` never replaces a version. It only takes cited links that have no version, no strike and a page on their own site. That it takes all of them, and what needs `--force`, are only tested.
+- `approve --new` never replaces a version. It only takes cited links that have no version, no strike and a page on their own site. That it takes all of them apart from a collapse, and what needs `--force`, are only tested.
 
 **The repair list**
 - Every condemned link that's cited has one repair, by its address or by its host if that's down. Nothing else has one.
