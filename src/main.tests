@@ -265,13 +265,29 @@ test "a link that left its site before its first approval needs an editor" with 
     expect output_of("check -", redirected_crawl(15, is_debtline_sold: false)) == """
       Crawl: 4 recorded.
 
-      1. https://carers.example/grants (8,400 readers)
+      1. https://debtline.example/advice (31,000 readers)
+         Perhaps sold: it has been for sale or on another site
+         Cited on /money-worries
+      2. https://carers.example/grants (8,400 readers)
          Domain for sale: it says "buy this domain"
          Cited on /caring
 
-      4 links: 1 condemned, 1 unapproved, 2 sound.
+      4 links: 2 condemned, 2 sound.
 
       """
+  })
+}
+
+const perhaps_sold = "Perhaps sold: it has been for sale or on another site"
+
+test "a sold domain stays on the list when its buyer moves in" with scenarios {
+  with_tool(() => {
+    for at, text in ["Buy this domain", "Buy this domain", casino_text] {
+      _ = output_of("check -", crawl_line("https://a.org/flood", at + 1, 200, text))
+    }
+
+    expect output_of("approve --by Ann --new") == "Nothing new to approve.\n"
+    expect output_of("list condemned") == "9,500  https://a.org/flood  {perhaps_sold}\n"
   })
 }
 
@@ -313,6 +329,20 @@ test "an older ledger keeps its states until a fetch, but no casino is approved 
         + crawl_line("https://b.org/wind", today, 200, via: ["https://new.org/wind"])
       expect output_of("check -", crawl).ends_with("2 links: 1 {state}, 1 sound.\n")
     }
+  })
+}
+
+test "a casino that an older ledger has with no strike puts its link in doubt" with scenarios {
+  fails_first = each(false, true)
+  with_tool(() => {
+    write_file(ledger_file, older_ledger)
+    if fails_first {
+      _ = output_of("check -", crawl_line("https://a.org/flood", 2, 503))
+    }
+
+    _ = output_of("check -", crawl_line("https://a.org/flood", 3, 200, casino_text))
+    expect output_of("approve --by Ann --new") == "Nothing new to approve.\n"
+    expect output_of("list suspect") == "9,000  https://a.org/flood  {perhaps_sold}\n"
   })
 }
 
