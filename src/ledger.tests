@@ -235,3 +235,43 @@ test "splitting a crawl into files doesn't change what's approved in bulk" (
 ) {
   expect bulk_after(sightings, seen => seen.file) == bulk_after(sightings, _ => 0)
 }
+
+// What an earlier release saved of a link with no approved version, after a fetch that failed.
+table OlderLink | standing: Str                                        | collapsed_onto: Str | is_in_doubt: Bool {
+  for_sale      | `{"condemned":{"for_sale":"buy this domain"}}`       | ""                  | true
+  moved         | `{"condemned":{"other_site":"win.bet"}}`             | ""                  | true
+  merged_away   | `{"condemned":{"collapsed":[3,"https://win.bet/"]}}` | "win.bet"           | true
+  merged        | `{"condemned":{"collapsed":[3,"https://a.org/"]}}`   | "a.org"             | false
+  dead_away     | `{"condemned":{"dead":{"bad_status":404}}}`          | "win.bet"           | true
+  dead_merged   | `{"condemned":{"dead":{"bad_status":404}}}`          | "a.org"             | false
+  dead          | `{"condemned":{"dead":{"bad_status":404}}}`          | ""                  | false
+}
+
+const saved_failure = `{"failed":{"bad_status":404}}`
+
+const saved_error_page = `{"page":{"landing":"https://win.bet/","profile":{"counts":{}},`
+  + `"error_phrases":["page not found"],"sale_phrases":[]}}`
+
+fn OlderLink.ledger(self, outcome: Str) -> Ledger {
+  var saved = `{"cited":{"https://a.org/kit":{}},"links":{"https://a.org/kit":{`
+  saved.add(`"latest":{"at":"1970-01-01T00:00:00.000Z","outcome":` + outcome + "}")
+  saved.add(`,"strikes":{"failures":1,"wrong_pages":2,"standing":` + @standing + "}")
+  if not @collapsed_onto.is_empty() {
+    saved.add(`,"interrupted_collapse":{"pages":3,"landing":"https://` + @collapsed_onto + `/"}`)
+  }
+
+  json.decode_saved<Ledger>(saved + "}}}")
+}
+
+test "in an older ledger, a recorded sale or move puts a link in doubt, and nothing else does" {
+  older = each(OlderLink.all)
+  back_on = each(2, 3, 4)
+  var ledger = older.ledger(each(saved_failure, saved_error_page))
+  for today in 2..back_on {
+    _ = ledger.record(crawl_of(urls[..1], today, _ => :failed(:bad_status(404))))
+  }
+
+  _ = ledger.record(crawl_of(urls[..1], back_on, url => :page(page_of(casino_text, url))))
+  expect ledger.approvable_in_bulk().is_empty() == older.is_in_doubt
+  expect (ledger.standings()[0] is :condemned(_)) == older.is_in_doubt
+}

@@ -494,10 +494,14 @@ fn expected_state(approved: Serving, history: [Serving]) -> Str {
     history
   }
 
-  failed = bad.map(seen => seen is :error | :disguised_error)
-  failed_twice = any at in 1..failed.size { failed[at - 1] and failed[at] }
-  if failed_twice or failed.count(did_fail => not did_fail) >= 2 { return "condemned" }
+  if is_enough_to_condemn(bad.map(seen => seen is :error | :disguised_error)) { return "condemned" }
   if bad.is_empty() { "sound" } else { "suspect" }
+}
+
+// `failed` says of each strike whether it was for a failed fetch.
+fn is_enough_to_condemn(failed: [Bool]) -> Bool {
+  failed_twice = any at in 1..failed.size { failed[at - 1] and failed[at] }
+  failed_twice or failed.count(did_fail => not did_fail) >= 2
 }
 
 test "any series of runs agrees with a model of the rules" (events: List<Event>) with scenarios {
@@ -530,6 +534,104 @@ test "any series of runs agrees with a model of the rules" (events: List<Event>)
       expect output_of("list {state}").contains("a.org/flood")
       expect output_of("report").contains("a.org/flood") == (state == "condemned")
     }
+  })
+}
+
+table Content    | status: Int | body: Str {
+  ordinary       | 200         | casino_text
+  wordless       | 200         | ""
+  sale           | 200         | "Buy this domain"
+  sale_and_error | 200         | "Page not found. Buy this domain"
+  error_page     | 200         | "Page not found"
+  gone           | 404         | "Buy this domain"
+}
+
+// What a crawl finds at each of three links that have no approved version.
+data Visit { content: Content, is_elsewhere: Bool, is_collapsed: Bool }
+
+const new_paths: List<Text> = ["flood", "kit", "maps"]
+
+fn Visit.host(self) -> Str {
+  if @is_elsewhere { "win.bet" } else { "www.a.org" }
+}
+
+fn Visit.crawl(self, on: Int) -> Text {
+  lines = new_paths.map(path => {
+    name = if @is_collapsed { "home" } else { path }
+    text = if @content is :wordless { "" } else { "{@content.body} {name}" }
+    crawl_line("https://a.org/{path}", on, @content.status, text, ["https://{@host()}/{name}"])
+  })
+
+  lines.join("")
+}
+
+// The rules for such a link, over its whole history.
+data NewLink {
+  is_in_doubt: Bool = false,
+  failed: List<Bool> = [],  // For each strike since it was last sound, whether the fetch failed.
+  finding: Text = "",
+}
+
+fn NewLink.visit(edit self, visit: Visit) {
+  is_for_sale = visit.content is :sale | :sale_and_error
+  has_failed = visit.content is :error_page | :gone
+  finding = match visit.content {
+    :gone => "Dead: status 404"
+    :error_page => `Disguised error page: it says "page not found"`
+    _ if is_for_sale => `Domain for sale: it says "buy this domain"`
+    _ if visit.is_collapsed =>
+      "Collapsed: 3 pages have become the one at https://{visit.host()}/home"
+    _ if visit.is_elsewhere => "Sold or moved: it leads to an unfamiliar page on win.bet"
+    _ if @is_in_doubt => perhaps_sold
+    else => {
+      self = NewLink {}
+      return
+    }
+  }
+
+  // One failure doesn't replace the reason that a link was condemned for.
+  if @state() != "condemned" or not has_failed or @failed.last() == true { @finding = finding }
+  @failed.push(has_failed)
+  if not has_failed and (is_for_sale or visit.is_elsewhere) { @is_in_doubt = true }
+}
+
+fn NewLink.state(self) -> Str {
+  if is_enough_to_condemn(@failed) { return "condemned" }
+  if @failed.is_empty() { "unapproved" } else { "suspect" }
+}
+
+data Week { visit: Visit, is_uncited: Bool, is_read_twice: Bool }
+
+test "until a link is approved, any series of runs agrees with a model of doubt" (weeks: List<Week>)
+    with scenarios {
+  with_tool(() => {
+    rows = new_paths.map(path => "/floods,https://a.org/{path},9\n")
+    write_file("new.csv", "page,url,readers\n{rows.join("")}")
+    write_file("none.csv", "page,url,readers\n")
+    _ = output_of("cite new.csv")
+
+    var model = NewLink {}
+    for index, week in weeks {
+      if week.is_uncited { _ = output_of("cite none.csv") }
+      _ = output_of("check -", week.visit.crawl(index + 1))
+      if week.is_read_twice { _ = output_of("check -", week.visit.crawl(index + 1)) }
+      if week.is_uncited { _ = output_of("cite new.csv") }
+
+      model.visit(week.visit)
+      expect output_of("list {model.state()}").lines()[0]
+        == "9  https://a.org/flood  {model.finding}".trim_end()
+      if model.state() != "unapproved" {
+        expect output_of("approve --by Ann --new --force") == "Nothing new to approve.\n"
+      }
+    }
+
+    // Whatever came before, an editor can approve an ordinary page, and then it's sound.
+    ordinary = Visit { content: :ordinary, is_elsewhere: false, is_collapsed: false }
+    _ = output_of("check -", ordinary.crawl(weeks.size + 1))
+    expect output_of("approve --by Ann --new").contains("a.org/flood") == not model.is_in_doubt
+    _ = output_of("approve --by Ann https://a.org/flood")
+    _ = output_of("check -", ordinary.crawl(weeks.size + 2))
+    expect output_of("list sound").contains("a.org/flood")
   })
 }
 
