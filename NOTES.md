@@ -1,7 +1,6 @@
 # Notes
 
 ## Open questions
-- **May `approve --new` take a link that was once on another site or for sale, and now has an ordinary page on its own site?** Taken as yes: it's `unapproved` again, and rule 7 goes by the latest fetch. So a buyer who serves a casino at the cited address takes the link off the repair list, and the casino is approved in bulk. The alternative is to remember such a link, and only ever approve it by its address.
 - **Should a link with no approved version be compared with its first sound fetch?** Taken as no, since citing isn't approving. So its page can be replaced, or lose all its words, without a strike. The alternative is to keep that fetch as a provisional version.
 - **Is a host down if it answers each time, with a redirect to another site that fails?** Taken as yes, by the final status. That makes one repair of a site that moved and then died, but it also blames a link shortener for three dead targets. The alternative is to list each such link by its address.
 - **Should an error phrase count on a page whose profile is all menus?** Taken as no, by the 10% rule below. If 64 menu words each come twice, "Page not found" in place of the article can be 0% drift, and sound. The alternative is to count any new error phrase, and so also strike a real page that gains one.
@@ -9,7 +8,7 @@
 - **Should a non-ASCII host match its `xn--` form?** Taken as no. So a redirect from one to the other is "Sold or moved" until it's approved, and a crawl that respells the cited address misses the link. Matching them would change the ledger's keys.
 
 ## Rules that must always hold
-1. One failed fetch never condemns a link, even if its crawl is read twice.
+1. One failed fetch never condemns a link, in doubt or not, even if its crawl is read twice.
 2. A link that's missing from a crawl gains no strike, and loses none.
 3. Drift is always measured from the last approved version, so small changes add up.
 4. Only an editor's approval replaces that version, however many runs go by.
@@ -17,6 +16,7 @@
 6. The repair list puts the most read first, and never drops a repair in favor of one that's less read.
 7. A link that a crawl finds on another site before it has an approved version is never approved in bulk, only by its address.
 8. Once a link has an approved version, a move is judged from that version, and not from the cited address.
+9. A link that's in doubt never becomes sound or `unapproved`, and is never approved in bulk, however many runs go by, until an editor approves it by its address.
 
 ## Other rules
 - A crawl has the format in README.md. The time of each fetch is how a crawl that's read twice is told from a second failure.
@@ -24,8 +24,9 @@
 - Citing a link doesn't approve it. Until an editor approves a version, a link is checked for everything but drift and the loss of its words.
 - Two strikes of a kind condemn a link. They have to come from separate crawl files, however close in time.
 - A 401, 403 or 429 is a failed fetch, and is listed as "Blocked". As there's no page to approve, it stays until the crawler gets in or the link is no longer cited.
-- A link with no approved version that leads to another site is worded as "Sold or moved", unless the page is for sale, an error page or collapsed. Approving it needs no `--force`. If it comes back sound on its own site, it's `unapproved` again.
-- An older ledger may have such a link as `unapproved`. It stays so until its next fetch, but `approve --new` passes over it.
+- A link with no approved version that leads to another site is worded as "Sold or moved", unless the page is for sale, an error page or collapsed. Approving it needs no `--force`.
+- An older ledger may have such a link as `unapproved`. It stays so until its next fetch, but it's in doubt, and `approve --new` passes over it.
+- In an older ledger, a link with no approved version is in doubt if its latest fetch or its recorded problem shows a wrong page that's for sale or on another site. A collapse that's remembered through failed fetches counts as a recorded problem.
 - A link that was fetched before the rest of its collapse was seen gains no strike until its next fetch, but `approve --new` passes over it.
 - Addresses match whatever the case of the scheme and host, a usual port, a sign-in or a fragment. A non-ASCII host doesn't match its `xn--` form.
 - A redirect is read as a browser would read it, so a backslash before its query is a slash. In a cited address, it isn't.

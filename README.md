@@ -36,7 +36,7 @@ For each one, either mend the citing page and `cite` the new list, or look at th
 | `list STATE` | Lists the links that are `condemned`, `suspect`, `unfetched`, `unapproved` or `sound`. |
 | `show URL` | Compares a link's latest fetch with its approved version. |
 | `approve --by NAME URL...` | Approves pages as they were last fetched, and clears their strikes. What looks like an error page or a parked domain needs `--force`. |
-| `approve --by NAME --new` | Approves the `unapproved` links: those with no approved version and nothing against them. It passes over any that leads to another site or is part of a collapse. |
+| `approve --by NAME --new` | Approves the `unapproved` links: those with no approved version and nothing against them. It passes over any that's in doubt, leads to another site or is part of a collapse. |
 
 What's remembered is in `linkrot-data/`, or the folder that `--data` names. The exit code is 0 when the work was done, even if there are repairs, 1 when some lines of input were skipped, and 2 when the command failed. It's 101 if the output couldn't be written, or 141 for a closed pipe, and then any change has still been saved.
 
@@ -59,6 +59,8 @@ A page's profile is its 64 most frequent words, apart from numbers and common En
 - **It failed:** there was no answer, the status wasn't 2xx, or the page has lost all its words or newly says something like "page not found".
 - **It brought the wrong page:** one that newly says something like "buy this domain", is an unfamiliar page on another site, has drifted by 50% or more, or is what three or more different pages have all become. Until a link has an approved version, any page on another site than its cited address is unfamiliar, with or without words.
 
+A link with no approved version is **in doubt** once it brings a wrong page that's for sale or on another site, collapsed or not. From then on, a page that would otherwise be sound is a wrong page too, and is listed as "Perhaps sold". Only approving the link by its address ends the doubt. A failed fetch or a disguised error page raises none, wherever it is.
+
 A strike makes a link suspect. Two failures in a row condemn it, and so do two wrong pages. A sound fetch or an approval clears it. A host is down if a crawl tried three or more of its addresses, and each got no answer or a 5xx. Its condemned links make one repair.
 
 ## What's proved
@@ -74,13 +76,13 @@ The proofs start from the citations and the crawl as they were read, and hold fo
 - Drift is the share of two profiles' words that they don't have in common, and the drift that's recorded is measured from the approved version. A profile has the page's 64 most frequent telling words, or all of them if there are fewer. Splitting text into words, and which words are telling, are only tested.
 - A page that's just as it was approved is sound. One that has drifted by 50% or more, or newly says that it's for sale, never is.
 - Once a link has an approved version, a page counts as a failed fetch, a wrong page or sound by the rules above, and a move is judged from that version and not from the cited address.
-- Before that, a page that says it's for sale is a wrong page, and otherwise one that reads like an error page is a failed fetch. Any other page on the link's own site is sound, unless it's found to have collapsed.
+- Before that, a page that says it's for sale is a wrong page, and otherwise one that reads like an error page is a failed fetch. Any other page on the link's own site is sound, unless it's found to have collapsed or the link is in doubt.
 - If a link with no approved version brings a page on another site, that counts as a wrong page, or as a failed fetch if it reads like an error page.
 - Finding the phrases, following redirects, telling one site from another, and finding collapses and outages are only tested.
 
 **Approvals**
 - No command but `approve` saves a change to any link's approved version. It approves each link that's named, as it was last fetched, and leaves the others alone.
-- `approve --new` never replaces a version. It only takes cited links that have no version, no strike and a page on their own site. That it takes all of them apart from a collapse, and what needs `--force`, are only tested.
+- `approve --new` never replaces a version. It only takes cited links that have no version, no strike, no doubt and a page on their own site. That it takes all of them apart from a collapse, and what needs `--force`, are only tested.
 
 **The repair list**
 - Every condemned link that's cited has one repair, by its address or by its host if that's down. Nothing else has one.
@@ -93,4 +95,4 @@ A ledger is checked as it's loaded: every cited link has to have a record, and a
 ## Limits
 The phrases are English, so in other languages an error page shows up as drift or a collapse. A profile can't see a small change that matters, such as a new phone number. `--by` is recorded and not verified: anyone who can write to the data folder is an editor.
 
-Until a link has an approved version, a crawl can't tell a sold domain from an honest move or a link shortener, so all of them are listed as "Sold or moved". Look at the page, and if it's the right one, approve it by its address. A domain that was sold before its first approval, and serves the buyer's page without a redirect, can still pass as `unapproved`.
+Until a link has an approved version, a crawl can't tell a sold domain from an honest move or a link shortener, so all of them are listed as "Sold or moved". Look at the page, and if it's the right one, approve it by its address. A domain that was sold before its first approval, and serves the buyer's page without a redirect, can still pass as `unapproved` if no crawl found it for sale or on another site.

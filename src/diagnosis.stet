@@ -17,20 +17,22 @@ pub type Problem =
   | other_site(host: Text)
   | collapsed(pages: Int, landing: Address)
   | drifted(Percent)
+  | perhaps_sold
 
 // Whether the fetch failed, openly or in disguise, as opposed to bringing back the wrong page.
 pub fn Problem.is_failed_fetch(self) -> Bool {
   match self {
     :dead(_) | :host_down(_) | :error_page(_) | :blank_page => true
-    :for_sale(_) | :other_site(_) | :collapsed(_, _) | :drifted(_) => false
+    :for_sale(_) | :other_site(_) | :collapsed(_, _) | :drifted(_) | :perhaps_sold => false
   }
 }
 
-// What only shows when a fetch is seen beside its cited address and the other links.
+// What only shows when a fetch is seen beside its cited address, its past and the other links.
 pub data Context {
   collapsed_pages: Int? = none,
   is_host_down: Bool = false,
   has_left_cited_site: Bool = false,
+  is_in_doubt: Bool = false,
 }
 
 // Returns none if the link is sound.
@@ -72,7 +74,8 @@ fn inspect(page: Page, context: Context) -> Problem? {
   if page.sale_phrases.first() is some(phrase) { return :for_sale(phrase) }
   if page.error_phrases.first() is some(phrase) { return :error_page(phrase) }
   if context.collapsed_pages is some(pages) { return :collapsed(pages, page.landing) }
-  if context.has_left_cited_site { :other_site(page.landing.host) } else { none }
+  if context.has_left_cited_site { return :other_site(page.landing.host) }
+  if context.is_in_doubt { :perhaps_sold } else { none }
 }
 
 // The more specific explanations come first.

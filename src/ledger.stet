@@ -5,7 +5,7 @@ import ./citations { Audience }
 import ./crawl { Crawl }
 import ./link {
   Link, Refusal, State, awaits_first_approval, has_approved, has_judged, is_held_to_site,
-  is_sound_if_unchanged,
+  is_sound_if_unchanged, tracks_doubt,
 }
 import ./survey { Survey }
 
@@ -99,11 +99,13 @@ spec fn has_taken_in(crawl: Crawl, address: Address, was: Link, now: Link) -> Bo
     some(fetch) => has_judged(was, now, fetch)
       and is_held_to_site(address, was, now, fetch)
       and is_sound_if_unchanged(was, now, fetch)
+      and tracks_doubt(address, was, now, fetch)
     none => identical(now, was)
   }
 }
 
 pub spec fn has_recorded(was: Ledger, now: Ledger, crawl: Crawl) -> Bool {
+  opaque
   identical(now.cited, was.cited) and every address, link in was.links {
     now.links.get(address) is some(kept) and has_taken_in(crawl, address, link, kept)
   }
@@ -134,6 +136,7 @@ pub fn Ledger.record(edit self, crawl: Crawl) -> Int {
       // Taken one at a time, these keep the proof quick.
       prove is_held_to_site(address, before, link, fetch)
       prove is_sound_if_unchanged(before, link, fetch)
+      prove tracks_doubt(address, before, link, fetch)
     }
 
     // So does this.
@@ -186,6 +189,7 @@ pub fn Ledger.approvable_in_bulk(self) -> List<Address> {
     link = @links[address]
     link.latest?.outcome is some(:page(page))
       and page.landing.is_on_site_of(address)
+      and not link.is_in_doubt(address)
       and not survey.finds_collapsed(address, link)
   })
 }

@@ -100,7 +100,7 @@ test "failed fetches don't excuse a collapsed link that comes back as the same p
   expect ledger.standings()[0] is :condemned(:collapsed(3, _))
 }
 
-test "before approval, another site is the wrong page, until the link is back on its own" {
+test "before approval, another site is the wrong page, and so is its own after that" {
   host = each("win.bet", "nota.org", "a.org.win.bet")
   elsewhere = page_of(each(casino_text, flood_text, ""), "https://{host}/kit")
   back = page_of(flood_text, each("http://a.org/kit", "https://www.a.org/", "https://help.a.org/"))
@@ -114,8 +114,13 @@ test "before approval, another site is the wrong page, until the link is back on
   expect ledger.approvable_in_bulk().is_empty()
 
   _ = ledger.record(crawl_of(urls[..1], 4, _ => :page(back)))
-  expect ledger.cited_in_state(:unapproved) == [address_of(urls[0])]
-  expect ledger.approvable_in_bulk() == [address_of(urls[0])]
+  expect ledger.standings()[0] == :condemned(:perhaps_sold)
+  expect ledger.approvable_in_bulk().is_empty()
+
+  // The same page is no move for a link that has never left.
+  _ = ledger.record(crawl_of(urls[1..2], 4, _ => :page(back)))
+  expect ledger.cited_in_state(:unapproved) == [address_of(urls[1])]
+  expect ledger.approvable_in_bulk() == [address_of(urls[1])]
 }
 
 test "a collapse that was seen across two crawls isn't approved in bulk" {

@@ -19,6 +19,9 @@ pub type Link {
 
   // Kept while fetches fail, since they take its place in `latest` and `strikes`.
   interrupted_collapse: Collapse? = none,
+
+  // Whether it was in doubt before its latest fetch. An older ledger doesn't say.
+  was_in_doubt: Bool = false,
 }
 
 pub Link is Json
@@ -47,6 +50,22 @@ pub fn Link.collapse(self) -> Collapse? {
   some(:collapsed(pages, landing)) = @strikes.problem() else return none
   fingerprint = if @latest?.outcome is some(:page(seen)) { seen.fingerprint } else { none }
   Collapse { pages, landing, fingerprint }
+}
+
+// Whether the link has no approved version, and has been for sale or on another site. Its recorded
+// problem is all that an older ledger has kept of the fetches before the latest.
+pub fn Link.is_in_doubt(self, cited: Address) -> Bool {
+  if @approval is not none { return false }
+  @was_in_doubt
+    or (@latest?.outcome is some(:page(seen)) and raises_doubt(seen, cited))
+    or @strikes.problem() is some(:for_sale(_) | :other_site(_))
+    or (@collapse() is some(collapse) and not collapse.landing.is_on_site_of(cited))
+}
+
+// A disguised error page is a failed fetch, so it raises none, wherever it is.
+fn raises_doubt(page: Page, cited: Address) -> Bool {
+  not page.sale_phrases.is_empty()
+    or (page.error_phrases.is_empty() and not page.landing.is_on_site_of(cited))
 }
 
 // What recording a fetch does to a link.
@@ -119,13 +138,14 @@ spec fn is_compared_with(approved: Page, page: Page, was: Strikes, now: Strikes)
       and now.problem() is some(:collapsed(_, _)))
 }
 
-// Which strike a page earns before there's an approved version. `is_held_to_site` covers a move.
+// Which strike a page earns before there's an approved version. `is_held_to_site` covers a move,
+// and `tracks_doubt` a link that's in doubt.
 spec fn is_inspected(page: Page, was: Strikes, now: Strikes) -> Bool {
   if not page.sale_phrases.is_empty() { return has_counted_wrong_page(was, now) }
   if not page.error_phrases.is_empty() { return has_counted_failure(was, now) }
   now.standing is :sound
     or (has_counted_wrong_page(was, now)
-      and now.problem() is some(:collapsed(_, _) | :other_site(_)))
+      and now.problem() is some(:collapsed(_, _) | :other_site(_) | :perhaps_sold))
 }
 
 spec fn has_new_phrase(phrases: [Text], approved: [Text]) -> Bool {
@@ -157,6 +177,22 @@ pub spec fn is_held_to_site(cited: Address, was: Link, now: Link, fetch: Fetch) 
   has_counted_wrong_page(was.strikes, now.strikes)
 }
 
+// Doubt begins with a wrong page that's for sale or on another site, and no fetch ends it. A link
+// in doubt earns a strike from every fetch, and no other link is found to be perhaps sold.
+pub spec fn tracks_doubt(cited: Address, was: Link, now: Link, fetch: Fetch) -> Bool {
+  if not was.is_news(fetch) { return true }
+  if was.is_in_doubt(cited) {
+    return now.is_in_doubt(cited) and now.strikes.standing is not :sound
+  }
+
+  is_raised = was.approval is none
+    and has_counted_wrong_page(was.strikes, now.strikes)
+    and fetch.outcome is :page(page)
+    and (not page.sale_phrases.is_empty() or not page.landing.is_on_site_of(cited))
+  now.is_in_doubt(cited) == is_raised
+    and (now.strikes.failures > 0 or now.strikes.problem() is not some(:perhaps_sold))
+}
+
 pub fn Link.record(edit self, fetch: Fetch, context: Context = Context {}) {
   claim identical(@approval, old @approval)
   claim has_judged(old self, self, fetch)
@@ -164,6 +200,15 @@ pub fn Link.record(edit self, fetch: Fetch, context: Context = Context {}) {
     if fetch.outcome is :page(page)
         and context.has_left_cited_site == not page.landing.is_on_site_of(cited) {
       is_held_to_site(cited, old self, self, fetch)
+    }
+  }
+
+  claim every cited: Address {
+    if context.is_in_doubt == (old self).is_in_doubt(cited)
+        and (if fetch.outcome is :page(page) {
+          context.has_left_cited_site == not page.landing.is_on_site_of(cited)
+        }) {
+      tracks_doubt(cited, old self, self, fetch)
     }
   }
 
@@ -178,6 +223,7 @@ pub fn Link.record(edit self, fetch: Fetch, context: Context = Context {}) {
   finding = diagnose(fetch.outcome, @approved_page(), context)
   has_failed = finding is some(problem) and problem.is_failed_fetch()
   @interrupted_collapse = if has_failed { @collapse() } else { none }
+  @was_in_doubt = context.is_in_doubt
   @strikes.record(finding, fetch.at)
   @latest = fetch
 }
@@ -191,11 +237,12 @@ pub spec fn has_approved(was: Link, now: Link) -> Bool {
     and now.strikes.standing is :sound
 }
 
-// Whether `approve --new` may take a link: it has no version, no strike, and a page on its own
-// site.
+// Whether `approve --new` may take a link: it has no version, no strike, no doubt, and a page on
+// its own site.
 pub spec fn awaits_first_approval(cited: Address, link: Link) -> Bool {
   link.approval is none
     and link.strikes.standing is :sound
+    and not link.is_in_doubt(cited)
     and link.latest?.outcome is some(:page(seen))
     and seen.landing.is_on_site_of(cited)
 }
@@ -225,6 +272,7 @@ pub fn Link.approve(edit self, editor: Str, now: Moment, force: Bool = false) {
   @approval = Approval { page, editor, at: now }
   @strikes = Strikes.new()
   @interrupted_collapse = none
+  @was_in_doubt = false
 }
 
 pub type State = condemned | suspect | unfetched | unapproved | sound

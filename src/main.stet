@@ -9,7 +9,7 @@ import ./details
 import ./ledger {
   approves_no_move, approves_only, has_recorded, is_fair, keeps_approvals, keeps_links,
 }
-import ./link { State, has_approved }
+import ./link { State, awaits_first_approval, has_approved }
 import ./report
 import ./storage
 
@@ -37,15 +37,22 @@ claim before storage.save(_, now) {
   }
 }
 
-// `cite` changes no link, `check` saves just what one crawl does, and no other command saves.
+// `cite` changes no link, `check` only saves once it has read a crawl, and no other command saves.
 claim before storage.save(_, now) {
   last storage.load returned was and any cli.read<Options>(_, _, _, _, _) returned options {
     match options.command {
       :cite(_) => keeps_links(was, now)
-      :check(_, _) => last read_crawl returned input and has_recorded(was, now, input.0)
+      :check(_, _) => last read_crawl returned _
       :approve(_) => identical(now.cited, was.cited)
       :report(_) | :list(_) | :show(_) => false
     }
+  }
+}
+
+// What it then saves is just what that crawl does.
+claim before storage.save(_, now) {
+  if last read_crawl returned input {
+    last storage.load returned was and has_recorded(was, now, input.0)
   }
 }
 
@@ -169,7 +176,9 @@ fn cite(folder: Path, file: cli.File) -> Ending {
 fn check_crawl(folder: Path, file: cli.FileOrDash, top: Size) -> Ending {
   (crawl, ending) = read_crawl(file)
   (summary, repair_list) = storage.update(folder, (edit ledger) => {
+    spec was = ledger
     recorded = ledger.record(crawl)
+    prove has_recorded(was, ledger, crawl)
     (report.crawl_summary(ledger, crawl, recorded), report.repair_list(ledger, top))
   })
 
@@ -202,6 +211,12 @@ fn approve(folder: Path, request: Approve) -> Ending {
   approved = storage.update(folder, (edit ledger) => {
     addresses = if request.new { ledger.approvable_in_bulk() } else { request.urls }
     spec was = ledger
+    prove if request.new {
+      every address in addresses {
+        was.cited.has(address) and awaits_first_approval(address, was.links[address])
+      }
+    }
+
     for done, address in addresses {
       invariant identical(ledger.cited, was.cited)
       invariant every other, link in was.links {
@@ -218,6 +233,8 @@ fn approve(folder: Path, request: Approve) -> Ending {
       }
     }
 
+    prove approves_only(was, ledger, request.urls)
+    prove approves_no_move(was, ledger, request.urls)
     addresses
   })
 

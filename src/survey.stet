@@ -26,6 +26,7 @@ pub fn Survey.of(links: Map<Address, Link>, crawl: Crawl) -> Survey {
 }
 
 pub fn Survey.context(self, address: Address, link: Link, fetch: Fetch) -> Context {
+  claim result.is_in_doubt == link.is_in_doubt(address)
   claim if fetch.outcome is :page(page) {
     result.has_left_cited_site == not page.landing.is_on_site_of(address)
   }
@@ -38,11 +39,13 @@ pub fn Survey.context(self, address: Address, link: Link, fetch: Fetch) -> Conte
     result.collapsed_pages is none
   }
 
+  is_in_doubt = link.is_in_doubt(address)
   arrival = arrival_of(address, link, fetch)
-    else return Context { is_host_down: @hosts_down.has(address.host) }
+    else return Context { is_host_down: @hosts_down.has(address.host), is_in_doubt }
   Context {
     collapsed_pages: @crowds.collapse_of(arrival) else earlier_collapse(link, arrival),
     has_left_cited_site: not arrival.page.landing.is_on_site_of(address),
+    is_in_doubt,
   }
 }
 

@@ -19,6 +19,7 @@ pub fn problem(found: Problem) -> Text {
     :drifted(amount) if amount >= 90 =>
       "Replaced or sold: {amount}% different from the approved version"
     :drifted(amount) => "Drifted: {amount}% different from the approved version"
+    :perhaps_sold => "Perhaps sold: it has been for sale or on another site"
   }
 }
 
