@@ -80,6 +80,12 @@ The proofs start from the citations and the crawl as they were read, and hold fo
 - If a link with no approved version brings a page on another site, that counts as a wrong page, or as a failed fetch if it reads like an error page.
 - Finding the phrases, following redirects, telling one site from another, and finding collapses and outages are only tested.
 
+**Doubt**
+- A new link isn't in doubt. A fetch puts it in doubt exactly when it has no approved version, and earns a wrong-page strike with a page that's for sale or on another site.
+- Until an editor approves it by its address, no run ends a link's doubt, gives it an approved version or clears its strikes, and each new fetch earns it one.
+- Doubt turns a page that would be sound into one that's "perhaps sold", and changes no other finding. The rules for strikes above hold, in doubt or not.
+- Which of an older ledger's links start out in doubt is only tested.
+
 **Approvals**
 - No command but `approve` saves a change to any link's approved version. It approves each link that's named, as it was last fetched, and leaves the others alone.
 - `approve --new` never replaces a version. It only takes cited links that have no version, no strike, no doubt and a page on their own site. That it takes all of them apart from a collapse, and what needs `--force`, are only tested.

@@ -107,3 +107,10 @@ fn compare(page: Page, approved: Page, context: Context) -> Problem? {
 fn first_new(phrases: [Text], approved: [Text]) -> read Text? {
   phrases.first_where(phrase => not approved.has(phrase))
 }
+
+// Doubt only changes the finding of a page that has no approved version, and would be sound.
+pub proof fn doubt_hides_no_problem(outcome: Outcome, approved: read Page?, context: Context) {
+  spec without = diagnose(outcome, approved, Context { ..context, is_in_doubt: false })
+  claim diagnose(outcome, approved, Context { ..context, is_in_doubt: true })
+    == if without is none and approved is none { some(Problem.perhaps_sold) } else { without }
+}

@@ -66,16 +66,29 @@ spec fn has_cause(was: Link, now: Link, is_named: Bool) -> Bool {
     and (is_named or (is_fetched and now.latest?.outcome is some(:page(_))))
 }
 
+// Unless the editor named it, a link that's in doubt stays so. It gains no approved version, and
+// has a strike if anything about it has changed.
+pub spec fn keeps_doubts(was: Ledger, now: Ledger, named: [Address]) -> Bool {
+  every address, link in was.links {
+    if link.is_in_doubt(address) and not named.has(address) {
+      now.links.get(address) is some(kept)
+        and kept.is_in_doubt(address)
+        and kept.approval is none
+        and (identical(kept, link) or kept.strikes.standing is not :sound)
+    }
+  }
+}
+
 pub Ledger is Json { is_saved = true }
 
 pub fn Ledger.new() -> Ledger { Ledger {} }
 
-// No link has changed, and any that's new has no version, fetch or strike.
+// No link has changed, and any that's new has no version, fetch, strike or doubt.
 pub spec fn keeps_links(was: Ledger, now: Ledger) -> Bool {
   (every address, _ in was.links { now.links.has(address) }) and every address, link in now.links {
     match was.links.get(address) {
       some(earlier) => identical(link, earlier)
-      none => link.approval is none and link.state() is :unfetched
+      none => link.approval is none and link.state() is :unfetched and not link.is_in_doubt(address)
     }
   }
 }
@@ -105,7 +118,6 @@ spec fn has_taken_in(crawl: Crawl, address: Address, was: Link, now: Link) -> Bo
 }
 
 pub spec fn has_recorded(was: Ledger, now: Ledger, crawl: Crawl) -> Bool {
-  opaque
   identical(now.cited, was.cited) and every address, link in was.links {
     now.links.get(address) is some(kept) and has_taken_in(crawl, address, link, kept)
   }
@@ -115,6 +127,7 @@ pub spec fn has_recorded(was: Ledger, now: Ledger, crawl: Crawl) -> Bool {
 pub fn Ledger.record(edit self, crawl: Crawl) -> Int {
   claim has_recorded(old self, self, crawl)
   claim is_fair(old self, self, [])
+  claim keeps_doubts(old self, self, [])
 
   survey = Survey.of(@links, crawl)
   var recorded = 0

@@ -7,7 +7,8 @@ import ./citations
 import ./crawl { Crawl }
 import ./details
 import ./ledger {
-  approves_no_move, approves_only, has_recorded, is_fair, keeps_approvals, keeps_links,
+  approves_no_move, approves_only, has_recorded, is_fair, keeps_approvals, keeps_doubts,
+  keeps_links,
 }
 import ./link { State, awaits_first_approval, has_approved }
 import ./report
@@ -37,22 +38,15 @@ claim before storage.save(_, now) {
   }
 }
 
-// `cite` changes no link, `check` only saves once it has read a crawl, and no other command saves.
+// `cite` changes no link, `check` saves just what one crawl does, and no other command saves.
 claim before storage.save(_, now) {
   last storage.load returned was and any cli.read<Options>(_, _, _, _, _) returned options {
     match options.command {
       :cite(_) => keeps_links(was, now)
-      :check(_, _) => last read_crawl returned _
+      :check(_, _) => last read_crawl returned input and has_recorded(was, now, input.0)
       :approve(_) => identical(now.cited, was.cited)
       :report(_) | :list(_) | :show(_) => false
     }
-  }
-}
-
-// What it then saves is just what that crawl does.
-claim before storage.save(_, now) {
-  if last read_crawl returned input {
-    last storage.load returned was and has_recorded(was, now, input.0)
   }
 }
 
@@ -63,6 +57,17 @@ claim before storage.save(_, now) {
       is_fair(was, now, request.urls)
     } else {
       is_fair(was, now, [])
+    }
+  }
+}
+
+// No run clears or approves a link that's in doubt, unless the editor names it.
+claim before storage.save(_, now) {
+  last storage.load returned was and any cli.read<Options>(_, _, _, _, _) returned options {
+    if options.command is :approve(request) {
+      keeps_doubts(was, now, request.urls)
+    } else {
+      keeps_doubts(was, now, [])
     }
   }
 }
@@ -168,21 +173,16 @@ fn cite(folder: Path, file: cli.File) -> Ending {
 
   for line in list.skipped_lines { warn("skipped line {line}: not an http or https address") }
   storage.create(folder)
-  storage.update(folder, (edit ledger) => ledger.cite(list.audiences))
+  _ = storage.update(folder, (edit ledger) => ledger.cite(list.audiences))
   Console.print("Watching {list.audiences.size.with_noun("link", "links")}.")
   if list.skipped_lines.is_empty() { :done } else { :skipped_lines }
 }
 
 fn check_crawl(folder: Path, file: cli.FileOrDash, top: Size) -> Ending {
   (crawl, ending) = read_crawl(file)
-  (summary, repair_list) = storage.update(folder, (edit ledger) => {
-    spec was = ledger
-    recorded = ledger.record(crawl)
-    prove has_recorded(was, ledger, crawl)
-    (report.crawl_summary(ledger, crawl, recorded), report.repair_list(ledger, top))
-  })
-
-  Console.print("{summary}\n\n{repair_list}")
+  (saved, recorded) = storage.update(folder, (edit ledger) => ledger.record(crawl))
+  summary = report.crawl_summary(saved, crawl, recorded)
+  Console.print("{summary}\n\n{report.repair_list(saved, top)}")
   ending
 }
 
@@ -208,7 +208,7 @@ fn show(folder: Path, address: Address) -> Ending {
 // If any address is refused, none is approved.
 fn approve(folder: Path, request: Approve) -> Ending {
   now = Clock.now()
-  approved = storage.update(folder, (edit ledger) => {
+  (_, approved) = storage.update(folder, (edit ledger) => {
     addresses = if request.new { ledger.approvable_in_bulk() } else { request.urls }
     spec was = ledger
     prove if request.new {

@@ -22,13 +22,14 @@ pub fn load(folder: Path) -> Ledger {
   json.decode_saved<Ledger>(saved) catch e { fail Error.damaged("{e}") }
 }
 
-// Runs take turns here. If `change` fails, nothing is saved.
-pub fn update<R, E>(folder: Path, change: fn(edit Ledger) -> R fails E) -> R {
+// Runs take turns here. Returns the ledger as it was saved, and what `change` returned. If that
+// fails, nothing is saved.
+pub fn update<R, E>(folder: Path, change: fn(edit Ledger) -> R fails E) -> (Ledger, R) {
   _lock = io.lock("{folder}/") catch io.Error { reason: :missing, .. } { fail Error.no_ledger }
   var ledger = load(folder)
   answer = change(edit ledger)
   save(folder, ledger)
-  answer
+  (ledger, answer)
 }
 
 fn save(folder: Path, ledger: Ledger) { io.save(ledger_file(folder), json.encode(ledger)) }
