@@ -346,6 +346,30 @@ test "a casino that an older ledger has with no strike puts its link in doubt" w
   })
 }
 
+fn unanswered_line(url: Str, on: Int, error: Str) -> Text {
+  line = json.object().put("url", url).put("fetched", "{day(on)}").put("status", 0)
+  line.put("error", error).finish() + "\n"
+}
+
+test "a link that has status 0 twice is dead" with scenarios {
+  with_tool(() => {
+    for (today, state) in [(1, "suspect"), (2, "condemned")] {
+      _ = output_of("check -", unanswered_line("https://b.org/wind", today, "dns"))
+      expect output_of("list {state}") == "500  https://b.org/wind  Dead: no answer (dns)\n"
+    }
+  })
+}
+
+test "status 0 counts toward a host being down" with scenarios {
+  with_tool(() => {
+    crawl = crawl_line("https://b.org/wind", 1, 0)
+      + unanswered_line("https://b.org/2", 1, "dns")
+      + crawl_line("https://b.org/3", 1, 503)
+    expect output_of("check -", crawl).contains("Down for one crawl so far: b.org.")
+    expect output_of("list suspect").ends_with("Whole host down: no answer (status 0)\n")
+  })
+}
+
 test "a host that stays down is one repair, and each page's readers count once" with scenarios {
   with_tool(() => {
     write_file("more.csv", "{citations_file}\n/storms,https://a.org/2,500\n/ice,https://a.org/3,7")
