@@ -34,6 +34,24 @@ test "exactly the 2xx statuses bring a page" {
   }
 }
 
+test "any status, with or without an error, is read or skipped by the rules" {
+  error = each("", `,"error":null`, `,"error":""`, `,"error":" "`, `,"error":"dns"`)
+  for status in -100..=1100 {
+    fields = `"text":"Flood","redirects":["/y"],"status":` + "{status}{error}"
+    if status is not 0 | 100..=999 {
+      expect outcome_of(fields) fails BadLine { .. }
+    } else if error.contains("dns") {
+      expect outcome_of(fields) == :failed(:no_answer("dns"))
+    } else if status == 0 {
+      expect outcome_of(fields) == :failed(:no_answer("status 0"))
+    } else if status == 304 {
+      expect outcome_of(fields) fails BadLine { .. }
+    } else {
+      expect outcome_of(fields) is not :failed(:no_answer(_))
+    }
+  }
+}
+
 test "a line that doesn't say what happened is refused" {
   fields = each(`"text":"Flood"`, `"status":304`, `"status":7`, `"status":"200"`, `"status":`)
   expect outcome_of(fields) fails BadLine { .. }
