@@ -49,7 +49,7 @@ What's remembered is in `linkrot-data/`, or the folder that `--data` names. The 
 |-|-|
 | `url` | The address as it's cited. |
 | `fetched` | When, as in `2026-12-07T02:00:00Z`. |
-| `status` or `error` | The final HTTP status, or a few words on why there was no answer. |
+| `status` or `error` | The final HTTP status, or a few words on why there was no answer. Status 0 means no answer, with or without an `error`. A line with any other status outside 100 to 999 is skipped. |
 | `redirects` | Optional: the locations that were followed, in order. |
 | `text` | Optional: the page's main text, without markup. Leave out menus if you can, since they hide drift. |
 

@@ -20,10 +20,13 @@ pub data Crawl { fetches: Map<Address, Fetch> = Map() }
 
 pub data BadLine { reason: Text }
 
+// Many crawlers write 0 when there's no answer.
+type LineStatus = Int where it == 0 or 100 <= it <= 999, "must be 100 to 999, or 0"
+
 data Line is Json {
   url: Address,
   fetched: Moment,
-  status: Status?,
+  status: LineStatus?,
   error: Text?,
   redirects: List<Text> = [],
   text: Text?,
@@ -55,6 +58,7 @@ fn Fetch.supersedes(self, other: Fetch) -> Bool {
 fn Line.outcome(self) -> Outcome {
   if @error is some(reason) and not reason.is_blank() { return :failed(:no_answer(reason)) }
   status = @status else fail BadLine { reason: `it needs a "status" or an "error"` }
+  if status == 0 { return :failed(:no_answer("status 0")) }
   if status == 304 {
     fail BadLine { reason: "status 304 doesn't say what the page holds" }
   }
