@@ -370,6 +370,94 @@ test "status 0 counts toward a host being down" with scenarios {
   })
 }
 
+const doubtful_citations = """
+  page,url,readers
+  /money-worries,https://debtline.example/advice,31000
+  /health,https://clinic.example/hours,12000
+  /reading,https://library.example/join,7000
+  /forms,https://gone.example/forms,4000
+  /flooding,https://floodhelp.example/kit,900
+  """
+
+// The debt line is sold, the clinic is hijacked for a week, the library is down for maintenance,
+// the forms are gone, and the flood page is parked for a week after its approval.
+fn doubtful_crawl(week: Int) -> Text {
+  sale = "Buy this domain today."
+  debt = if week <= 2 { sale } else { "Play slots and roulette. Claim your jackpot bonus." }
+  kit = if week == 2 { sale } else { "Pack a flood kit with a torch, water and medicines." }
+  var crawl = crawl_line("https://debtline.example/advice", week, 200, debt)
+
+  (clinic, library) = ("https://clinic.example/hours", "https://library.example/join")
+  if week == 1 {
+    (pills, notice) = ("Cheap pills, shipped overnight.", "This site is down for maintenance.")
+    crawl.add(crawl_line(clinic, week, 200, pills, ["https://pills.example/"]))
+    crawl.add(crawl_line(library, week, 200, notice, ["https://hosting.example/status"]))
+  } else {
+    hours = "The clinic opens on weekdays for vaccinations and checkups."
+    timeout = unanswered_line(clinic, week, "timeout")
+    crawl.add(if week == 2 { timeout } else { crawl_line(clinic, week, 200, hours) })
+    crawl.add(crawl_line(library, week, 200, "Join the library to borrow books, films and music."))
+  }
+
+  forms = "https://gone.example/forms"
+  crawl.add(if week == 3 { crawl_line(forms, 3, 0) } else { unanswered_line(forms, week, "dns") })
+  crawl + crawl_line("https://floodhelp.example/kit", week, 200, kit)
+}
+
+test "doubtful and dead links stay listed, while those that recover are let off" with scenarios {
+  scenarios.run(main, autostart: false, files: [("citations.csv", doubtful_citations)], () => {
+    expect output_of("cite citations.csv") == "Watching 5 links.\n"
+    expect output_of("check -", doubtful_crawl(1))
+      == "Crawl: 5 recorded.\n\nNothing to repair.\n\n5 links: 4 suspect, 1 unapproved.\n"
+    expect output_of("approve --by Ann --new") == "Approved https://floodhelp.example/kit\n"
+    expect output_of("check -", doubtful_crawl(2)) == """
+      Crawl: 5 recorded.
+
+      1. https://debtline.example/advice (31,000 readers)
+         Domain for sale: it says "buy this domain"
+         Cited on /money-worries
+      2. https://gone.example/forms (4,000 readers)
+         Dead: no answer (dns)
+         Cited on /forms
+
+      5 links: 2 condemned, 2 suspect, 1 unapproved.
+
+      """
+    expect output_of("check -", doubtful_crawl(3)) == """
+      Crawl: 5 recorded.
+
+      1. https://debtline.example/advice (31,000 readers)
+         Perhaps sold: it has been for sale or on another site
+         Cited on /money-worries
+      2. https://clinic.example/hours (12,000 readers)
+         Perhaps sold: it has been for sale or on another site
+         Cited on /health
+      3. https://gone.example/forms (4,000 readers)
+         Dead: no answer (status 0)
+         Cited on /forms
+
+      5 links: 3 condemned, 1 unapproved, 1 sound.
+
+      """
+    expect output_of("approve --by Ann --new") == "Approved https://library.example/join\n"
+    expect output_of("approve --by Ann https://clinic.example/hours")
+      == "Approved https://clinic.example/hours\n"
+    expect output_of("check -", doubtful_crawl(4)) == """
+      Crawl: 5 recorded.
+
+      1. https://debtline.example/advice (31,000 readers)
+         Perhaps sold: it has been for sale or on another site
+         Cited on /money-worries
+      2. https://gone.example/forms (4,000 readers)
+         Dead: no answer (dns)
+         Cited on /forms
+
+      5 links: 2 condemned, 3 sound.
+
+      """
+  })
+}
+
 test "a host that stays down is one repair, and each page's readers count once" with scenarios {
   with_tool(() => {
     write_file("more.csv", "{citations_file}\n/storms,https://a.org/2,500\n/ice,https://a.org/3,7")
