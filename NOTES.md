@@ -1,11 +1,7 @@
 # Notes
 
 ## Open questions
-- **Should a link with no approved version be compared with its first sound fetch?** Taken as no, since citing isn't approving. So its page can be replaced, or lose all its words, without a strike. The alternative is to keep that fetch as a provisional version.
-- **Is a host down if it answers each time, with a redirect to another site that fails?** Taken as yes, by the final status. That makes one repair of a site that moved and then died, but it also blames a link shortener for three dead targets. The alternative is to list each such link by its address.
-- **Should an error phrase count on a page whose profile is all menus?** Taken as no, by the 10% rule below. If 64 menu words each come twice, "Page not found" in place of the article can be 0% drift, and sound. The alternative is to count any new error phrase, and so also strike a real page that gains one.
-- **Should a 304 end a run of failures?** Taken as no: the line is skipped with a warning. So two failures with only 304s between them condemn a link.
-- **Should a non-ASCII host match its `xn--` form?** Taken as no. So a redirect from one to the other is "Sold or moved" until it's approved, and a crawl that respells the cited address misses the link. Matching them would change the ledger's keys.
+None.
 
 ## Rules that must always hold
 1. One failed fetch never condemns a link, in doubt or not, even if its crawl is read twice.
@@ -28,10 +24,10 @@
 - An older ledger may have such a link as `unapproved`. It stays so until its next fetch, but it's in doubt, and `approve --new` passes over it.
 - In an older ledger, a link with no approved version is in doubt if its latest fetch or its recorded problem shows a wrong page that's for sale or on another site. A collapse that's remembered through failed fetches counts as a recorded problem.
 - A link that was fetched before the rest of its collapse was seen gains no strike until its next fetch, but `approve --new` passes over it.
-- Addresses match whatever the case of the scheme and host, a usual port, a sign-in or a fragment. A non-ASCII host doesn't match its `xn--` form.
+- Addresses match whatever the case of the scheme and host, a usual port, a sign-in or a fragment.
 - A redirect is read as a browser would read it, so a backslash before its query is a slash. In a cited address, it isn't.
 - If a crawl has an address more than once, its latest fetch counts, and a page wins a tie.
-- A crawl's line is skipped, with a warning, if it can't be read, has status 304 or is dated more than a day ahead.
+- A crawl's line is skipped, with a warning, if it can't be read or is dated more than a day ahead.
 - Status 0 with no `error`, or a blank one, is worded as "no answer (status 0)".
 - A citation that isn't an http or https address is skipped with a warning. Any other fault refuses the whole list, including a page that's given two numbers of readers.
 - A link that's no longer cited keeps its approved version and its strikes, and its fetches are still recorded. It's in no list.

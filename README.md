@@ -102,3 +102,10 @@ A ledger is checked as it's loaded: every cited link has to have a record, and a
 The phrases are English, so in other languages an error page shows up as drift or a collapse. A profile can't see a small change that matters, such as a new phone number. `--by` is recorded and not verified: anyone who can write to the data folder is an editor.
 
 Until a link has an approved version, a crawl can't tell a sold domain from an honest move or a link shortener, so all of them are listed as "Sold or moved". Look at the page, and if it's the right one, approve it by its address. A domain that was sold before its first approval, and serves the buyer's page without a redirect, can still pass as `unapproved` if no crawl found it for sale or on another site.
+
+- A link with no approved version isn't compared with its first fetch, so its page can be replaced, or lose all its words, without a strike.
+- A host is down by its final statuses, even after redirects to other sites. So a link shortener is down if all its targets are.
+- An error phrase doesn't count within 10% drift of the approved version, so very long menus can hide an error page.
+- A line with status 304 is skipped, unless it gives an `error`. So two failures with only 304s between them condemn a link.
+- A non-ASCII host doesn't match its `xn--` form. A redirect from one to the other leads to another site, and a crawl that respells the cited address misses the link.
+- A ledger from before doubt was recorded only has each link's latest fetch and its problem. If failed fetches or a sound page have already replaced a sale or a move there, the link isn't in doubt.
