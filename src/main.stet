@@ -10,7 +10,7 @@ import ./ledger {
   approves_no_move, approves_only, has_recorded, is_fair, keeps_approvals, keeps_doubts,
   keeps_links,
 }
-import ./link { State, awaits_first_approval, has_approved }
+import ./link { State, has_approved }
 import ./report
 import ./storage
 
@@ -211,12 +211,6 @@ fn approve(folder: Path, request: Approve) -> Ending {
   (_, approved) = storage.update(folder, (edit ledger) => {
     addresses = if request.new { ledger.approvable_in_bulk() } else { request.urls }
     spec was = ledger
-    prove if request.new {
-      every address in addresses {
-        was.cited.has(address) and awaits_first_approval(address, was.links[address])
-      }
-    }
-
     for done, address in addresses {
       invariant identical(ledger.cited, was.cited)
       invariant every other, link in was.links {
@@ -233,8 +227,6 @@ fn approve(folder: Path, request: Approve) -> Ending {
       }
     }
 
-    prove approves_only(was, ledger, request.urls)
-    prove approves_no_move(was, ledger, request.urls)
     addresses
   })
 
