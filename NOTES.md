@@ -1,7 +1,7 @@
 # Notes
 
 ## Open questions
-None.
+- **In an older ledger, is a link in doubt if it has wrong-page strikes, but failed fetches have replaced the sale or the move that earned them?** Taken as no, since neither its latest fetch nor its recorded problem shows such a page. So a buyer's page there can still be approved in bulk. The alternative is to doubt each such link that has no approved version, even if it only collapsed on its own site.
 
 ## Rules that must always hold
 1. One failed fetch never condemns a link, in doubt or not, even if its crawl is read twice.
@@ -10,7 +10,7 @@ None.
 4. Only an editor's approval replaces that version, however many runs go by.
 5. A link that keeps failing reaches the repair list, and stays until it's seen to be sound, is approved or is no longer cited.
 6. The repair list puts the most read first, and never drops a repair in favor of one that's less read.
-7. A link that a crawl finds on another site before it has an approved version is never approved in bulk, only by its address.
+7. A link that a crawl finds on another site before it has an approved version is never approved in bulk, only by its address. A failed fetch or a disguised error page there doesn't count.
 8. Once a link has an approved version, a move is judged from that version, and not from the cited address.
 9. A link that's in doubt never becomes sound or `unapproved`, and is never approved in bulk, however many runs go by, until an editor approves it by its address.
 
