@@ -1,28 +1,30 @@
 # Notes
 
 ## Open questions
-- **In an older ledger, is a link in doubt if it has wrong-page strikes, but failed fetches have replaced the sale or the move that earned them?** Taken as no, since neither its latest fetch nor its recorded problem shows such a page. So a buyer's page there can still be approved in bulk. The alternative is to doubt each such link that has no approved version, even if it only collapsed on its own site.
+None.
 
 ## Rules that must always hold
-1. One failed fetch never condemns a link, in doubt or not, even if its crawl is read twice.
+1. One failed fetch never condemns a link, in doubt or not, even if its crawl is read twice, and whether before, during or after a vouch.
 2. A link that's missing from a crawl gains no strike, and loses none.
 3. Drift is always measured from the last approved version, so small changes add up.
 4. Only an editor's approval replaces that version, however many runs go by.
-5. A link that keeps failing reaches the repair list, and stays until it's seen to be sound, is approved or is no longer cited.
+5. A link that keeps failing reaches the repair list, unless a vouch excuses it. It stays until it's seen to be sound, is approved, is vouched for or is no longer cited.
 6. The repair list puts the most read first, and never drops a repair in favor of one that's less read.
 7. A link that a crawl finds on another site before it has an approved version is never approved in bulk, only by its address. A failed fetch or a disguised error page there doesn't count.
 8. Once a link has an approved version, a move is judged from that version, and not from the cited address.
 9. A link that's in doubt never becomes sound or `unapproved`, and is never approved in bulk, however many runs go by, until an editor approves it by its address.
+10. A vouch hides only the kind of problem that it was given for, and only in fetches up to its date. Only `vouch` begins or lengthens one.
+11. Vouching never changes an approved version, so drift is still measured from it, and never clears a link that's in doubt.
 
 ## Other rules
 - A crawl has the format in README.md. The time of each fetch is how a crawl that's read twice is told from a second failure.
 - Readership comes from the list of citations, which is given apart from the crawls.
 - Citing a link doesn't approve it. Until an editor approves a version, a link is checked for everything but drift and the loss of its words.
 - Two strikes of a kind condemn a link. They have to come from separate crawl files, however close in time.
-- A 401, 403 or 429 is a failed fetch, and is listed as "Blocked". As there's no page to approve, it stays until the crawler gets in or the link is no longer cited.
+- A 401, 403 or 429 is a failed fetch, and is listed as "Blocked". As there's no page to approve, it stays until the crawler gets in, an editor vouches for it or the link is no longer cited.
 - A link with no approved version that leads to another site is worded as "Sold or moved", unless the page is for sale, an error page or collapsed. Approving it needs no `--force`.
 - An older ledger may have such a link as `unapproved`. It stays so until its next fetch, but it's in doubt, and `approve --new` passes over it.
-- In an older ledger, a link with no approved version is in doubt if its latest fetch or its recorded problem shows a wrong page that's for sale or on another site. A collapse that's remembered through failed fetches counts as a recorded problem.
+- In an older ledger, a link with no approved version is in doubt if its latest fetch or its recorded problem shows a wrong page that's for sale or on another site. A collapse that's remembered through failed fetches counts as a recorded problem. A sale that failed fetches have replaced raises no doubt.
 - A link that was fetched before the rest of its collapse was seen gains no strike until its next fetch, but `approve --new` passes over it.
 - Addresses match whatever the case of the scheme and host, a usual port, a sign-in or a fragment.
 - A redirect is read as a browser would read it, so a backslash before its query is a slash. In a cited address, it isn't.
@@ -38,9 +40,14 @@
 - https and www make no difference to a site. A subdomain is the same site as its parent, but not as another subdomain beside it.
 - Links that were approved at the same address or with the same text count as one page toward a collapse. So do addresses that differ only in https, www, a final slash or `utm_` parameters.
 - Pages that now have one text have collapsed, whichever of them redirect. A page that's still at its own address, and that others redirect to, hasn't, unless its text is at three or more addresses.
-- A collapsed link stays so while it leads to the same page, even if the others no longer do, and whatever failed fetches come between.
+- A collapsed link stays so while it leads to the same page, even if the others no longer do, and whatever failed fetches or vouches come between.
 - Drift of 90% or more is worded as "Replaced or sold".
 - A host is named as "Down for one crawl so far" from a crawl that finds it down until it has a repair or one of its links answers.
 - A host's readership counts each citing page once. Repairs with equal readership keep the order of the citations.
-- If `approve` refuses one address, it approves none.
+- If `approve`, `vouch` or `unvouch` refuses one address, it changes none.
+- A link's listed problem is the one that `show` gives, so a suspect link can be vouched for, and so can one that's no longer cited.
+- A link in doubt is refused a vouch for its doubt, whatever else is wrong with the request.
+- A vouch excuses the fetch that it was given for, so withdrawing it before the next crawl leaves the link suspect, with one strike however many it had.
+- Vouching again may shorten a vouch as well as lengthen it.
+- An address that's named twice in one `unvouch` has its vouch withdrawn once, and isn't refused.
 - Only `cite` starts a ledger. A damaged ledger is refused, and never overwritten.
