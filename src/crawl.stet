@@ -8,6 +8,9 @@ pub type Status = Int where 100 <= it <= 999
 pub type Outcome = page(Page) | failed(Failure)
 pub type Failure = no_answer(reason: Text) | bad_status(Status) | bad_redirect
 
+// Whether the site may only be refusing the crawler.
+pub fn Failure.is_block(self) -> Bool { self is :bad_status(401 | 403 | 429) }
+
 // A host that says "not found" is up.
 pub fn Outcome.shows_host_is_up(self) -> Bool {
   self is not :failed(:no_answer(_) | :bad_status(500..=599))

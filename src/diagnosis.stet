@@ -8,6 +8,8 @@ import ./profile { Percent, drift }
 const slight_drift = 10  // Up to this, it's plainly the same page.
 const drift_limit = 50   // From this on, it no longer says what was approved.
 
+pub const replacement_drift = 90  // From this on, it's another page altogether.
+
 pub type Problem =
   | dead(Failure)
   | host_down(Failure)

@@ -1,5 +1,6 @@
 // All that's remembered between runs.
 import json { Json }
+import time { Date }
 import ./address { Address }
 import ./citations { Audience }
 import ./crawl { Crawl }
@@ -173,6 +174,11 @@ pub fn Ledger.approve(edit self, address: Address, editor: Str, now: Moment, for
 
   edit link = @links.get(address) else fail Refusal.never_cited
   link.approve(editor, now, force)
+}
+
+pub fn Ledger.vouch_for(edit self, address: Address, editor: Str, until: Date) {
+  edit link = @links.get(address) else fail Refusal.never_cited
+  link.vouch_for(address, editor, until)
 }
 
 pub fn Ledger.cited_in_state(self, state: State) -> List<Address> {

@@ -1,11 +1,13 @@
 // One link's approved version, its latest fetch and its strikes.
 import json { Json }
+import time { Date }
 import ./address { Address }
 import ./crawl { Fetch }
 import ./diagnosis { Context, diagnose }
 import ./page { Page }
 import ./profile { drift }
 import ./strikes { Strikes }
+import ./vouch { Excuse, Vouch, excuse_for, is_allowed_date }
 
 pub data Approval { page: Page, editor: Text, at: Moment }
 
@@ -16,6 +18,7 @@ pub type Link {
   pub readonly approval: Approval? = none,
   pub readonly latest: Fetch? = none,
   pub readonly strikes: Strikes = Strikes.new(),
+  pub readonly vouch: Vouch? = none,
 
   // Kept while fetches fail, since they take its place in `latest` and `strikes`.
   interrupted_collapse: Collapse? = none,
@@ -31,6 +34,11 @@ pub table Refusal | message: Str {
   never_fetched   | "no crawl has fetched it yet"
   fetch_failed    | "its latest fetch failed"
   placeholder     | "the crawler saw an error page or a parked domain (--force overrules this)"
+  in_doubt        | "it's in doubt, as it has been for sale or on another site"
+  no_problem      | "it has no problem to excuse"
+  other_problem   | `its problem isn't "Blocked" or "Drifted"`
+  problem_changed | "its latest fetch didn't find the problem that it's listed for"
+  bad_date        | "the date must be 0 to 366 days after the UTC day of its latest fetch"
 }
 
 pub fn Link.new() -> Link { Link {} }
@@ -237,11 +245,12 @@ pub spec fn has_approved(was: Link, now: Link) -> Bool {
     and now.strikes.standing is :sound
 }
 
-// Whether `approve --new` may take a link: it has no version, no strike, no doubt, and a page on
-// its own site.
+// Whether `approve --new` may take a link: it has no version, no strike, no vouch, no doubt, and a
+// page on its own site.
 pub spec fn awaits_first_approval(cited: Address, link: Link) -> Bool {
   link.approval is none
     and link.strikes.standing is :sound
+    and link.vouch is none
     and not link.is_in_doubt(cited)
     and link.latest?.outcome is some(:page(seen))
     and seen.landing.is_on_site_of(cited)
@@ -275,7 +284,34 @@ pub fn Link.approve(edit self, editor: Str, now: Moment, force: Bool = false) {
   @was_in_doubt = false
 }
 
-pub type State = condemned | suspect | unfetched | unapproved | sound
+// Clears the link's strikes, and excuses its kind of problem until a date. A collapse that the
+// problem interrupted is still remembered.
+pub fn Link.vouch_for(edit self, cited: Address, editor: Str, until: Date) {
+  if @is_in_doubt(cited) { fail Refusal.in_doubt }
+  latest = @latest else fail Refusal.never_fetched
+  excuse = @excuse_needed(latest)
+  if not is_allowed_date(until, latest.at) { fail Refusal.bad_date }
+
+  @strikes = Strikes.new()
+  @vouch = Vouch { excuse, editor, until }
+}
+
+// The kind of the link's listed problem or, if it has none, of the vouch that's being renewed.
+fn Link.excuse_needed(self, latest: Fetch) -> Excuse {
+  problem = @strikes.problem() else return @vouch?.excuse else fail Refusal.no_problem
+  excuse = excuse_for(problem) else fail Refusal.other_problem
+
+  // One failed fetch doesn't replace the problem that a link was condemned for.
+  is_current = match excuse {
+    :blocked => latest.outcome is :failed(failure) and failure.is_block()
+    :drift => @strikes.failures == 0
+  }
+
+  if not is_current { fail Refusal.problem_changed }
+  excuse
+}
+
+pub type State = condemned | suspect | unfetched | unapproved | vouched | sound
 
 pub fn Link.state(self) -> State {
   claim (result is :condemned) == @strikes.is_condemned()
@@ -285,6 +321,7 @@ pub fn Link.state(self) -> State {
   match @strikes.standing {
     :condemned(_) => :condemned
     :suspect(_) => :suspect
+    :sound if @vouch is not none => :vouched
     :sound if @latest is none => :unfetched
     :sound if @approval is none => :unapproved
     :sound => :sound

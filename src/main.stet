@@ -2,6 +2,7 @@
 import cli
 import io
 import system
+import time { Date }
 import ./address { Address }
 import ./citations
 import ./crawl { Crawl }
@@ -44,7 +45,7 @@ claim before storage.save(_, now) {
     match options.command {
       :cite(_) => keeps_links(was, now)
       :check(_, _) => last read_crawl returned input and has_recorded(was, now, input.0)
-      :approve(_) => identical(now.cited, was.cited)
+      :approve(_) | :vouch(_, _) => identical(now.cited, was.cited)
       :report(_) | :list(_) | :show(_) => false
     }
   }
@@ -90,6 +91,7 @@ type Command =
   | list(Listing)                         // list the links in one state
   | show(url: Address)                    // compare a link's latest fetch with its approved version
   | approve(Approve)                      // approve pages as they were last fetched
+  | vouch(urls: Urls, Terms)              // set aside links that are blocked or keep changing
 
 data Length {
   top: Size = 20,  // how many repairs to list
@@ -98,7 +100,7 @@ data Length {
 Length is cli.Cli { top as "--top N" }
 
 data Listing {
-  state: State,  // condemned, suspect, unfetched, unapproved or sound
+  state: State,  // condemned, suspect, unfetched, unapproved, vouched or sound
 }
 
 Listing is cli.Cli { state as "STATE" }
@@ -110,9 +112,16 @@ data Approve {
   force: Bool,     // approve even what looks like an error page or a parked domain
 } where new == urls.is_empty(), "name some addresses or give --new, but not both"
 
+data Terms {
+  editor: Editor,  // who is vouching
+  until: Date,     // the last day, in UTC, whose fetches are excused
+}
+
+type Urls = List<Address> where it.size > 0
 type Editor = Text where not it.is_blank(), "can't be blank"
 
 Approve is cli.Cli { urls as "URL", editor as "--by NAME" }
+Terms is cli.Cli { editor as "--by NAME", until as "--until YYYY-MM-DD" }
 Options is cli.Cli { data as "--data FOLDER", command as "COMMAND" }
 
 // A command that can't be carried out. It has changed nothing.
@@ -142,7 +151,9 @@ fn main() -> u8 {
 }
 
 fn run(folder: Path, command: Command) -> Ending {
-  claim if succeeds and command is :cite(_) | :check(_, _) | :approve(_) { storage.save returned _ }
+  claim if succeeds and command is :cite(_) | :check(_, _) | :approve(_) | :vouch(_, _) {
+    storage.save returned _
+  }
 
   // `report` prints the repair list of the ledger that it loaded, and `check` of the one it saved.
   claim if succeeds and command is :report(length) {
@@ -163,6 +174,7 @@ fn run(folder: Path, command: Command) -> Ending {
     :list(listing) => finish(details.list(storage.load(folder), listing.state))
     :show(address) => show(folder, address)
     :approve(request) => approve(folder, request)
+    :vouch(urls, terms) => vouch(folder, urls, terms)
   }
 }
 
@@ -232,6 +244,19 @@ fn approve(folder: Path, request: Approve) -> Ending {
 
   if approved.is_empty() { return finish("Nothing new to approve.") }
   finish(approved.map(address => "Approved {address}").join("\n"))
+}
+
+// If any address is refused, none is vouched for.
+fn vouch(folder: Path, addresses: [Address], terms: Terms) -> Ending {
+  _ = storage.update(folder, (edit ledger) => {
+    for address in addresses {
+      ledger.vouch_for(address, terms.editor, terms.until) catch refusal {
+        fail Refused { message: "can't vouch for {address}: {refusal.message}" }
+      }
+    }
+  })
+
+  finish(addresses.map(address => "Vouched for {address} until {terms.until}").join("\n"))
 }
 
 fn finish(output: Str) -> Ending {

@@ -559,6 +559,99 @@ test "show compares with the approved version, which outlasts crawls and citatio
   })
 }
 
+const vouch_by_ann = "vouch --by Ann --until 1970-01-09"
+
+// Half of the first text's words are in the second, and none of them in the casino's.
+const news_text = "Council news: parking fees."
+const later_news_text = "Council news: tram strike."
+
+fn crawl_flood(on: Int, status: Int, text: Str = "") {
+  _ = output_of("check -", crawl_line("https://a.org/flood", on, status, text))
+}
+
+// By day 3, the flood link is condemned for drift, and the wind link for being blocked.
+fn drift_and_block() {
+  crawl_flood(1, 200, news_text)
+  _ = output_of("approve --by Ann --new")
+  for today in [2, 3] {
+    crawl_flood(today, 200, later_news_text)
+    _ = output_of("check -", crawl_line("https://b.org/wind", today, 403))
+  }
+}
+
+test "vouching takes blocked and drifted links off the repair list" with scenarios {
+  with_tool(() => {
+    drift_and_block()
+    expect output_of("{vouch_by_ann} https://b.org/wind https://A.org/flood") == """
+      Vouched for https://b.org/wind until 1970-01-09
+      Vouched for https://a.org/flood until 1970-01-09
+
+      """
+    expect output_of("report") == "Nothing to repair.\n\n2 links: 2 vouched.\n"
+  })
+}
+
+test "if one address can't be vouched for, none is" with scenarios {
+  changed = "its latest fetch didn't find the problem that it's listed for"
+  other = `its problem isn't "Blocked" or "Drifted"`
+  (status, text, reason) = each(
+    (403, "", changed),
+    (200, "Page not found", changed),
+    (200, casino_text, other),
+    (200, "{later_news_text} Buy this domain", other),
+    (200, news_text, "it has no problem to excuse"),
+  )
+  with_tool(() => {
+    drift_and_block()
+    crawl_flood(4, status, text)
+    before = read_file(ledger_file)
+    expect run_command("{vouch_by_ann} https://b.org/wind https://a.org/flood")
+      == refusal("can't vouch for https://a.org/flood: {reason}")
+    expect read_file(ledger_file) == before
+  })
+}
+
+test "a link that's unknown, unfetched or in doubt can't be vouched for" with scenarios {
+  with_tool(() => {
+    expect run_command("{vouch_by_ann} https://c.org")
+      == refusal("can't vouch for https://c.org/: it has never been cited")
+    expect run_command("{vouch_by_ann} https://a.org/flood")
+      == refusal("can't vouch for https://a.org/flood: no crawl has fetched it yet")
+    for at, status in [200, 403, 403] {
+      crawl_flood(at + 1, status, "Buy this domain")
+      expect run_command("{vouch_by_ann} https://a.org/flood") == refusal(
+        "can't vouch for https://a.org/flood: it's in doubt, as it has been for sale or on another site"
+      )
+    }
+  })
+}
+
+test "a vouch needs a name, an address and a date within a year of the fetch" with scenarios {
+  with_tool(() => {
+    drift_and_block()
+    before = read_file(ledger_file)
+    for date in ["1970-01-02", "1971-01-05"] {
+      expect run_command("vouch --by Ann --until {date} https://b.org/wind") == refusal(
+        "can't vouch for https://b.org/wind: the date must be 0 to 366 days after the UTC day of its latest fetch"
+      )
+    }
+
+    for date in ["1970-02-30", "1970-1-9", "8", "1970-01-09T00:00:00Z"] {
+      expect run_command("vouch --by Ann --until {date} https://b.org/wind").exit_code == 2
+    }
+
+    for wrong in ["--by Ann", "--until 1970-01-09", "--by ' ' --until 1970-01-09"] {
+      expect run_command("vouch {wrong} https://b.org/wind").exit_code == 2
+    }
+
+    expect run_command(vouch_by_ann).exit_code == 2
+    expect read_file(ledger_file) == before
+    for date in ["1971-01-04", "1970-01-03"] {
+      _ = output_of("vouch --by Ann --until {date} https://b.org/wind")
+    }
+  })
+}
+
 table Change | arguments: Str {
   cite       | "cite fewer.csv"
   check      | "check second.jsonl"

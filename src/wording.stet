@@ -3,12 +3,11 @@ import printf
 import zone
 import ./citations { Audience }
 import ./crawl { Failure }
-import ./diagnosis { Problem }
+import ./diagnosis { Problem, replacement_drift }
 
 pub fn problem(found: Problem) -> Text {
   match found {
-    :dead(:bad_status(status)) if status is 401 | 403 | 429 =>
-      "Blocked: status {status}, perhaps only for the crawler"
+    :dead(cause) if cause.is_block() => "Blocked: {failure(cause)}, perhaps only for the crawler"
     :dead(cause) => "Dead: {failure(cause)}"
     :host_down(cause) => "Whole host down: {failure(cause)}"
     :error_page(phrase) => "Disguised error page: it says \"{phrase}\""
@@ -16,7 +15,7 @@ pub fn problem(found: Problem) -> Text {
     :for_sale(phrase) => "Domain for sale: it says \"{phrase}\""
     :other_site(host) => "Sold or moved: it leads to an unfamiliar page on {host}"
     :collapsed(count, landing) => "Collapsed: {count} pages have become the one at {landing}"
-    :drifted(amount) if amount >= 90 =>
+    :drifted(amount) if amount >= replacement_drift =>
       "Replaced or sold: {amount}% different from the approved version"
     :drifted(amount) => "Drifted: {amount}% different from the approved version"
     :perhaps_sold => "Perhaps sold: it has been for sale or on another site"
