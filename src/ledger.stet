@@ -17,6 +17,7 @@ pub type Ledger {
   pub readonly links: Map<Address, Link> = Map(),
 }
   claim every address, _ in @cited { @links.has(address) }
+  claim every address, link in @links { link.vouch is none or not link.is_in_doubt(address) }
   claim every method except [approve] { keeps_approvals(old self, self) }
 
 pub spec fn keeps_approvals(was: Ledger, now: Ledger) -> Bool {

@@ -280,3 +280,44 @@ test "in an older ledger, a recorded sale or move puts a link in doubt, and noth
   expect ledger.approvable_in_bulk().is_empty() == older.is_in_doubt
   expect (ledger.standings()[0] is :condemned(_)) == older.is_in_doubt
 }
+
+test "a collapse is remembered through vouching and blocked fetches" {
+  home = page_of("{flood_text} Welcome home, visitor", "https://a.org/")
+  back_on = each(4, 5, 6)
+  var ledger = approved_site()
+  _ = ledger.record(crawl_of(urls, 2, _ => :page(home)))
+  _ = ledger.record(crawl_of(urls, 3, _ => :failed(:bad_status(403))))
+  ledger.vouch_for(address_of(urls[0]), "Ann", time.date(day(9)))
+  for today in 4..back_on {
+    _ = ledger.record(crawl_of(urls, today, _ => :failed(:bad_status(403))))
+  }
+
+  expect ledger.standings()[0] == :sound
+  ledger = json.decode_saved<Ledger>(json.encode(ledger))
+  _ = ledger.record(crawl_of(urls[..1], back_on, _ => :page(home)))
+  expect ledger.standings()[0] == :suspect(:collapsed(3, home.landing))
+  expect ledger.links[address_of(urls[0])].vouch is none
+}
+
+test "a vouch hides neither a collapse nor an outage" {
+  changed = flood_text + " {casino_text}".repeat(8)
+  var ledger = approved_site()
+  _ = ledger.record(crawl_of(urls, 2, url => :page(page_of("{changed} {url}", url))))
+  for url in urls { ledger.vouch_for(address_of(url), "Ann", time.date(day(9))) }
+  _ = ledger.record(crawl_of(urls, 3, _ => :failed(:bad_status(503))))
+  expect ledger.standings().all(standing => standing is :suspect(:host_down(_)))
+  _ = ledger.record(crawl_of(urls, 4, url => :page(page_of("{changed} {url}", url))))
+  expect ledger.cited_in_state(:vouched).size == 3
+  _ = ledger.record(crawl_of(urls, 5, url => :page(page_of(changed, url))))
+  expect ledger.standings().all(standing => standing is :suspect(:collapsed(3, _)))
+}
+
+test "a vouched link isn't approved in bulk until its vouch has ended" {
+  var ledger = cited_site()
+  _ = ledger.record(crawl_of(urls[..1], 1, _ => :failed(:bad_status(403))))
+  ledger.vouch_for(address_of(urls[0]), "Ann", time.date(day(2)))
+  for today in [2, 3] {
+    _ = ledger.record(crawl_of(urls[..1], today, url => :page(page_of(flood_text, url))))
+    expect ledger.approvable_in_bulk().is_empty() == (today == 2)
+  }
+}

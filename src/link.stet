@@ -3,7 +3,7 @@ import json { Json }
 import time { Date }
 import ./address { Address }
 import ./crawl { Fetch }
-import ./diagnosis { Context, diagnose }
+import ./diagnosis { Context, Problem, diagnose }
 import ./page { Page }
 import ./profile { drift }
 import ./strikes { Strikes }
@@ -26,6 +26,7 @@ pub type Link {
   // Whether it was in doubt before its latest fetch. An older ledger doesn't say.
   was_in_doubt: Bool = false,
 }
+  claim if @vouch is not none { not @strikes.is_condemned() }
 
 pub Link is Json
 
@@ -81,18 +82,31 @@ pub spec fn has_judged(was: Link, now: Link, fetch: Fetch) -> Bool {
   // No fetch counts twice.
   if was.latest is some(latest) and fetch.at <= latest.at { return identical(now, was) }
 
+  excuse = excuse_on(was, fetch)
   identical(now.latest, some(fetch))
     and not (was.strikes.standing is :sound and now.strikes.is_condemned())
     and not (was.strikes.is_condemned() and now.strikes.standing is :suspect(_))
     and (now.strikes.failures == 0 or has_counted_failure(was.strikes, now.strikes))
     and match fetch.outcome {
+      :failed(:bad_status(401 | 403 | 429)) if excuse == :blocked => now.strikes.standing is :sound
+        or (now.strikes.failures > 0 and now.strikes.problem() is some(:host_down(_)))
       :failed(_) => now.strikes.failures > 0
       :page(page) => match was.approval {
-        some(approval) => is_held_to(approval.page, page, now.strikes)
-          and is_compared_with(approval.page, page, was.strikes, now.strikes)
+        some(approval) => is_held_to(approval.page, page, excuse, now.strikes)
+          and is_compared_with(approval.page, page, excuse, was.strikes, now.strikes)
         none => is_inspected(page, was.strikes, now.strikes)
       }
     }
+}
+
+// The kind of problem that's excused in a fetch, if the link has a vouch that runs to its date.
+spec fn excuse_on(link: Link, fetch: Fetch) -> Excuse? {
+  if link.vouch is some(vouch) and time.date(fetch.at) <= vouch.until { vouch.excuse } else { none }
+}
+
+// The least drift that earns a strike.
+spec fn drift_limit(excuse: Excuse?) -> Int {
+  if excuse == :drift { 90 } else { 50 }
 }
 
 spec fn has_counted_failure(was: Strikes, now: Strikes) -> Bool {
@@ -109,17 +123,23 @@ spec fn has_counted_wrong_page(was: Strikes, now: Strikes) -> Bool {
 
 // Whatever the earlier crawls saw, a page is held to the approved version. After a disguised
 // failure, the drift that's on record is still that of the last real page.
-spec fn is_held_to(approved: Page, page: Page, strikes: Strikes) -> Bool {
+spec fn is_held_to(approved: Page, page: Page, excuse: Excuse?, strikes: Strikes) -> Bool {
   amount = drift(approved.profile, page.profile)
   match strikes.problem() {
-    none => amount < 50
+    none => amount < drift_limit(excuse)
     some(:drifted(reported)) => reported == amount or strikes.failures > 0
     some(_) => true
   }
 }
 
 // Which strike a page earns once there's an approved version. The cited address has no part in it.
-spec fn is_compared_with(approved: Page, page: Page, was: Strikes, now: Strikes) -> Bool {
+spec fn is_compared_with(
+  approved: Page,
+  page: Page,
+  excuse: Excuse?,
+  was: Strikes,
+  now: Strikes,
+) -> Bool {
   amount = drift(approved.profile, page.profile)
   is_blank = page.profile.is_blank()
   if has_new_phrase(page.sale_phrases, approved.sale_phrases) {
@@ -135,7 +155,7 @@ spec fn is_compared_with(approved: Page, page: Page, was: Strikes, now: Strikes)
   }
 
   if is_blank and not approved.profile.is_blank() { return has_counted_failure(was, now) }
-  if amount >= 50 {
+  if amount >= drift_limit(excuse) {
     return has_counted_wrong_page(was, now)
       and now.problem() is some(:drifted(_) | :collapsed(_, _))
   }
@@ -213,6 +233,7 @@ pub fn Link.record(edit self, fetch: Fetch, context: Context = Context {}) {
 
   claim every cited: Address {
     if context.is_in_doubt == (old self).is_in_doubt(cited)
+        and (old @vouch is none or not context.is_in_doubt)
         and (if fetch.outcome is :page(page) {
           context.has_left_cited_site == not page.landing.is_on_site_of(cited)
         }) {
@@ -232,8 +253,17 @@ pub fn Link.record(edit self, fetch: Fetch, context: Context = Context {}) {
   has_failed = finding is some(problem) and problem.is_failed_fetch()
   @interrupted_collapse = if has_failed { @collapse() } else { none }
   @was_in_doubt = context.is_in_doubt
-  @strikes.record(finding, fetch.at)
   @latest = fetch
+
+  if @vouch is some(vouch) and vouch.has_expired(fetch.at) { @vouch = none }
+  strike = if finding is some(problem) and @is_excused(problem) { none } else { finding }
+  @strikes.record(strike, fetch.at)
+  is_wrong_page = strike is not none and not has_failed
+  if is_wrong_page or @strikes.is_condemned() { @vouch = none }
+}
+
+fn Link.is_excused(self, problem: Problem) -> Bool {
+  @vouch is some(vouch) and vouch.excuses(problem)
 }
 
 // What approving a link does to it.

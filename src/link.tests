@@ -1,4 +1,4 @@
-import ./samples { casino_text, day, flood_text, page_of }
+import ./samples { address_of, casino_text, day, flood_text, page_of }
 
 fn serving(text: Str, on: Int) -> Fetch { Fetch { at: day(on), outcome: :page(page_of(text)) } }
 fn failing(on: Int) -> Fetch { Fetch { at: day(on), outcome: :failed(:bad_status(404)) } }
@@ -64,4 +64,59 @@ test "a page that has lost its words is only approved by force" {
   link.record(serving("", on: 2))
   expect link.approve("Bo", day(2)) fails :placeholder
   expect link.approve("Bo", day(2), force: true) succeeds
+}
+
+fn refusing(on: Int) -> Fetch { Fetch { at: day(on), outcome: :failed(:bad_status(403)) } }
+
+// On day 3, Ann vouches until day 9 for a link that has been blocked, or has drifted by 50%.
+fn vouched_link(excuse: Excuse) -> Link {
+  var link = approved_link(text_on(1))
+  for today in [2, 3] {
+    link.record(if excuse is :blocked { refusing(today) } else { serving(text_on(11), today) })
+  }
+
+  link.vouch_for(address_of("https://a.org/flood"), "Ann", time.date(day(9)))
+  link
+}
+
+test "a vouch for drift covers up to 89% from the approved version, however slowly it comes" {
+  var link = vouched_link(:drift)
+  for today in 4..=6 {
+    link.record(serving(text_on(today + 12), on: today))
+    expect link.state() == :vouched
+  }
+
+  link.record(serving(text_on(19), on: 7))
+  expect link.strikes.standing == :suspect(:drifted(90)) and link.vouch is none
+}
+
+test "a vouch doesn't excuse the other kind of problem" {
+  var blocked = vouched_link(:blocked), changing = vouched_link(:drift)
+  blocked.record(serving(text_on(11), on: 4))
+  expect blocked.strikes.standing == :suspect(:drifted(50)) and blocked.vouch is none
+  changing.record(refusing(on: 4))
+  expect changing.state() == :suspect and changing.vouch?.excuse == :drift
+}
+
+test "a vouch outlasts one failed fetch, but not two in a row" {
+  var link = vouched_link(:blocked)
+  link.record(failing(on: 4))
+  expect link.state() == :suspect
+  link.record(refusing(on: 5))
+  expect link.state() == :vouched
+  link.record(failing(on: 6))
+  expect link.state() == :suspect
+  link.record(failing(on: 7))
+  expect link.state() == :condemned and link.vouch is none
+}
+
+test "the first fetch after a vouch's date ends it, and is only one strike" {
+  excuse = each(Excuse.all)
+  var link = vouched_link(excuse)
+  for today in [9, 10] {
+    link.record(if excuse is :blocked { refusing(today) } else { serving(text_on(11), today) })
+    expect link.state() == if today == 9 { :vouched } else { :suspect }
+  }
+
+  expect link.vouch is none
 }

@@ -21,3 +21,7 @@ pub fn excuse_for(problem: Problem) -> Excuse? {
 pub fn is_allowed_date(until: Date, fetched: Moment) -> Bool {
   0 <= time.days_between(time.date(fetched), until) <= longest_vouch_days
 }
+
+pub fn Vouch.has_expired(self, fetched: Moment) -> Bool { time.date(fetched) > @until }
+
+pub fn Vouch.excuses(self, problem: Problem) -> Bool { excuse_for(problem) == @excuse }

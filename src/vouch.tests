@@ -26,3 +26,10 @@ test "a vouch runs for 0 to 366 days from the UTC day of the latest fetch" {
   expect is_allowed_date(date_of("2027-11-17"), fetched)
   expect not is_allowed_date(date_of(each("2027-11-18", "9999-12-31")), fetched)
 }
+
+test "a vouch lasts to the end of its day in UTC" {
+  vouch = Vouch { excuse: :blocked, editor: "Ann", until: date_of("2026-11-30") }
+  last = moment_of(each("2026-11-30T23:59:59.999999Z", "2026-12-01T00:59:59+01:00"))
+  next = moment_of(each("2026-12-01T00:00:00Z", "2026-11-30T19:00:00-05:00"))
+  expect not vouch.has_expired(last) and vouch.has_expired(next)
+}
