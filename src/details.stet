@@ -21,8 +21,11 @@ pub fn list(ledger: Ledger, state: State) -> Text {
   var rows = List<List<Text>>()
   for (readers, address) in links {
     var row: List<Text> = [readers.text().with_commas(), address.text()]
-    if ledger.links[address].strikes.problem() is some(problem) {
+    link = ledger.links[address]
+    if link.strikes.problem() is some(problem) {
       row.push(wording.problem(problem))
+    } else if link.vouch is some(vouch) {
+      row.push(wording.vouch(vouch))
     }
 
     rows.push(row)
@@ -38,6 +41,7 @@ pub fn show(ledger: Ledger, address: Address) -> Text? {
   if link.strikes.problem() is some(problem) { rows.push(["Problem", wording.problem(problem)]) }
   if link.strikes.since is some(since) { rows.push(["First strike", wording.moment(since)]) }
   rows.append(version_rows(link))
+  if link.vouch is some(vouch) { rows.push(["Vouched", wording.vouch(vouch)]) }
 
   pages = ledger.cited.get(address).map(audience => wording.pages(audience).join(", "))
   rows.push(["Cited on", pages else "no page any more"])

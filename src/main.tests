@@ -652,6 +652,46 @@ test "a vouch needs a name, an address and a date within a year of the fetch" wi
   })
 }
 
+test "list and show say who vouches, for what and until when" with scenarios {
+  with_tool(() => {
+    expect output_of("list vouched") == "No link is vouched.\n"
+    drift_and_block()
+    _ = output_of("{vouch_by_ann} https://b.org/wind https://a.org/flood")
+    expect output_of("list vouched") == """
+      9,500  https://a.org/flood  Changing: Ann vouches until 1970-01-09
+        500  https://b.org/wind   Blocked: Ann vouches until 1970-01-09
+
+      """
+
+    // A link that has a strike as well is listed for that.
+    _ = output_of("check -", crawl_line("https://b.org/wind", 4, 404))
+    expect output_of("list suspect") == "500  https://b.org/wind  Dead: status 404\n"
+    expect output_of("show https://b.org/wind") == """
+      Link          https://b.org/wind
+      State         suspect
+      Problem       Dead: status 404
+      First strike  1970-01-04 00:00 UTC
+      Last fetched  1970-01-04 00:00 UTC, status 404
+      Vouched       Blocked: Ann vouches until 1970-01-09
+      Cited on      /storms
+
+      """
+  })
+}
+
+test "vouching again keeps the kind, unless the link has a strike for the other" with scenarios {
+  with_tool(() => {
+    drift_and_block()
+    _ = output_of("{vouch_by_ann} https://a.org/flood")
+    crawl_flood(4, 200, news_text)
+    _ = output_of("vouch --by Bo --until 1970-01-05 https://a.org/flood")
+    expect output_of("list vouched").ends_with("Changing: Bo vouches until 1970-01-05\n")
+    crawl_flood(5, 429)
+    _ = output_of("{vouch_by_ann} https://a.org/flood")
+    expect output_of("list vouched").ends_with("Blocked: Ann vouches until 1970-01-09\n")
+  })
+}
+
 table Change | arguments: Str {
   cite       | "cite fewer.csv"
   check      | "check second.jsonl"

@@ -4,6 +4,7 @@ import zone
 import ./citations { Audience }
 import ./crawl { Failure }
 import ./diagnosis { Problem, replacement_drift }
+import ./vouch { Vouch }
 
 pub fn problem(found: Problem) -> Text {
   match found {
@@ -28,6 +29,15 @@ pub fn failure(cause: Failure) -> Text {
     :bad_status(status) => "status {status}"
     :bad_redirect => "it redirects to something that isn't a web address"
   }
+}
+
+pub fn vouch(given: Vouch) -> Text {
+  label = match given.excuse {
+    :blocked => "Blocked"
+    :drift => "Changing"
+  }
+
+  "{label}: {printf.replace_control_chars(given.editor)} vouches until {given.until}"
 }
 
 // The names of the pages, most read first.
