@@ -182,6 +182,11 @@ pub fn Ledger.vouch_for(edit self, address: Address, editor: Str, until: Date) {
   link.vouch_for(address, editor, until)
 }
 
+pub fn Ledger.unvouch(edit self, address: Address) {
+  edit link = @links.get(address) else fail Refusal.never_cited
+  link.unvouch()
+}
+
 pub fn Ledger.cited_in_state(self, state: State) -> List<Address> {
   claim every address in result {
     state is not :unapproved or (@links.get(address) is some(link) and link.approval is none)

@@ -40,6 +40,7 @@ pub table Refusal | message: Str {
   other_problem   | `its problem isn't "Blocked" or "Drifted"`
   problem_changed | "its latest fetch didn't find the problem that it's listed for"
   bad_date        | "the date must be 0 to 366 days after the UTC day of its latest fetch"
+  no_vouch        | "nobody vouches for it"
 }
 
 pub fn Link.new() -> Link { Link {} }
@@ -339,6 +340,21 @@ fn Link.excuse_needed(self, latest: Fetch) -> Excuse {
 
   if not is_current { fail Refusal.problem_changed }
   excuse
+}
+
+// Ends the link's vouch. If that was excusing the latest fetch, the fetch now earns its strike.
+pub fn Link.unvouch(edit self) {
+  if @vouch is none { fail Refusal.no_vouch }
+
+  // A page that has been approved since it was fetched has no problem any more.
+  if @strikes.standing is :sound
+      and @latest is some(latest)
+      and diagnose(latest.outcome, @approved_page()) is some(problem)
+      and @is_excused(problem) {
+    @strikes.record(problem, latest.at)
+  }
+
+  @vouch = none
 }
 
 pub type State = condemned | suspect | unfetched | unapproved | vouched | sound

@@ -120,3 +120,33 @@ test "the first fetch after a vouch's date ends it, and is only one strike" {
 
   expect link.vouch is none
 }
+
+test "withdrawing a vouch gives the fetch that it was excusing one strike" {
+  excuse = each(Excuse.all)
+  last_day = each(3, 4, 5)
+  var link = vouched_link(excuse)
+  for today in 4..=last_day {
+    link.record(if excuse is :blocked { refusing(today) } else { serving(text_on(11), today) })
+  }
+
+  link.unvouch()
+  problem: Problem = if excuse is :blocked { :dead(:bad_status(403)) } else { :drifted(50) }
+  expect link.strikes.standing == :suspect(problem) and link.strikes.since == day(last_day)
+  expect link.unvouch() fails :no_vouch
+}
+
+test "withdrawing a vouch adds no strike for a sound or failed fetch" {
+  var link = vouched_link(each(Excuse.all))
+  link.record(each(serving(text_on(2), on: 4), failing(on: 4), serving("Page not found", on: 4)))
+  before = copy link.strikes
+  link.unvouch()
+  expect link.strikes == before and link.vouch is none
+}
+
+test "a vouch outlasts an approval, which leaves it nothing to excuse" {
+  var link = vouched_link(:drift)
+  link.approve("Bo", day(3))
+  expect link.state() == :vouched
+  link.unvouch()
+  expect link.state() == :sound
+}

@@ -45,7 +45,7 @@ claim before storage.save(_, now) {
     match options.command {
       :cite(_) => keeps_links(was, now)
       :check(_, _) => last read_crawl returned input and has_recorded(was, now, input.0)
-      :approve(_) | :vouch(_, _) => identical(now.cited, was.cited)
+      :approve(_) | :vouch(_, _) | :unvouch(_) => identical(now.cited, was.cited)
       :report(_) | :list(_) | :show(_) => false
     }
   }
@@ -92,6 +92,7 @@ type Command =
   | show(url: Address)                    // compare a link's latest fetch with its approved version
   | approve(Approve)                      // approve pages as they were last fetched
   | vouch(urls: Urls, Terms)              // set aside links that are blocked or keep changing
+  | unvouch(urls: Urls)                   // withdraw the vouches for links
 
 data Length {
   top: Size = 20,  // how many repairs to list
@@ -151,9 +152,7 @@ fn main() -> u8 {
 }
 
 fn run(folder: Path, command: Command) -> Ending {
-  claim if succeeds and command is :cite(_) | :check(_, _) | :approve(_) | :vouch(_, _) {
-    storage.save returned _
-  }
+  claim if succeeds and command is not :report(_) | :list(_) | :show(_) { storage.save returned _ }
 
   // `report` prints the repair list of the ledger that it loaded, and `check` of the one it saved.
   claim if succeeds and command is :report(length) {
@@ -175,6 +174,7 @@ fn run(folder: Path, command: Command) -> Ending {
     :show(address) => show(folder, address)
     :approve(request) => approve(folder, request)
     :vouch(urls, terms) => vouch(folder, urls, terms)
+    :unvouch(urls) => unvouch(folder, urls)
   }
 }
 
@@ -257,6 +257,20 @@ fn vouch(folder: Path, addresses: [Address], terms: Terms) -> Ending {
   })
 
   finish(addresses.map(address => "Vouched for {address} until {terms.until}").join("\n"))
+}
+
+// If any address is refused, no vouch is withdrawn. One that's named twice isn't refused for that.
+fn unvouch(folder: Path, named: [Address]) -> Ending {
+  addresses = Set.of(named).keys()
+  _ = storage.update(folder, (edit ledger) => {
+    for address in addresses {
+      ledger.unvouch(address) catch refusal {
+        fail Refused { message: "can't withdraw a vouch for {address}: {refusal.message}" }
+      }
+    }
+  })
+
+  finish(addresses.map(address => "Withdrew the vouch for {address}").join("\n"))
 }
 
 fn finish(output: Str) -> Ending {

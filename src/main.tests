@@ -692,6 +692,28 @@ test "vouching again keeps the kind, unless the link has a strike for the other"
   })
 }
 
+test "unvouch withdraws every vouch that's named, or none" with scenarios {
+  with_tool(() => {
+    drift_and_block()
+    _ = output_of("{vouch_by_ann} https://b.org/wind")
+    before = read_file(ledger_file)
+    expect run_command("unvouch https://b.org/wind https://a.org/flood")
+      == refusal("can't withdraw a vouch for https://a.org/flood: nobody vouches for it")
+    expect run_command("unvouch https://b.org/wind https://c.org")
+      == refusal("can't withdraw a vouch for https://c.org/: it has never been cited")
+    expect run_command("unvouch").exit_code == 2
+    expect read_file(ledger_file) == before
+
+    _ = output_of("{vouch_by_ann} https://a.org/flood")
+    expect output_of("unvouch https://b.org/wind https://a.org/flood https://B.org/wind") == """
+      Withdrew the vouch for https://b.org/wind
+      Withdrew the vouch for https://a.org/flood
+
+      """
+    expect output_of("report") == "Nothing to repair.\n\n2 links: 2 suspect.\n"
+  })
+}
+
 table Change | arguments: Str {
   cite       | "cite fewer.csv"
   check      | "check second.jsonl"
