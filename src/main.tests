@@ -714,25 +714,150 @@ test "unvouch withdraws every vouch that's named, or none" with scenarios {
   })
 }
 
+// As the last release without vouches saved it, with all of these links condemned. The debt line
+// has been for sale, the council and the diary have drifted, and the rest are blocked.
+const ledger_before_vouches: [u8] = embed "../test/ledger-before-vouches.json"
+
+table Site | url: Str {
+  debtline | "https://debtline.example/advice"
+  bank     | "https://bank.example/accounts"
+  council  | "https://council.example/news"
+  rail     | "https://rail.example/times"
+  events   | "https://events.example/diary"
+  clinic   | "https://clinic.example/hours"
+  library  | "https://library.example/join"
+}
+
+// Status 0 stands for a timeout.
+fn check_sites(fetched: Str, answers: [(Site, Int, Str)]) -> Text {
+  lines = answers.map(((site, status, text)) => {
+    line = json.object().put("url", site.url).put("fetched", fetched)
+    if status == 0 { return line.put("error", "timeout").finish() }
+    line.put("status", status).put("text", text).finish()
+  })
+
+  output_of("check -", lines.join("\n"))
+}
+
+const four_repairs = """
+  1. https://debtline.example/advice (31,000 readers)
+     Blocked: status 403, perhaps only for the crawler
+     Cited on /money-worries
+  2. https://events.example/diary (6,000 readers)
+     Drifted: 75% different from the approved version
+     Cited on /days-out
+  3. https://clinic.example/hours (3,000 readers)
+     Blocked: status 403, perhaps only for the crawler
+     Cited on /health
+  4. https://library.example/join (900 readers)
+     Blocked: status 403, perhaps only for the crawler
+     Cited on /reading
+  """
+
+test "vouches set links aside for three crawls, and each ends in its own way" with scenarios {
+  with_tool(() => {
+    write_file(ledger_file, ledger_before_vouches)
+    vouching = "vouch --by Ann --until 2026-11-30"
+    refused = run_command("{vouching} {Site.library.url} {Site.debtline.url}")
+    expect refused.exit_code == 2 and refused.stdout == "" and refused.stderr.contains("doubt")
+    named = Site.all[1..6].map(site => site.url).join(" ")
+    expect output_of("{vouching} {named}") == """
+      Vouched for https://bank.example/accounts until 2026-11-30
+      Vouched for https://council.example/news until 2026-11-30
+      Vouched for https://rail.example/times until 2026-11-30
+      Vouched for https://events.example/diary until 2026-11-30
+      Vouched for https://clinic.example/hours until 2026-11-30
+
+      """
+
+    first = check_sites("2026-11-23T02:00:00Z", [
+      (:debtline, 403, ""),
+      (:bank, 401, ""),
+      (:council, 200, "Council news: road gritting, housing plan, museum reopens."),
+      (:rail, 0, ""),
+      (:events, 200, "Buy this domain today."),
+      (:clinic, 403, ""),
+      (:library, 403, ""),
+    ])
+    expect first == """
+      Crawl: 7 recorded.
+
+      1. https://debtline.example/advice (31,000 readers)
+         Blocked: status 403, perhaps only for the crawler
+         Cited on /money-worries
+      2. https://library.example/join (900 readers)
+         Blocked: status 403, perhaps only for the crawler
+         Cited on /reading
+
+      7 links: 2 condemned, 2 suspect, 3 vouched.
+
+      """
+
+    expect output_of("unvouch {Site.clinic.url}")
+      == "Withdrew the vouch for https://clinic.example/hours\n"
+    second = check_sites("2026-11-30T23:59:59Z", [
+      (:debtline, 403, ""),
+      (:bank, 403, ""),
+      (:council, 200, "Council news: bridge repairs, festive lights, tram strike."),
+      (:rail, 429, ""),
+      (:events, 200, "Events diary: poker night, slots bonus, roulette party."),
+      (:clinic, 403, ""),
+      (:library, 403, ""),
+    ])
+    expect second == "Crawl: 7 recorded.\n\n{four_repairs}\n\n7 links: 4 condemned, 3 vouched.\n"
+
+    expect output_of("vouch --by Bob --until 2027-12-01 {Site.council.url}")
+      == "Vouched for https://council.example/news until 2027-12-01\n"
+    expect output_of("list vouched") == """
+      24,000  https://bank.example/accounts  Blocked: Ann vouches until 2026-11-30
+      18,000  https://council.example/news   Changing: Bob vouches until 2027-12-01
+       9,000  https://rail.example/times     Blocked: Ann vouches until 2026-11-30
+
+      """
+
+    third = check_sites("2026-12-01T00:00:00Z", [
+      (:bank, 403, ""),
+      (:council, 200, "Council news: snow closures, tax rebate, bus routes."),
+      (:rail, 200, "Train times, fares, engineering works."),
+    ])
+    expect third == """
+      Crawl: 3 recorded, 4 cited but missing.
+
+      {four_repairs}
+
+      7 links: 4 condemned, 1 suspect, 1 vouched, 1 sound.
+
+      """
+  })
+}
+
 table Change | arguments: Str {
   cite       | "cite fewer.csv"
   check      | "check second.jsonl"
   approve    | "approve --by Ann https://a.org/flood"
+  vouch      | "vouch --by Bo --until 1970-01-09 https://b.org/wind"
+  unvouch    | "unvouch https://b.org/wind"
 }
 
 fn prepare_changes() {
   _ = output_of("check -", first_crawl())
+  _ = output_of("check -", crawl_line("https://b.org/wind", 2, 403))
+  _ = output_of("vouch --by Ann --until 1970-01-02 https://b.org/wind")
   write_file("fewer.csv", "page,url,readers\n/floods,https://a.org/flood,70\n")
-  write_file("second.jsonl", crawl_line("https://a.org/flood", 2, 200, casino_text))
+  write_file(
+    "second.jsonl",
+    crawl_line("https://a.org/flood", 2, 200, casino_text)
+      + crawl_line("https://b.org/wind", 3, 403),
+  )
 }
 
-const show_flood: List<Text> = ["show https://a.org/flood"]
+const show_links: List<Text> = ["show https://a.org/flood", "show https://b.org/wind"]
 
 test "two commands at once act as if one ran after the other" (first: Change, second: Change)
     with scenarios {
   with_tool(() => {
     prepare_changes()
-    scenarios.check_concurrent(first.arguments, second.arguments, reads: show_flood)
+    scenarios.check_concurrent(first.arguments, second.arguments, reads: show_links)
   })
 }
 
@@ -740,7 +865,7 @@ test "whatever fails, the ledger is the old one or the new one" with scenarios {
   change = each(Change.all)
   with_tool(() => {
     prepare_changes()
-    scenarios.check_all_or_nothing(change.arguments, reads: show_flood)
+    scenarios.check_all_or_nothing(change.arguments, reads: show_links)
   })
 }
 
