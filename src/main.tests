@@ -1027,6 +1027,160 @@ test "until a link is approved, any series of runs agrees with a model of doubt"
   })
 }
 
+table Answer | status: Int | body: Str {
+  forbidden  | 403         | ""
+  throttled  | 429         | ""
+  later_news | 200         | later_news_text
+  news       | 200         | news_text
+  casino     | 200         | casino_text
+  parked     | 200         | "Buy this domain"
+  error_page | 200         | "Page not found"
+  gone       | 404         | ""
+}
+
+type Finding = blocked | dead | drifted | wrong
+
+// The rules for vouching, over the whole history of one link. There's one crawl a day.
+data VouchedLink {
+  today: Int = 0,
+  latest: Answer = :news,
+  approved: Answer? = none,
+  is_in_doubt: Bool = false,
+  strikes: List<Finding> = [],    // Since it was last sound, approved or vouched for.
+  vouch: (Finding, Int)? = none,  // What's excused, and the last day.
+  is_excusing: Bool = false,
+}
+
+fn VouchedLink.finding(self) -> Finding? {
+  match @latest {
+    :forbidden | :throttled => :blocked
+    :error_page | :gone => :dead
+    :parked => :wrong
+    _ if @is_in_doubt => :wrong
+    _ if @approved is none or @approved == @latest => none
+    _ if @latest is :casino or @approved == :casino => :wrong
+    else => :drifted
+  }
+}
+
+fn VouchedLink.state(self) -> Str {
+  if is_enough_to_condemn(@strikes.map(found => found is :blocked | :dead)) { return "condemned" }
+  if not @strikes.is_empty() { return "suspect" }
+  if @vouch is not none { return "vouched" }
+  if @approved is none { "unapproved" } else { "sound" }
+}
+
+fn VouchedLink.fetch(edit self, answer: Answer) {
+  @today += 1
+  @latest = answer
+  if answer is :parked and @approved is none { @is_in_doubt = true }
+  if @vouch is some((_, last_day)) and @today > last_day { @vouch = none }
+  @is_excusing = @vouch is some((kind, _)) and @finding() == kind
+  if @finding() is some(found) and not @is_excusing {
+    @strikes.push(found)
+    if found is :drifted | :wrong or @state() == "condemned" { @vouch = none }
+  } else {
+    @strikes.clear()
+  }
+}
+
+// This and the next two return false if they're refused.
+fn VouchedLink.vouch_until(edit self, last_day: Int) -> Bool {
+  if @is_in_doubt or last_day < @today { return false }
+  if @strikes.is_empty() {
+    some((kind, _)) = @vouch else return false
+    @vouch = (kind, last_day)
+    return true
+  }
+
+  // A link that was condemned before its latest fetch is only listed as blocked if that's its
+  // second failure in a row.
+  earlier = @strikes[..@strikes.size - 1].map(found => found is :blocked | :dead)
+  found = @strikes[@strikes.size - 1]
+  is_listed = found is :drifted or not is_enough_to_condemn(earlier) or earlier.last() == true
+  if found is :dead | :wrong or not is_listed { return false }
+  @strikes.clear()
+  @vouch = (found, last_day)
+  @is_excusing = true
+  true
+}
+
+fn VouchedLink.unvouch(edit self) -> Bool {
+  some((kind, _)) = @vouch else return false
+  if @is_excusing { @strikes.push(kind) }
+  @vouch = none
+  true
+}
+
+fn VouchedLink.approve(edit self) -> Bool {
+  if @latest is not :news | :later_news | :casino { return false }
+  @approved = @latest
+  @is_in_doubt = false
+  @is_excusing = false
+  @strikes.clear()
+  true
+}
+
+type DaysAhead = Int where -1 <= it <= 4
+type Act = vouch(DaysAhead) | unvouch | approve | approve_new | read_again | miss | cite_again
+
+// Runs a command for the flood link, and does the same to the model.
+fn Act.carry_out(self, edit model: VouchedLink) {
+  url = "https://a.org/flood"
+  match self {
+    :vouch(days) => {
+      until = time.date(day(model.today + days))
+      answer = run_command("vouch --by Ann --until {until} {url}")
+      expect answer.stderr.contains("doubt") == model.is_in_doubt
+      expect answer.exit_code == if model.vouch_until(model.today + days) { 0 } else { 2 }
+    }
+    :unvouch => expect run_command("unvouch {url}").exit_code == if model.unvouch() { 0 } else { 2 }
+    :approve => expect run_command("approve --by Bo {url}").exit_code
+      == if model.approve() { 0 } else { 2 }
+    :approve_new => expect output_of("approve --by Bo --new").contains(url)
+      == (model.state() == "unapproved" and model.approve())
+    :read_again => crawl_flood(model.today, model.latest.status, model.latest.body)
+    :miss => _ = output_of("check -", crawl_line("https://b.org/wind", model.today + 9, 404))
+    :cite_again => for file in ["none.csv", "links.csv"] { _ = output_of("cite {file}") }
+  }
+}
+
+fn VouchedLink.expect_shown(self) {
+  rows = output_of("show https://a.org/flood").lines().map(line => line.words().list().join(" "))
+  expect rows[1] == "State {@state()}"
+  expected = @vouch.map(((kind, last_day)) => {
+    label = if kind is :blocked { "Blocked" } else { "Changing" }
+    "Vouched {label}: Ann vouches until {time.date(day(last_day))}"
+  })
+
+  expect rows.filter(row => row.starts_with("Vouched")).first() == expected
+}
+
+test "any series of runs agrees with a model of vouching" (days: List<(Answer, Act?, Act?)>)
+    with scenarios {
+  // Each history begins with a vouch, which a random one would seldom reach.
+  (is_approved, problem) =
+    each((true, Answer.later_news), (true, Answer.forbidden), (false, Answer.forbidden))
+  var history: List<(Answer, Act?, Act?)> = [
+    (:news, if is_approved { Act.approve } else { none }, none),
+    (problem, Act.vouch(3), none),
+  ]
+  history.extend(days)
+  with_tool(() => {
+    write_file("none.csv", "page,url,readers\n")
+    var model = VouchedLink {}
+    for (answer, first, second) in history {
+      model.fetch(answer)
+      crawl_flood(model.today, answer.status, answer.body)
+      model.expect_shown()
+      for act in [first, second].filter_map(act => act) {
+        act.carry_out(edit model)
+        model.expect_shown()
+      }
+    }
+  })
+}
+
 // A link for each way to rot. Three of them make an outage, and three a collapse.
 table Fate    | url: Str          | finding: Str {
   healthy     | "https://a.org/"  | ""
