@@ -3,10 +3,10 @@ import json { Json }
 import time { Date }
 import ./address { Address }
 import ./citations { Audience }
-import ./crawl { Crawl }
+import ./crawl { Crawl, Fetch }
 import ./link {
-  Link, Refusal, State, awaits_first_approval, has_approved, has_judged, is_held_to_site,
-  is_sound_if_unchanged, tracks_doubt,
+  Link, Refusal, State, awaits_first_approval, has_approved, has_judged, has_vouched, has_withdrawn,
+  is_held_to_site, is_sound_if_unchanged, tracks_doubt, tracks_vouch,
 }
 import ./survey { Survey }
 
@@ -19,6 +19,7 @@ pub type Ledger {
   claim every address, _ in @cited { @links.has(address) }
   claim every address, link in @links { link.vouch is none or not link.is_in_doubt(address) }
   claim every method except [approve] { keeps_approvals(old self, self) }
+  claim every method except [vouch_for] { adds_no_vouch(old self, self) }
 
 pub spec fn keeps_approvals(was: Ledger, now: Ledger) -> Bool {
   every address, link in was.links {
@@ -81,6 +82,39 @@ pub spec fn keeps_doubts(was: Ledger, now: Ledger, named: [Address]) -> Bool {
   }
 }
 
+// Every vouch is just as it was, so none has begun or been lengthened.
+pub spec fn adds_no_vouch(was: Ledger, now: Ledger) -> Bool {
+  every address, link in now.links {
+    link.vouch is none or link.vouch == was.links.get(address)?.vouch
+  }
+}
+
+// Each named link has been vouched for, and any other is as it was.
+pub spec fn vouches_only(
+  was: Ledger,
+  now: Ledger,
+  named: [Address],
+  editor: Str,
+  until: Date,
+) -> Bool {
+  identical(now.cited, was.cited) and every address, link in was.links {
+    now.links.get(address) is some(kept)
+      and if named.has(address) {
+        has_vouched(address, link, kept, editor, until)
+      } else {
+        identical(kept, link)
+      }
+  }
+}
+
+// Each named link has had its vouch withdrawn, and any other is as it was.
+pub spec fn withdraws_only(was: Ledger, now: Ledger, named: [Address]) -> Bool {
+  identical(now.cited, was.cited) and every address, link in was.links {
+    now.links.get(address) is some(kept)
+      and if named.has(address) { has_withdrawn(link, kept) } else { identical(kept, link) }
+  }
+}
+
 pub Ledger is Json { is_saved = true }
 
 pub fn Ledger.new() -> Ledger { Ledger {} }
@@ -111,12 +145,18 @@ pub fn Ledger.cite(edit self, take audiences: Map<Address, Audience>) {
 spec fn has_taken_in(crawl: Crawl, address: Address, was: Link, now: Link) -> Bool {
   opaque
   match crawl.fetches.get(address) {
-    some(fetch) => has_judged(was, now, fetch)
-      and is_held_to_site(address, was, now, fetch)
-      and is_sound_if_unchanged(was, now, fetch)
-      and tracks_doubt(address, was, now, fetch)
+    some(fetch) => has_taken_fetch(address, was, now, fetch)
     none => identical(now, was)
   }
+}
+
+spec fn has_taken_fetch(address: Address, was: Link, now: Link, fetch: Fetch) -> Bool {
+  opaque
+  has_judged(was, now, fetch)
+    and is_held_to_site(address, was, now, fetch)
+    and is_sound_if_unchanged(was, now, fetch)
+    and tracks_doubt(address, was, now, fetch)
+    and tracks_vouch(was, now, fetch)
 }
 
 pub spec fn has_recorded(was: Ledger, now: Ledger, crawl: Crawl) -> Bool {
@@ -152,6 +192,7 @@ pub fn Ledger.record(edit self, crawl: Crawl) -> Int {
       prove is_held_to_site(address, before, link, fetch)
       prove is_sound_if_unchanged(before, link, fetch)
       prove tracks_doubt(address, before, link, fetch)
+      prove has_taken_fetch(address, before, link, fetch)
     }
 
     // So does this.
@@ -178,11 +219,15 @@ pub fn Ledger.approve(edit self, address: Address, editor: Str, now: Moment, for
 }
 
 pub fn Ledger.vouch_for(edit self, address: Address, editor: Str, until: Date) {
+  claim if succeeds { vouches_only(old self, self, [address], editor, until) }
+
   edit link = @links.get(address) else fail Refusal.never_cited
   link.vouch_for(address, editor, until)
 }
 
 pub fn Ledger.unvouch(edit self, address: Address) {
+  claim if succeeds { withdraws_only(old self, self, [address]) }
+
   edit link = @links.get(address) else fail Refusal.never_cited
   link.unvouch()
 }

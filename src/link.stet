@@ -222,9 +222,20 @@ pub spec fn tracks_doubt(cited: Address, was: Link, now: Link, fetch: Fetch) -> 
     and (now.strikes.failures > 0 or now.strikes.problem() is not some(:perhaps_sold))
 }
 
+// A fetch never changes a vouch, but to end it. It does that exactly when it's too late, earns a
+// strike for a wrong page or condemns the link.
+pub spec fn tracks_vouch(was: Link, now: Link, fetch: Fetch) -> Bool {
+  if not was.is_news(fetch) { return true }
+  is_kept = excuse_on(was, fetch) is not none
+    and (now.strikes.standing is :sound or now.strikes.failures > 0)
+    and not now.strikes.is_condemned()
+  if is_kept { now.vouch == was.vouch } else { now.vouch is none }
+}
+
 pub fn Link.record(edit self, fetch: Fetch, context: Context = Context {}) {
   claim identical(@approval, old @approval)
   claim has_judged(old self, self, fetch)
+  claim tracks_vouch(old self, self, fetch)
   claim every cited: Address {
     if fetch.outcome is :page(page)
         and context.has_left_cited_site == not page.landing.is_on_site_of(cited) {
@@ -247,7 +258,16 @@ pub fn Link.record(edit self, fetch: Fetch, context: Context = Context {}) {
     is_sound_if_unchanged(old self, self, fetch)
   }
 
-  claim if @strikes.failures > 0 { @collapse() == (old self).collapse() }
+  // No problem goes without a strike, unless it's the kind that was vouched for, and is in time.
+  claim if (old self).is_news(fetch)
+      and diagnose(fetch.outcome, (old self).approved_page(), context) is some(found) {
+    (@strikes.standing is :sound)
+      == (excuse_on(old self, fetch) is some(excuse) and kind_of(found) == excuse)
+  }
+
+  claim if @strikes.failures > 0 or fetch.outcome is :failed(_) {
+    @collapse() == (old self).collapse()
+  }
 
   if not @is_news(fetch) { return }
   finding = diagnose(fetch.outcome, @approved_page(), context)
@@ -270,6 +290,7 @@ fn Link.is_excused(self, problem: Problem) -> Bool {
 // What approving a link does to it.
 pub spec fn has_approved(was: Link, now: Link) -> Bool {
   identical(now.latest, was.latest)
+    and now.vouch == was.vouch
     and was.latest?.outcome is some(:page(seen))
     and now.approval is some(approval)
     and identical(approval.page, seen)
@@ -315,9 +336,58 @@ pub fn Link.approve(edit self, editor: Str, now: Moment, force: Bool = false) {
   @was_in_doubt = false
 }
 
+spec fn kind_of(problem: Problem) -> Excuse? {
+  if problem is :dead(:bad_status(401 | 403 | 429)) { return :blocked }
+  if problem is :drifted(amount) and amount <= 89 { :drift } else { none }
+}
+
+// What a new vouch would excuse: the listed problem if the latest fetch found it, or with no
+// strike, what the last vouch did. A page that's listed earned the latest strike if no failure has.
+spec fn excuse_due(link: Link) -> Excuse? {
+  some(problem) = link.strikes.problem() else return link.vouch?.excuse
+  is_current = if problem.is_failed_fetch() {
+    link.latest?.outcome is some(:failed(:bad_status(401 | 403 | 429)))
+  } else {
+    link.strikes.failures == 0
+  }
+
+  if is_current { kind_of(problem) } else { none }
+}
+
+spec fn may_vouch(cited: Address, link: Link, until: Date) -> Bool {
+  not link.is_in_doubt(cited)
+    and excuse_due(link) is not none
+    and link.latest is some(fetch)
+    and 0 <= time.days_between(time.date(fetch.at), until) <= 366
+}
+
+// A vouch, given or withdrawn, has no bearing on any of these.
+spec fn keeps_history(was: Link, now: Link) -> Bool {
+  identical(now.approval, was.approval)
+    and identical(now.latest, was.latest)
+    and now.collapse() == was.collapse()
+}
+
+// What vouching for a link does to it.
+pub spec fn has_vouched(cited: Address, was: Link, now: Link, editor: Str, until: Date) -> Bool {
+  may_vouch(cited, was, until)
+    and keeps_history(was, now)
+    and now.strikes.standing is :sound
+    and now.vouch is some(vouch)
+    and excuse_due(was) == vouch.excuse
+    and vouch.editor == editor
+    and vouch.until == until
+}
+
 // Clears the link's strikes, and excuses its kind of problem until a date. A collapse that the
 // problem interrupted is still remembered.
 pub fn Link.vouch_for(edit self, cited: Address, editor: Str, until: Date) {
+  claim succeeds == may_vouch(cited, old self, until)
+  claim if fails { identical(self, old self) }
+  claim if succeeds {
+    has_vouched(cited, old self, self, editor, until) and not @is_in_doubt(cited)
+  }
+
   if @is_in_doubt(cited) { fail Refusal.in_doubt }
   latest = @latest else fail Refusal.never_fetched
   excuse = @excuse_needed(latest)
@@ -342,8 +412,28 @@ fn Link.excuse_needed(self, latest: Fetch) -> Excuse {
   excuse
 }
 
+// What withdrawing its vouch does to a link.
+pub spec fn has_withdrawn(was: Link, now: Link) -> Bool {
+  some(vouch) = was.vouch else return false
+  now.vouch is none
+    and keeps_history(was, now)
+    and if was.strikes.standing is :sound
+        and was.latest is some(fetch)
+        and diagnose(fetch.outcome, was.approved_page()) is some(problem)
+        and kind_of(problem) == vouch.excuse {
+          now.strikes.standing == :suspect(problem)
+            and now.strikes.failures + now.strikes.wrong_pages == 1
+        } else {
+          identical(now.strikes, was.strikes)
+        }
+}
+
 // Ends the link's vouch. If that was excusing the latest fetch, the fetch now earns its strike.
 pub fn Link.unvouch(edit self) {
+  claim succeeds == (old @vouch is not none)
+  claim if fails { identical(self, old self) }
+  claim if succeeds { has_withdrawn(old self, self) }
+
   if @vouch is none { fail Refusal.no_vouch }
 
   // A page that has been approved since it was fetched has no problem any more.
@@ -363,6 +453,7 @@ pub fn Link.state(self) -> State {
   claim (result is :condemned) == @strikes.is_condemned()
   claim (result is :condemned | :suspect) == (@strikes.standing is not :sound)
   claim if result is :sound { @approval is not none }
+  claim (result is :vouched) == (@vouch is not none and @strikes.standing is :sound)
 
   match @strikes.standing {
     :condemned(_) => :condemned

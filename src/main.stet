@@ -8,8 +8,8 @@ import ./citations
 import ./crawl { Crawl }
 import ./details
 import ./ledger {
-  approves_no_move, approves_only, has_recorded, is_fair, keeps_approvals, keeps_doubts,
-  keeps_links,
+  adds_no_vouch, approves_no_move, approves_only, has_recorded, is_fair, keeps_approvals,
+  keeps_doubts, keeps_links, vouches_only, withdraws_only,
 }
 import ./link { State, has_approved }
 import ./report
@@ -39,13 +39,16 @@ claim before storage.save(_, now) {
   }
 }
 
-// `cite` changes no link, `check` saves just what one crawl does, and no other command saves.
+// `cite` changes no link, `check` saves just what one crawl does, `vouch` and `unvouch` change just
+// the links that are named, and the commands that only print save nothing.
 claim before storage.save(_, now) {
   last storage.load returned was and any cli.read<Options>(_, _, _, _, _) returned options {
     match options.command {
       :cite(_) => keeps_links(was, now)
       :check(_, _) => last read_crawl returned input and has_recorded(was, now, input.0)
-      :approve(_) | :vouch(_, _) | :unvouch(_) => identical(now.cited, was.cited)
+      :approve(_) => identical(now.cited, was.cited)
+      :vouch(urls, terms) => vouches_only(was, now, urls, terms.editor, terms.until)
+      :unvouch(urls) => withdraws_only(was, now, urls)
       :report(_) | :list(_) | :show(_) => false
     }
   }
@@ -54,15 +57,15 @@ claim before storage.save(_, now) {
 // No run puts a link on the repair list, or takes one off, without cause.
 claim before storage.save(_, now) {
   last storage.load returned was and any cli.read<Options>(_, _, _, _, _) returned options {
-    if options.command is :approve(request) {
-      is_fair(was, now, request.urls)
-    } else {
-      is_fair(was, now, [])
+    match options.command {
+      :approve(request) => is_fair(was, now, request.urls)
+      :vouch(urls, _) => is_fair(was, now, urls)
+      else => is_fair(was, now, [])
     }
   }
 }
 
-// No run clears or approves a link that's in doubt, unless the editor names it.
+// No run clears or approves a link that's in doubt, unless the editor approves it by its address.
 claim before storage.save(_, now) {
   last storage.load returned was and any cli.read<Options>(_, _, _, _, _) returned options {
     if options.command is :approve(request) {
@@ -71,6 +74,12 @@ claim before storage.save(_, now) {
       keeps_doubts(was, now, [])
     }
   }
+}
+
+// Only the vouch command begins or lengthens a vouch.
+claim before storage.save(_, now) {
+  (any cli.read<Options>(_, _, _, _, _) returned options { options.command is :vouch(_, _) })
+    or (last storage.load returned was and adds_no_vouch(was, now))
 }
 
 // A run saves at most once, so these rules hold of the whole run.
@@ -249,7 +258,10 @@ fn approve(folder: Path, request: Approve) -> Ending {
 // If any address is refused, none is vouched for.
 fn vouch(folder: Path, addresses: [Address], terms: Terms) -> Ending {
   _ = storage.update(folder, (edit ledger) => {
-    for address in addresses {
+    spec was = ledger
+    for done, address in addresses {
+      invariant vouches_only(was, ledger, addresses[..done], terms.editor, terms.until)
+
       ledger.vouch_for(address, terms.editor, terms.until) catch refusal {
         fail Refused { message: "can't vouch for {address}: {refusal.message}" }
       }
@@ -263,7 +275,10 @@ fn vouch(folder: Path, addresses: [Address], terms: Terms) -> Ending {
 fn unvouch(folder: Path, named: [Address]) -> Ending {
   addresses = Set.of(named).keys()
   _ = storage.update(folder, (edit ledger) => {
-    for address in addresses {
+    spec was = ledger
+    for done, address in addresses {
+      invariant withdraws_only(was, ledger, addresses[..done])
+
       ledger.unvouch(address) catch refusal {
         fail Refused { message: "can't withdraw a vouch for {address}: {refusal.message}" }
       }
