@@ -33,3 +33,22 @@ grep -x '1. h0.example (9,990,000 readers)' out
 grep -x '2. https://h1.example/19981 (19,981 readers)' out
 test "$("$PROGRAM" list condemned | wc -l)" -eq 2000
 "$PROGRAM" show https://h1.example/1 | grep 'Collapsed: 1000 pages'
+
+# Then every site blocks the crawler, and an editor vouches for them all.
+blocked() {
+  awk -v day="$1" '{
+    printf "{\"url\":\"%s\",\"fetched\":\"2026-01-0%dT00:00:00Z\",\"status\":403}\n", $0, day
+  }' urls
+}
+
+tail -n +2 citations.csv | cut -d, -f2 > urls
+blocked 4 | "$PROGRAM" check - > out
+blocked 5 | "$PROGRAM" check - > out
+grep -x '20,000 links: 20,000 condemned.' out
+test "$("$PROGRAM" vouch --by Ann --until 2026-01-06 $(cat urls) | wc -l)" -eq 20000
+blocked 6 | "$PROGRAM" check - > out
+grep -x '20,000 links: 20,000 vouched.' out
+test "$("$PROGRAM" list vouched | wc -l)" -eq 20000
+test "$("$PROGRAM" unvouch $(head -n 15000 urls) | wc -l)" -eq 15000
+blocked 7 | "$PROGRAM" check - > out
+grep -x '20,000 links: 15,000 condemned, 5,000 suspect.' out
