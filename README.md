@@ -27,16 +27,20 @@ For each one, either mend the citing page and `cite` the new list, or look at th
     linkrot show https://warmhomes.example/scheme
     linkrot approve --by Ann https://warmhomes.example/scheme
 
+If a site blocks the crawler, or a page is always changing, look at it and [vouch for it](#vouching) until a date.
+
 ## Commands
 | Command | What it does |
 |-|-|
 | `cite FILE` | Replaces the list of links to watch. |
 | `check FILE [--top N]` | Records a crawl (`-` for standard input), and prints the repair list. |
 | `report [--top N]` | Prints the repair list: the 20 most read, or the top N. |
-| `list STATE` | Lists the links that are `condemned`, `suspect`, `unfetched`, `unapproved` or `sound`. |
+| `list STATE` | Lists the links that are `condemned`, `suspect`, `unfetched`, `unapproved`, `vouched` or `sound`. |
 | `show URL` | Compares a link's latest fetch with its approved version. |
 | `approve --by NAME URL...` | Approves pages as they were last fetched, and clears their strikes. What looks like an error page or a parked domain needs `--force`. |
-| `approve --by NAME --new` | Approves the `unapproved` links: those with no approved version and nothing against them. It passes over any that's in doubt, leads to another site or is part of a collapse. |
+| `approve --by NAME --new` | Approves the `unapproved` links: those with no approved version and nothing against them. It passes over any that's vouched for, is in doubt, leads to another site or is part of a collapse. |
+| `vouch --by NAME --until YYYY-MM-DD URL...` | Clears the strikes of blocked or drifted links, and excuses that problem until the date. |
+| `unvouch URL...` | Withdraws the links' vouches. |
 
 What's remembered is in `linkrot-data/`, or the folder that `--data` names. The exit code is 0 when the work was done, even if there are repairs, 1 when some lines of input were skipped, and 2 when the command failed. It's 101 if the output couldn't be written, or 141 for a closed pipe, and then any change has still been saved.
 
@@ -61,20 +65,29 @@ A page's profile is its 64 most frequent words, apart from numbers and common En
 
 A link with no approved version is **in doubt** once it brings a wrong page that's for sale or on another site, collapsed or not. From then on, a page that would otherwise be sound is a wrong page too, and is listed as "Perhaps sold". Only approving the link by its address ends the doubt. A failed fetch or a disguised error page raises none, wherever it is.
 
-A strike makes a link suspect. Two failures in a row condemn it, and so do two wrong pages. A sound fetch or an approval clears it. A host is down if a crawl tried three or more of its addresses, and each got no answer or a 5xx. Its condemned links make one repair.
+A strike makes a link suspect. Two failures in a row condemn it, and so do two wrong pages. A sound fetch, an approval or a vouch clears it. A host is down if a crawl tried three or more of its addresses, and each got no answer or a 5xx. Its condemned links make one repair.
+
+## Vouching
+An editor can vouch for a link that's listed as "Blocked" or "Drifted", if its latest fetch found that problem and it isn't in doubt. The date is 0 to 366 days after the UTC day of that fetch. A link with a vouch and no strike is `vouched`, and vouching for it again replaces the name and the date.
+
+A vouch excuses the one kind of problem that it was given for: a 401, 403 or 429, or else drift of 50% to 89% in a page with no other problem. Such a fetch counts as sound, and any other is judged as usual. The vouch ends with:
+
+- the first fetch dated after its date, in UTC, which is judged as usual. Today's date plays no part.
+- a wrong page that it doesn't excuse, or two failures in a row.
+- `unvouch`. If the vouch was excusing the latest fetch, and that page hasn't been approved since, the fetch earns its one strike.
 
 ## What's proved
 The proofs start from the citations and the crawl as they were read, and hold for any ledger that loads. Reading those files, and writing the ledger and reading it back, are only tested.
 
 **Strikes**
-- A failed fetch condemns a link exactly when the fetch before it failed too. A wrong page does so exactly when there has been another since the link was last sound or approved, so four strikes of any kinds always do.
+- A failed fetch that earns a strike condemns a link exactly when the fetch before it has a strike for failing too. A wrong page does so exactly when there has been another since the link was last sound, approved or vouched for, so four strikes of any kinds always do.
 - No run condemns a link that had no strike, and a fetch that's no newer than the last one recorded changes nothing.
 - A link that's missing from a crawl is left exactly as it was. `cite` changes no link, and `report`, `list` and `show` save nothing.
-- A condemned link stays so until it brings a page that's judged sound, or an editor approves it by its address.
+- A condemned link stays so until it brings a page that's judged sound, or an editor names it in `approve` or `vouch`.
 
 **Judging a page**
 - Drift is the share of two profiles' words that they don't have in common, and the drift that's recorded is measured from the approved version. A profile has the page's 64 most frequent telling words, or all of them if there are fewer. Splitting text into words, and which words are telling, are only tested.
-- A page that's just as it was approved is sound. One that has drifted by 50% or more, or newly says that it's for sale, never is.
+- A page that's just as it was approved is sound. One that newly says that it's for sale never is, and nor is one that has drifted by 50% or more, or by 90% or more under a vouch for drift.
 - Once a link has an approved version, a page counts as a failed fetch, a wrong page or sound by the rules above, and a move is judged from that version and not from the cited address.
 - Before that, a page that says it's for sale is a wrong page, and otherwise one that reads like an error page is a failed fetch. Any other page on the link's own site is sound, unless it's found to have collapsed or the link is in doubt.
 - If a link with no approved version brings a page on another site, that counts as a wrong page, or as a failed fetch if it reads like an error page.
@@ -88,7 +101,15 @@ The proofs start from the citations and the crawl as they were read, and hold fo
 
 **Approvals**
 - No command but `approve` saves a change to any link's approved version. It approves each link that's named, as it was last fetched, and leaves the others alone.
-- `approve --new` never replaces a version. It only takes cited links that have no version, no strike, no doubt and a page on their own site. That it takes all of them apart from a collapse, and what needs `--force`, are only tested.
+- `approve --new` never replaces a version. It only takes cited links that have no version, no strike, no vouch, no doubt and a page on their own site. That it takes all of them apart from a collapse, and what needs `--force`, are only tested.
+
+**Vouches**
+- A new fetch with a problem goes without a strike exactly when it's the kind that the link's vouch was given for, and is dated no later than the vouch.
+- No command but `vouch` begins or changes a vouch. A fetch ends one exactly when it's too late, earns a strike for a wrong page or condemns the link. Missed crawls, `cite` and `approve` leave it alone.
+- `vouch` only takes a link and a date that the rules above allow, and a link in doubt never has a vouch.
+- `vouch` and `unvouch` change only the links that are named, and never an approved version or a remembered collapse.
+- `unvouch` leaves a link's strikes alone, unless it has none and its latest fetch has the excused problem. That earns exactly one, so it never condemns a link.
+- That the two commands take every link that they should, what they print, and that a remembered collapse is noticed again are only tested.
 
 **The repair list**
 - Every condemned link that's cited has one repair, by its address or by its host if that's down. Nothing else has one.
@@ -96,13 +117,15 @@ The proofs start from the citations and the crawl as they were read, and hold fo
 - The short list is in order of readership, and as long as `--top` allows. No repair is repeated, or left off for a less read one.
 - `report` prints that list, and `check` prints it for the ledger that it saved. Each entry begins with its rank, its subject and its readers. The rest of the wording, the order of ties, and what `list` and `show` print are only tested.
 
-A ledger is checked as it's loaded: every cited link has to have a record, and a sound one no strikes. Tests also cover crashes and runs at the same time, and compare a link's history and the whole repair list with simple models.
+A ledger is checked as it's loaded: every cited link has to have a record, a sound one no strikes, and one that's condemned or in doubt no vouch. Tests also cover crashes and runs at the same time, and compare a link's history and the whole repair list with simple models.
 
 ## Limits
 The phrases are English, so in other languages an error page shows up as drift or a collapse. A profile can't see a small change that matters, such as a new phone number. `--by` is recorded and not verified: anyone who can write to the data folder is an editor.
 
 Until a link has an approved version, a crawl can't tell a sold domain from an honest move or a link shortener, so all of them are listed as "Sold or moved". Look at the page, and if it's the right one, approve it by its address. A domain that was sold before its first approval, and serves the buyer's page without a redirect, can still pass as `unapproved` if no crawl found it for sale or on another site.
 
+- A vouch can hide a real change of the kind that it excuses, such as a page that's withdrawn behind a 403, or one that now says something else in many of the same words.
+- A blocked link in doubt stays listed. It can't be vouched for, and has no page to approve until the crawler gets in.
 - A link with no approved version isn't compared with its first fetch, so its page can be replaced, or lose all its words, without a strike.
 - A host is down by its final statuses, even after redirects to other sites. So a link shortener is down if all its targets are.
 - An error phrase doesn't count within 10% drift of the approved version, so very long menus can hide an error page.
