@@ -15,6 +15,9 @@ None.
 9. A link that's in doubt never becomes sound or `unapproved`, and is never approved in bulk, however many runs go by, until an editor approves it by its address.
 10. A vouch hides only the kind of problem that it was given for, and only in fetches up to its date. Only `vouch` begins or lengthens one.
 11. Vouching never changes an approved version, so drift is still measured from it, and never clears a link that's in doubt.
+12. Two timeouts with an accepted 304 between them never condemn a good link, which is one whose last page would earn no strike.
+13. Reading the same crawl twice changes nothing the second time.
+14. Crawls with no 304 in them give the answers that they gave before 304s were accepted.
 
 ## Other rules
 - A crawl has the format in README.md. The time of each fetch is how a crawl that's read twice is told from a second failure.
@@ -28,7 +31,13 @@ None.
 - A link that was fetched before the rest of its collapse was seen gains no strike until its next fetch, but `approve --new` passes over it.
 - Addresses match whatever the case of the scheme and host, a usual port, a sign-in or a fragment.
 - A redirect is read as a browser would read it, so a backslash before its query is a slash. In a cited address, it isn't.
-- If a crawl has an address more than once, its latest fetch counts, and a page wins a tie.
+- If a crawl has an address more than once, its latest fetch counts. In a tie, a page beats a 304, and a 304 beats a failure.
+- A 304 is judged as if the link's last page had been fetched again. So a wrong page or a disguised error page earns another strike, doubt stays, and a vouch excuses it or ends as usual.
+- A link's last page is the newest 2xx page that any crawl has brought since it was first cited, even if a later failure counted instead, or its crawl was read late.
+- A 304 that's followed by a failure in the same crawl still clears a good link's strikes first. It never earns one, and doesn't show that its host is up.
+- A 304 that's no newer than the link's latest recorded fetch clears nothing. It gets no warning, and nor does one for an address that was never cited. Both show that their host is up.
+- A 304 has to end at just the address that the last page did, so https, www and a final slash make a difference. One that redirects to something that isn't a web address is skipped too.
+- If an older ledger has lost a link's last page, only a page that's newer than that ledger's latest fetch takes its place, since an older one may not be the last.
 - A crawl's line is skipped, with a warning, if it can't be read or is dated more than a day ahead.
 - Status 0 with no `error`, or a blank one, is worded as "no answer (status 0)".
 - A citation that isn't an http or https address is skipped with a warning. Any other fault refuses the whole list, including a page that's given two numbers of readers.
