@@ -19,7 +19,16 @@ pub fn Outcome.shows_host_is_up(self) -> Bool {
 pub data Fetch { at: Moment, outcome: Outcome }
 
 // One fetch for each address, so a crawler's retries can't add up to several strikes.
-pub data Crawl { fetches: Map<Address, Fetch> = Map() }
+pub data Crawl {
+  fetches: Map<Address, Fetch> = Map(),
+  earlier_pages: Map<Address, Fetch> = Map(),  // The last page before a failure in `fetches`.
+}
+
+// The fetch with the last page that this crawl brought for an address.
+pub fn Crawl.last_page(self, address: Address) -> read Fetch? {
+  fetch = try @fetches.get(address)
+  if fetch.outcome is :page(_) { fetch } else { @earlier_pages.get(address) }
+}
 
 pub data BadLine { reason: Text }
 
@@ -48,9 +57,19 @@ pub fn Crawl.add_line(edit self, source: [u8], now: Moment) {
   // A fetch dated far ahead would make every real one look old, and so be ignored.
   if line.fetched > now + clock_allowance { fail BadLine { reason: `"fetched" is in the future` } }
 
-  fetch = Fetch { at: line.fetched, outcome: line.outcome() }
-  if @fetches.get(line.url) is some(kept) and not fetch.supersedes(kept) { return }
-  @fetches[line.url] = fetch
+  @add(line.url, Fetch { at: line.fetched, outcome: line.outcome() })
+}
+
+fn Crawl.add(edit self, address: Address, take fetch: Fetch) {
+  edit kept = @fetches.get(address) else {
+    @fetches[address] = fetch
+    return
+  }
+
+  loser = if fetch.supersedes(kept) { replace(edit kept, fetch) } else { fetch }
+  if loser.outcome is :failed(_) or kept.outcome is :page(_) { return }
+  if @earlier_pages.get(address) is some(other) and not loser.supersedes(other) { return }
+  @earlier_pages[address] = loser
 }
 
 // The later fetch wins, and a page wins a tie.

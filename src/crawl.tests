@@ -110,3 +110,22 @@ test "a page is for sale exactly if it says so of a domain that the link passed 
   expect crawl_of([line.finish()]).fetches.value_at(0).outcome is :page(page)
     and page.sale_phrases.is_empty() == not is_own
 }
+
+test "a crawl keeps the last page of an address, whatever fails after it" (
+  lines: List<(Bool, u8)>,
+) {
+  var crawl = Crawl {}, expected: (Int, Text)? = none
+  for index, (is_page, number) in lines {
+    today = Int(number % 4)
+    status = if is_page { 200 } else { 500 }
+    crawl.add_line(
+      line_with(`"status":` + "{status},\"text\":\"Page{index}\"", day(today)),
+      day(10),
+    )
+    if is_page and today >= (expected?.0 else 0) { expected = (today, "Page{index}") }
+  }
+
+  address = address_of("https://a.org/x")
+  expect crawl.last_page(address)
+    == expected.map(((on, text)) => Fetch { at: day(on), outcome: :page(Page.of(address, text)) })
+}

@@ -195,6 +195,8 @@ pub fn Ledger.record(edit self, crawl: Crawl) -> Int {
       prove has_taken_fetch(address, before, link, fetch)
     }
 
+    if crawl.last_page(address) is some(fetch) { link.keep_page(fetch) }
+
     // So does this.
     prove has_taken_in(crawl, address, before, link)
   }

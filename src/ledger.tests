@@ -321,3 +321,28 @@ test "a vouched link isn't approved in bulk until its vouch has ended" {
     expect ledger.approvable_in_bulk().is_empty() == (today == 2)
   }
 }
+
+fn Ledger.last_outcome(self) -> Outcome? { @links[address_of(urls[0])].last_page()?.outcome }
+
+test "a link's last page outlasts failed fetches, and is the newest in whatever order they're read" {
+  (first, second) = (Outcome.page(page_of(flood_text)), Outcome.page(page_of("Page not found")))
+  failure = Outcome.failed(:no_answer("timeout"))
+  outcomes = [first, second, failure, failure]
+  var ledger = cited_site()
+  for at in each([0, 1, 2, 3], [0, 2, 1, 3], [3, 2, 0, 1], [2, 3, 1, 0]) {
+    _ = ledger.record(crawl_of(urls[..1], at + 1, _ => outcomes[at]))
+    ledger = json.decode_saved<Ledger>(json.encode(ledger))
+  }
+
+  expect ledger.last_outcome() == second
+}
+
+test "only a new page takes the place of one that an older ledger has lost" {
+  page = Outcome.page(page_of(flood_text))
+  var ledger = OlderLink.dead.ledger(saved_failure)
+  _ = ledger.record(crawl_of(urls[..1], 3, _ => :failed(:bad_status(404))))
+  _ = ledger.record(crawl_of(urls[..1], 0, _ => page))
+  expect ledger.last_outcome() is not some(:page(_))
+  _ = ledger.record(crawl_of(urls[..1], 2, _ => page))
+  expect ledger.last_outcome() == page
+}

@@ -14,6 +14,10 @@ pub data Approval { page: Page, editor: Text, at: Moment }
 // The page that a link has collapsed onto, and how many pages had become it.
 pub data Collapse { pages: Int, landing: Address, fingerprint: Text? }
 
+// Which fetch has the last page that the crawler received. If an older ledger has lost that page,
+// it's the failed fetch that the ledger ended with.
+type PageSource = latest | earlier(Fetch) | nowhere
+
 pub type Link {
   pub readonly approval: Approval? = none,
   pub readonly latest: Fetch? = none,
@@ -25,6 +29,8 @@ pub type Link {
 
   // Whether it was in doubt before its latest fetch. An older ledger doesn't say.
   was_in_doubt: Bool = false,
+
+  page_source: PageSource = :latest,
 }
   claim if @vouch is not none { not @strikes.is_condemned() }
 
@@ -52,6 +58,23 @@ pub fn Link.is_news(self, fetch: Fetch) -> Bool {
   claim result == not (@latest is some(seen) and fetch.at <= seen.at)
 
   if @latest is some(latest) { fetch.at > latest.at } else { true }
+}
+
+pub fn Link.last_page(self) -> read Fetch? {
+  match @page_source {
+    :latest => @latest
+    :earlier(fetch) => fetch
+    :nowhere => none
+  }
+}
+
+pub fn Link.is_newer_page(self, fetch: Fetch) -> Bool {
+  if @last_page() is some(known) { fetch.at > known.at } else { true }
+}
+
+// Remembers a page that came before the latest fetch, since the crawler won't bring it again.
+pub fn Link.keep_page(edit self, fetch: Fetch) {
+  if @is_newer_page(fetch) { @page_source = :earlier(fetch) }
 }
 
 // The collapse that the link was part of when it last brought a real page.
@@ -274,6 +297,11 @@ pub fn Link.record(edit self, fetch: Fetch, context: Context = Context {}) {
   has_failed = finding is some(problem) and problem.is_failed_fetch()
   @interrupted_collapse = if has_failed { @collapse() } else { none }
   @was_in_doubt = context.is_in_doubt
+  @page_source = match fetch.outcome {
+    :page(_) => :latest
+    :failed(_) => if @last_page() is some(known) { :earlier(known) } else { :nowhere }
+  }
+
   @latest = fetch
 
   if @vouch is some(vouch) and vouch.has_expired(fetch.at) { @vouch = none }
