@@ -16,12 +16,41 @@ pub fn Outcome.shows_host_is_up(self) -> Bool {
   self is not :failed(:no_answer(_) | :bad_status(500..=599))
 }
 
-pub data Fetch { at: Moment, outcome: Outcome }
+pub data Fetch {
+  at: Moment,
+  outcome: Outcome,
+  unchanged_since: Moment? = none,  // For a 304, when the crawler received the page in `outcome`.
+}
+
+pub fn Fetch.received_at(self) -> Moment { @unchanged_since else @at }
+
+// What a later 304 amounts to.
+pub fn Fetch.repeated_at(self, at: Moment) -> Fetch {
+  Fetch { at, outcome: @outcome, unchanged_since: @received_at() }
+}
+
+// A line with status 304. It has no landing if it redirects to something that isn't a web address.
+pub data NotModified { line_number: Int, at: Moment, landing: Address? }
+
+// The later fetch wins. In a tie, a 304 only beats a failure.
+pub fn NotModified.beats(self, other: Fetch) -> Bool {
+  @at > other.at or (@at == other.at and other.outcome is :failed(_))
+}
 
 // One fetch for each address, so a crawler's retries can't add up to several strikes.
 pub data Crawl {
   fetches: Map<Address, Fetch> = Map(),
   earlier_pages: Map<Address, Fetch> = Map(),  // The last page before a failure in `fetches`.
+
+  // The addresses whose latest line is a 304 that's out of date, or for a link that was never
+  // cited.
+  unrecorded_304s: Set<Address> = Set(),
+}
+
+pub fn Crawl.addresses(self) -> Set<Address> {
+  var addresses = copy @unrecorded_304s
+  for address, _ in @fetches { addresses.add(address) }
+  addresses
 }
 
 // The fetch with the last page that this crawl brought for an address.
@@ -29,6 +58,10 @@ pub fn Crawl.last_page(self, address: Address) -> read Fetch? {
   fetch = try @fetches.get(address)
   if fetch.outcome is :page(_) { fetch } else { @earlier_pages.get(address) }
 }
+
+// A crawler's file as it was read. Its 304s are kept apart, since it takes the ledger to tell what
+// they stand for.
+pub data Reading { crawl: Crawl = Crawl {}, not_modified: Map<Address, List<NotModified>> = Map() }
 
 pub data BadLine { reason: Text }
 
@@ -47,7 +80,7 @@ data Line is Json {
 // How far the crawler's clock may be ahead, as when it passes off local time as UTC.
 const clock_allowance = 24h
 
-pub fn Crawl.add_line(edit self, source: [u8], now: Moment) {
+pub fn Reading.add_line(edit self, line_number: Int, source: [u8], now: Moment) {
   // A line that's skipped counts against no link.
   claim if fails { identical(self, old self) }
 
@@ -57,7 +90,13 @@ pub fn Crawl.add_line(edit self, source: [u8], now: Moment) {
   // A fetch dated far ahead would make every real one look old, and so be ignored.
   if line.fetched > now + clock_allowance { fail BadLine { reason: `"fetched" is in the future` } }
 
-  @add(line.url, Fetch { at: line.fetched, outcome: line.outcome() })
+  if line.status == 304 and line.error_given() is none {
+    landing = line.route().map(((end, _)) => copy end)
+    @not_modified.get_or_insert(line.url, [])
+      .push(NotModified { line_number, at: line.fetched, landing })
+  } else {
+    @crawl.add(line.url, Fetch { at: line.fetched, outcome: line.outcome() })
+  }
 }
 
 fn Crawl.add(edit self, address: Address, take fetch: Fetch) {
@@ -77,21 +116,27 @@ fn Fetch.supersedes(self, other: Fetch) -> Bool {
   @at > other.at or (@at == other.at and @outcome is :page(_))
 }
 
+fn Line.error_given(self) -> Str? {
+  if @error is some(reason) and not reason.is_blank() { reason } else { none }
+}
+
 fn Line.outcome(self) -> Outcome {
-  if @error is some(reason) and not reason.is_blank() { return :failed(:no_answer(reason)) }
+  if @error_given() is some(reason) { return :failed(:no_answer(reason)) }
   status = @status else fail BadLine { reason: `it needs a "status" or an "error"` }
   if status == 0 { return :failed(:no_answer("status 0")) }
-  if status == 304 {
-    fail BadLine { reason: "status 304 doesn't say what the page holds" }
-  }
-
   if status is not 200..=299 { return :failed(:bad_status(status)) }
 
+  (landing, via) = @route() else return :failed(:bad_redirect)
+  :page(Page.of(landing, @text else "", via))
+}
+
+// Where the redirects end, and the addresses on the way, unless one of them isn't a web address.
+fn Line.route(self) -> (Address, List<Address>)? {
   var landing = copy @url, via = List<Address>()
   for location in @redirects {
     via.push(landing)
-    landing = landing.follow(location) else return :failed(:bad_redirect)
+    landing = try landing.follow(location)
   }
 
-  :page(Page.of(landing, @text else "", via))
+  (landing, via)
 }

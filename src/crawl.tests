@@ -1,10 +1,12 @@
 import ./samples { address_of, day }
 
-fn crawl_of(lines: [Str]) -> Crawl {
-  var crawl = Crawl {}
-  for line in lines { crawl.add_line(line, day(10)) }
-  crawl
+fn reading_of(lines: [Str]) -> Reading {
+  var reading = Reading {}
+  for at, line in lines { reading.add_line(at + 1, line, day(10)) }
+  reading
 }
+
+fn crawl_of(lines: [Str]) -> Crawl { reading_of(lines).crawl }
 
 fn line_with(fields: Str, at: Moment = day(1)) -> Text {
   `{"url":"https://a.org/x","fetched":"` + "{at}\",{fields}}"
@@ -45,7 +47,10 @@ test "any status, with or without an error, is read or skipped by the rules" {
     } else if status == 0 {
       expect outcome_of(fields) == :failed(:no_answer("status 0"))
     } else if status == 304 {
-      expect outcome_of(fields) fails BadLine { .. }
+      reading = reading_of([line_with(fields)])
+      expect reading.crawl == Crawl {}
+      expect reading.not_modified.values()
+        == [[NotModified { line_number: 1, at: day(1), landing: address_of("https://a.org/y") }]]
     } else {
       expect outcome_of(fields) is not :failed(:no_answer(_))
     }
@@ -53,13 +58,15 @@ test "any status, with or without an error, is read or skipped by the rules" {
 }
 
 test "a line that doesn't say what happened is refused" {
-  fields = each(`"text":"Flood"`, `"status":304`, `"status":7`, `"status":"200"`, `"status":`)
+  fields = each(`"text":"Flood"`, `"status":7`, `"status":"200"`, `"status":`)
   expect outcome_of(fields) fails BadLine { .. }
 }
 
 test "a fetch from the future is refused" {
   expect crawl_of([line_with(`"status":200`, day(11))]).fetches.size == 1
-  expect crawl_of([line_with(`"status":200`, day(11) + 1s)]) fails BadLine { .. }
+  expect crawl_of([line_with(each(`"status":200`, `"status":304`), day(11) + 1s)]) fails BadLine {
+    ..,
+  }
 }
 
 test "of an address's fetches the latest is kept, and a page wins a tie" {
@@ -73,13 +80,13 @@ test "of an address's fetches the latest is kept, and a page wins a tie" {
 test "a damaged line is read or refused whole" (position: u8, byte: u8) {
   var line = line_with(`"status":200,"redirects":["/y"],"text":"Flood é"`).into_bytes()
   line[Int(position) % line.size] = byte
-  var crawl = Crawl {}
-  crawl.add_line(line, day(10)) catch _ {
-    expect crawl.fetches.is_empty()
+  var reading = Reading {}
+  reading.add_line(1, line, day(10)) catch _ {
+    expect reading == Reading {}
     return
   }
 
-  expect crawl.fetches.size == 1
+  expect reading.crawl.fetches.size == 1
 }
 
 table Host | host: Str           | domain: Str {
@@ -114,11 +121,12 @@ test "a page is for sale exactly if it says so of a domain that the link passed 
 test "a crawl keeps the last page of an address, whatever fails after it" (
   lines: List<(Bool, u8)>,
 ) {
-  var crawl = Crawl {}, expected: (Int, Text)? = none
+  var reading = Reading {}, expected: (Int, Text)? = none
   for index, (is_page, number) in lines {
     today = Int(number % 4)
     status = if is_page { 200 } else { 500 }
-    crawl.add_line(
+    reading.add_line(
+      index + 1,
       line_with(`"status":` + "{status},\"text\":\"Page{index}\"", day(today)),
       day(10),
     )
@@ -126,6 +134,6 @@ test "a crawl keeps the last page of an address, whatever fails after it" (
   }
 
   address = address_of("https://a.org/x")
-  expect crawl.last_page(address)
+  expect reading.crawl.last_page(address)
     == expected.map(((on, text)) => Fetch { at: day(on), outcome: :page(Page.of(address, text)) })
 }

@@ -57,7 +57,11 @@ pub fn Link.approved_page(self) -> read Page? { (try @approval).page }
 pub fn Link.is_news(self, fetch: Fetch) -> Bool {
   claim result == not (@latest is some(seen) and fetch.at <= seen.at)
 
-  if @latest is some(latest) { fetch.at > latest.at } else { true }
+  @is_news_at(fetch.at)
+}
+
+pub fn Link.is_news_at(self, at: Moment) -> Bool {
+  if @latest is some(latest) { at > latest.at } else { true }
 }
 
 pub fn Link.last_page(self) -> read Fetch? {
@@ -69,7 +73,7 @@ pub fn Link.last_page(self) -> read Fetch? {
 }
 
 pub fn Link.is_newer_page(self, fetch: Fetch) -> Bool {
-  if @last_page() is some(known) { fetch.at > known.at } else { true }
+  if @last_page() is some(known) { fetch.received_at() > known.received_at() } else { true }
 }
 
 // Remembers a page that came before the latest fetch, since the crawler won't bring it again.

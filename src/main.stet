@@ -5,7 +5,7 @@ import system
 import time { Date }
 import ./address { Address }
 import ./citations
-import ./crawl { Crawl }
+import ./crawl { Reading }
 import ./details
 import ./ledger {
   adds_no_vouch, approves_no_move, approves_only, has_recorded, is_fair, keeps_approvals,
@@ -14,6 +14,7 @@ import ./ledger {
 import ./link { State, has_approved }
 import ./report
 import ./storage
+import ./unchanged
 
 // Only the approve command saves a ledger whose approved versions differ from those that it loaded.
 claim before storage.save(_, now) {
@@ -45,7 +46,8 @@ claim before storage.save(_, now) {
   last storage.load returned was and any cli.read<Options>(_, _, _, _, _) returned options {
     match options.command {
       :cite(_) => keeps_links(was, now)
-      :check(_, _) => last read_crawl returned input and has_recorded(was, now, input.0)
+      :check(_, _) => last read_crawl returned input
+        and has_recorded(was, now, unchanged.settle(input.0, was.links).0)
       :approve(_) => identical(now.cited, was.cited)
       :vouch(urls, terms) => vouches_only(was, now, urls, terms.editor, terms.until)
       :unvouch(urls) => withdraws_only(was, now, urls)
@@ -200,24 +202,35 @@ fn cite(folder: Path, file: cli.File) -> Ending {
 }
 
 fn check_crawl(folder: Path, file: cli.FileOrDash, top: Size) -> Ending {
-  (crawl, ending) = read_crawl(file)
-  (saved, recorded) = storage.update(folder, (edit ledger) => ledger.record(crawl))
+  (reading, ending) = read_crawl(file)
+  (saved, (crawl, skipped, recorded)) = storage.update(folder, (edit ledger) => {
+    (settled, skips) = unchanged.settle(reading, ledger.links)
+    count = ledger.record(settled)
+    (settled, skips, count)
+  })
+
+  for line in skipped {
+    warn(
+      "skipped line {line.line_number}: status 304 for {line.address}, but {line.gap.message}, so fetch it in full"
+    )
+  }
+
   summary = report.crawl_summary(saved, crawl, recorded)
   Console.print("{summary}\n\n{report.repair_list(saved, top)}")
-  ending
+  if skipped.is_empty() { ending } else { :skipped_lines }
 }
 
-fn read_crawl(file: cli.FileOrDash) -> (Crawl, Ending) {
-  var crawl = Crawl {}, line_number = 0, ending = Ending.done
+fn read_crawl(file: cli.FileOrDash) -> (Reading, Ending) {
+  var reading = Reading {}, line_number = 0, ending = Ending.done
   io.reader_or_stdin(file.path()).each_line(line => {
     line_number += 1
-    crawl.add_line(line, Clock.now()) catch bad {
+    reading.add_line(line_number, line, Clock.now()) catch bad {
       warn("skipped line {line_number}: {bad.reason}")
       ending = :skipped_lines
     }
   })
 
-  (crawl, ending)
+  (reading, ending)
 }
 
 fn show(folder: Path, address: Address) -> Ending {

@@ -831,6 +831,103 @@ test "vouches set links aside for three crawls, and each ends in its own way" wi
   })
 }
 
+const flood = "https://a.org/flood"
+
+fn flood_state() -> Text {
+  output_of("show {flood}").lines()[1].trim_prefix("State").trim()
+}
+
+fn skip_warning(line_number: Int, url: Str, reason: Str) -> Text {
+  "linkrot: skipped line {line_number}: status 304 for {url}, but {reason}, so fetch it in full\n"
+}
+
+const no_page = "no page is on record for it"
+const page_elsewhere = "its last page was at another address"
+
+test "a 304 clears a good link's failures, even if they condemned it" with scenarios {
+  is_approved = each(true, false)
+  failures = each(0, 1, 2)
+  with_tool(() => {
+    crawl_flood(1, 200, flood_text)
+    if is_approved { _ = output_of("approve --by Ann --new") }
+    for count in 0..failures { crawl_flood(2 + count, 503) }
+    crawl_flood(4, 304, "Buy this domain")
+    expect flood_state() == if is_approved { "sound" } else { "unapproved" }
+    crawl_flood(5, 0)
+    expect flood_state() == "suspect"
+  })
+}
+
+test "a 304 confirms a wrong page or a disguised error page" with scenarios {
+  text = each(casino_text, "Buy this domain", "Page not found", "")
+  with_tool(() => {
+    crawl_flood(1, 200, flood_text)
+    _ = output_of("approve --by Ann --new")
+    crawl_flood(2, 200, text)
+    listed = output_of("list suspect")
+    crawl_flood(3, 304, flood_text)
+    expect output_of("list condemned") == listed
+  })
+}
+
+test "a 304 with no page to stand for is read as if it weren't there" with scenarios {
+  (url, via, reason) = each(
+    ("https://b.org/wind", "", no_page),
+    (flood, "/flood/", page_elsewhere),
+    (flood, "https://www.a.org/flood", page_elsewhere),
+    (flood, "market://app", page_elsewhere),
+  )
+  with_tool(() => {
+    _ = output_of("check -", first_crawl())
+    line = crawl_line(url, 3, 304, via: [via])
+    before = read_file(ledger_file)
+    expect run_command("check -", input: line) == CommandResult {
+      exit_code: 1,
+      stdout: output_of("check -", ""),
+      stderr: skip_warning(1, url, reason),
+    }
+
+    expect read_file(ledger_file) == before
+
+    // The failure that it would have beaten counts, and so the host is down.
+    others = ["/2", "/3"].map(path => crawl_line(url + path, 2, 503)).join("")
+    answer = run_command("check -", input: crawl_line(url, 2, 503) + others + line)
+    expect answer.stderr == skip_warning(4, url, reason)
+    expect output_of("show {url}").contains("Whole host down: status 503")
+  })
+}
+
+test "a 304 shows that its host is up, even if it's out of date or was never cited" with scenarios {
+  (url, on) = each((flood, 2), (flood, 1), ("https://a.org/uncited", 2))
+  with_tool(() => {
+    write_file("more.csv", "{citations_file}\n/ice,https://a.org/1,7")
+    _ = output_of("cite more.csv")
+    crawl_flood(1, 200, flood_text)
+    outage = [1, 2, 3].map(path => crawl_line("https://a.org/{path}", 2, 503)).join("")
+    _ = output_of("check -", outage + crawl_line(url, on, 304))
+    expect output_of("list suspect") == "7  https://a.org/1  Dead: status 503\n"
+  })
+}
+
+test "a 304 never stands for the approved version of a page that an older ledger has lost"
+    with scenarios {
+  with_tool(() => {
+    write_file(ledger_file, ledger_before_vouches)
+    lines = [Site.council, Site.rail].map(site => {
+      json.object()
+        .put("url", site.url)
+        .put("fetched", "2026-11-23T02:00:00Z")
+        .put("status", 304)
+        .finish()
+    })
+
+    answer = run_command("check -", input: lines.join("\n"))
+    expect answer.exit_code == 1 and answer.stderr == skip_warning(2, Site.rail.url, no_page)
+    expect answer.stdout.starts_with("Crawl: 1 recorded, 6 cited but missing.")
+    expect answer.stdout.ends_with("7 links: 7 condemned.\n")
+  })
+}
+
 table Change | arguments: Str {
   cite       | "cite fewer.csv"
   check      | "check second.jsonl"

@@ -6,12 +6,13 @@ import ./repairs { Repair }
 import ./wording
 
 pub fn crawl_summary(ledger: Ledger, crawl: Crawl, recorded: Int) -> Text {
-  if crawl.fetches.is_empty() { return "The crawl has no fetches." }
-  never_cited = crawl.fetches.count((address, _) => not ledger.links.has(address))
-  missing = ledger.cited.count((address, _) => not crawl.fetches.has(address))
+  fetched = crawl.addresses()
+  if fetched.is_empty() { return "The crawl has no fetches." }
+  never_cited = fetched.count(address => not ledger.links.has(address))
+  missing = ledger.cited.count((address, _) => not fetched.has(address))
   tally("Crawl", [
     (recorded, "recorded"),
-    (crawl.fetches.size - recorded - never_cited, "already recorded or older"),
+    (fetched.size - recorded - never_cited, "already recorded or older"),
     (never_cited, "never cited"),
     (missing, "cited but missing"),
   ])

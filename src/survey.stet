@@ -73,6 +73,7 @@ fn hosts_down(crawl: Crawl) -> Set<Text> {
     }
   }
 
+  for address in crawl.unrecorded_304s { answering.add(address.host) }
   outages.retain((host, count) => count >= fetches_in_an_outage and not answering.has(host))
   Set.of(outages.keys())
 }
