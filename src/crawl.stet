@@ -32,15 +32,11 @@ pub fn Fetch.repeated_at(self, at: Moment) -> Fetch {
 // A line with status 304. It has no landing if it redirects to something that isn't a web address.
 pub data NotModified { line_number: Int, at: Moment, landing: Address? }
 
-// The later fetch wins. In a tie, a 304 only beats a failure.
-pub fn NotModified.beats(self, other: Fetch) -> Bool {
-  @at > other.at or (@at == other.at and other.outcome is :failed(_))
-}
-
 // One fetch for each address, so a crawler's retries can't add up to several strikes.
 pub data Crawl {
   fetches: Map<Address, Fetch> = Map(),
   earlier_pages: Map<Address, Fetch> = Map(),  // The last page before a failure in `fetches`.
+  earlier_304s: Map<Address, Fetch> = Map(),   // The last accepted 304 before such a failure.
 
   // The addresses whose latest line is a 304 that's out of date, or for a link that was never
   // cited.
@@ -57,6 +53,12 @@ pub fn Crawl.addresses(self) -> Set<Address> {
 pub fn Crawl.last_page(self, address: Address) -> read Fetch? {
   fetch = try @fetches.get(address)
   if fetch.outcome is :page(_) { fetch } else { @earlier_pages.get(address) }
+}
+
+// The later fetch wins. In a tie, a 304 only beats a failure.
+pub fn Crawl.is_beaten_by(self, address: Address, line: NotModified) -> Bool {
+  fetch = @fetches.get(address) else return true
+  line.at > fetch.at or (line.at == fetch.at and fetch.outcome is :failed(_))
 }
 
 // A crawler's file as it was read. Its 304s are kept apart, since it takes the ledger to tell what

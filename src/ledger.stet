@@ -183,6 +183,10 @@ pub fn Ledger.record(edit self, crawl: Crawl) -> Int {
         }
     }
 
+    if crawl.earlier_304s.get(address) is some(fetch) {
+      link.record_if_sound(fetch, survey.context(address, link, fetch))
+    }
+
     spec before = link
     if crawl.fetches.get(address) is some(fetch) and link.is_news(fetch) {
       link.record(fetch, survey.context(address, link, fetch))

@@ -315,6 +315,14 @@ pub fn Link.record(edit self, fetch: Fetch, context: Context = Context {}) {
   if is_wrong_page or @strikes.is_condemned() { @vouch = none }
 }
 
+// Records a 304 that a failure follows in the same crawl, so that it parts that failure from the
+// ones before it. A crawl gives at most one strike, so it's passed over if it would earn one.
+pub fn Link.record_if_sound(edit self, fetch: Fetch, context: Context) {
+  var tried = copy self
+  tried.record(fetch, context)
+  if tried.strikes.standing is :sound { self = tried }
+}
+
 fn Link.is_excused(self, problem: Problem) -> Bool {
   @vouch is some(vouch) and vouch.excuses(problem)
 }

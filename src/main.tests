@@ -870,6 +870,30 @@ test "a 304 confirms a wrong page or a disguised error page" with scenarios {
   })
 }
 
+test "a 304 parts two timeouts, even if the second is in the same crawl" with scenarios {
+  failures = each(1, 2)
+  with_tool(() => {
+    crawl_flood(1, 200, flood_text)
+    for count in 0..failures { crawl_flood(2 + count, 0) }
+    for _ in 0..2 {
+      _ = output_of("check -", crawl_line(flood, 5, 0) + crawl_line(flood, 4, 304))
+      expect flood_state() == "suspect"
+      expect output_of("show {flood}").contains("First strike  1970-01-05")
+    }
+  })
+}
+
+test "a 304 before a failure in the same crawl does nothing to a link with the wrong page"
+    with scenarios {
+  with_tool(() => {
+    crawl_flood(1, 200, "Buy this domain")
+    _ = output_of("check -", crawl_line(flood, 2, 304) + crawl_line(flood, 3, 0))
+    expect flood_state() == "suspect"
+    _ = output_of("check -", crawl_line(flood, 4, 304) + crawl_line(flood, 5, 0))
+    expect flood_state() == "condemned"
+  })
+}
+
 test "a 304 with no page to stand for is read as if it weren't there" with scenarios {
   (url, via, reason) = each(
     ("https://b.org/wind", "", no_page),

@@ -17,19 +17,24 @@ pub fn settle(take reading: Reading, links: Map<Address, Link>) -> (Crawl, List<
   for address, lines in reading.not_modified {
     link = links.get(address)
     page = copy last_page(link, crawl.last_page(address))
-    rival: read Fetch? = crawl.fetches.get(address)
-    contenders = lines.filter(line => if rival is some(other) { line.beats(other) } else { true })
-    winner = contenders.filter(line => gap_in(line, link, page) is none).max_by(line => line.at)
-    for line in contenders {
-      if gap_in(line, link, page) is some(gap) and line.at >= (winner?.at else line.at) {
+    newest = lines.filter(line => gap_in(line, link, page) is none).max_by(line => line.at)
+    for line in lines {
+      if gap_in(line, link, page) is some(gap)
+          and line.at >= (newest?.at else line.at)
+          and crawl.is_beaten_by(address, line) {
         skipped.push(Skipped { line_number: line.line_number, address, gap })
       }
     }
 
-    newest = winner else continue
-    if is_news(newest, link) and page is some(fetch) {
-      crawl.fetches[address] = fetch.repeated_at(newest.at)
-    } else {
+    accepted = newest else continue
+    is_latest = crawl.is_beaten_by(address, accepted)
+    if is_news(accepted, link) and page is some(fetch) {
+      if is_latest {
+        crawl.fetches[address] = fetch.repeated_at(accepted.at)
+      } else if crawl.fetches[address].outcome is :failed(_) {
+        crawl.earlier_304s[address] = fetch.repeated_at(accepted.at)
+      }
+    } else if is_latest {
       crawl.unrecorded_304s.add(address)
     }
   }
