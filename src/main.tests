@@ -1068,11 +1068,12 @@ fn Visit.host(self) -> Str {
   if @is_elsewhere { "win.bet" } else { "www.a.org" }
 }
 
-fn Visit.crawl(self, on: Int) -> Text {
+fn Visit.crawl(self, on: Int, is_304: Bool = false) -> Text {
   lines = new_paths.map(path => {
     name = if @is_collapsed { "home" } else { path }
     text = if @content is :wordless { "" } else { "{@content.body} {name}" }
-    crawl_line("https://a.org/{path}", on, @content.status, text, ["https://{@host()}/{name}"])
+    status = if is_304 { 304 } else { @content.status }
+    crawl_line("https://a.org/{path}", on, status, text, ["https://{@host()}/{name}"])
   })
 
   lines.join("")
@@ -1113,7 +1114,7 @@ fn NewLink.state(self) -> Str {
   if @failed.is_empty() { "unapproved" } else { "suspect" }
 }
 
-data Week { visit: Visit, is_uncited: Bool, is_read_twice: Bool }
+data Week { visit: Visit, is_uncited: Bool, is_read_twice: Bool, is_unchanged: Bool }
 
 test "until a link is approved, any series of runs agrees with a model of doubt" (weeks: List<Week>)
     with scenarios {
@@ -1123,14 +1124,19 @@ test "until a link is approved, any series of runs agrees with a model of doubt"
     write_file("none.csv", "page,url,readers\n")
     _ = output_of("cite new.csv")
 
-    var model = NewLink {}
+    var model = NewLink {}, last_page: Visit? = none
     for index, week in weeks {
+      repeated = if week.is_unchanged { last_page } else { none }
+      visit = repeated else week.visit
+      crawl = visit.crawl(index + 1, is_304: repeated is not none)
+      if visit.content.status == 200 { last_page = visit }
+
       if week.is_uncited { _ = output_of("cite none.csv") }
-      _ = output_of("check -", week.visit.crawl(index + 1))
-      if week.is_read_twice { _ = output_of("check -", week.visit.crawl(index + 1)) }
+      _ = output_of("check -", crawl)
+      if week.is_read_twice { _ = output_of("check -", crawl) }
       if week.is_uncited { _ = output_of("cite new.csv") }
 
-      model.visit(week.visit)
+      model.visit(visit)
       expect output_of("list {model.state()}").lines()[0]
         == "9  https://a.org/flood  {model.finding}".trim_end()
       if model.state() != "unapproved" {
@@ -1157,6 +1163,7 @@ table Answer | status: Int | body: Str {
   parked     | 200         | "Buy this domain"
   error_page | 200         | "Page not found"
   gone       | 404         | ""
+  unchanged  | 304         | ""
 }
 
 type Finding = blocked | dead | drifted | wrong
@@ -1164,7 +1171,8 @@ type Finding = blocked | dead | drifted | wrong
 // The rules for vouching, over the whole history of one link. There's one crawl a day.
 data VouchedLink {
   today: Int = 0,
-  latest: Answer = :news,
+  latest: Answer = :news,  // After a 304, the page that it stood for.
+  last_page: Answer = :news,
   approved: Answer? = none,
   is_in_doubt: Bool = false,
   strikes: List<Finding> = [],    // Since it was last sound, approved or vouched for.
@@ -1193,7 +1201,8 @@ fn VouchedLink.state(self) -> Str {
 
 fn VouchedLink.fetch(edit self, answer: Answer) {
   @today += 1
-  @latest = answer
+  if answer.status == 200 { @last_page = answer }
+  @latest = if answer is :unchanged { @last_page } else { answer }
   if answer is :parked and @approved is none { @is_in_doubt = true }
   if @vouch is some((_, last_day)) and @today > last_day { @vouch = none }
   @is_excusing = @vouch is some((kind, _)) and @finding() == kind
@@ -1298,6 +1307,79 @@ test "any series of runs agrees with a model of vouching" (days: List<(Answer, A
         act.carry_out(edit model)
         model.expect_shown()
       }
+    }
+  })
+}
+
+// What one line says of the flood link. In a tie, the higher rank wins.
+table Reply       | status: Int | body: Str        | path: Str | rank: Int {
+  advice          | 200         | flood_text       | "/flood"  | 2
+  moved_advice    | 200         | flood_text       | "/moved"  | 2
+  error_page      | 200         | "Page not found" | "/flood"  | 2
+  unchanged       | 304         | ""               | "/flood"  | 1
+  moved_unchanged | 304         | ""               | "/moved"  | 1
+  timeout         | 0           | ""               | "/flood"  | 0
+}
+
+type Lag = Int where 0 <= it <= 3
+data Sent { reply: Reply, on: Int, line_number: Int }
+
+// The rules for 304s, over crawls with any number of lines for one link, in any order.
+data RevisitedLink { pages: List<Sent> = [], latest_day: Int? = none, failures: Int = 0 }
+
+// Returns the warnings.
+fn RevisitedLink.read(edit self, crawl: [Sent]) -> Text {
+  // Of two pages with one time, a crawl's later line wins, and so does the earlier crawl.
+  @pages.extend(crawl.reversed().filter(sent => sent.reply.status == 200))
+  page = @pages.max_by(sent => sent.on)?.reply
+  news = crawl.filter(sent => @latest_day is none or (@latest_day is some(last) and sent.on > last))
+  unfit = news.filter(sent => sent.reply.status == 304 and page?.path != sent.reply.path)
+  fit = news.filter(sent => not unfit.has(sent))
+  newest = fit.max_by(sent => (sent.on, sent.reply.rank))
+  skipped = unfit.filter(sent => fit.all(other => (other.on, other.reply.rank) <= (sent.on, 1)))
+
+  if newest is some(sent) {
+    is_good = page != :error_page
+    if is_good and fit.any(other => other.reply.status == 304) { @failures = 0 }
+    @failures = if is_good and sent.reply is not :timeout { 0 } else { @failures + 1 }
+    @latest_day = sent.on
+  }
+
+  reason = if page is none { no_page } else { page_elsewhere }
+  skipped.map(sent => skip_warning(sent.line_number, flood, reason)).join("")
+}
+
+fn RevisitedLink.state(self) -> Str {
+  if @latest_day is none { return "unfetched" }
+  ["unapproved", "suspect", "condemned"][min(@failures, 2)]
+}
+
+test "any series of crawls agrees with a model of 304s, and reading one twice changes nothing" (
+  crawls: List<List<(Reply, Lag)>>,
+) with scenarios {
+  with_tool(() => {
+    var model = RevisitedLink {}
+    for index, lines in crawls {
+      crawl = List.filled_by(lines.size, at => Sent {
+        reply: lines[at].0,
+        on: 2 * index - lines[at].1,
+        line_number: at + 1,
+      })
+
+      input = crawl
+        .map(sent => {
+          crawl_line(flood, sent.on, sent.reply.status, sent.reply.body, [sent.reply.path])
+        })
+        .join("")
+      warnings = model.read(crawl)
+      answer = run_command("check -", input: input)
+      expect answer.stderr == warnings
+      expect answer.exit_code == if warnings.is_empty() { 0 } else { 1 }
+      expect flood_state() == model.state()
+
+      saved = read_file(ledger_file)
+      _ = run_command("check -", input: input)
+      expect read_file(ledger_file) == saved
     }
   })
 }
