@@ -952,9 +952,103 @@ test "a 304 never stands for the approved version of a page that an older ledger
   })
 }
 
+const revisited_citations = """
+  page,url,readers
+  /flooding,https://floodhelp.example/kit,52000
+  /money-worries,https://debtline.example/advice,31000
+  /renting,https://tenants.example/deposits,19000
+  /renting,https://tenants.example/repairs,19000
+  /eviction,https://tenants.example/eviction,7000
+  /rent-rises,https://tenants.example/rent,4000
+  /caring,https://carers.example/grants,900
+  """
+
+test "four crawls that are mostly 304s keep good links off the repair list" with scenarios {
+  (kit, debt) = ("https://floodhelp.example/kit", "https://debtline.example/advice")
+  (grants, to_www) = ("https://carers.example/grants", "https://www.debtline.example/advice")
+  deposits = "https://tenants.example/deposits"
+  repairs = "https://tenants.example/repairs"
+  eviction = "https://tenants.example/eviction"
+  rent = "https://tenants.example/rent"
+  scenarios.run(main, autostart: false, files: [("citations.csv", revisited_citations)], () => {
+    expect output_of("cite citations.csv") == "Watching 7 links.\n"
+    first = crawl_line(kit, 2, 200, "Pack a flood kit with a torch, water and medicines.")
+      + crawl_line(debt, 2, 200, "Free debt advice on budgets, bailiffs and arrears.", [to_www])
+      + crawl_line(deposits, 2, 200, "Landlords protect deposits.")
+      + crawl_line(repairs, 2, 200, "Report damp, mould and broken boilers.")
+      + crawl_line(eviction, 2, 200, "Eviction needs notice and a court order.")
+      + crawl_line(rent, 2, 200, "Challenge unfair rent increases at a tribunal.")
+      + crawl_line(grants, 2, 304)
+    expect run_command("check -", input: first) == CommandResult {
+      exit_code: 1,
+      stdout: "Crawl: 6 recorded, 1 cited but missing.\n\nNothing to repair.\n\n"
+        + "7 links: 1 unfetched, 6 unapproved.\n",
+      stderr: skip_warning(7, grants, no_page),
+    }
+
+    expect output_of("approve --by Ann {kit} {debt}") == "Approved {kit}\nApproved {debt}\n"
+    second = [kit, debt].map(url => unanswered_line(url, 9, "timeout")).join("")
+      + [deposits, repairs, eviction].map(url => crawl_line(url, 9, 503)).join("")
+      + crawl_line(rent, 9, 304)
+    expect output_of("check -", second) == """
+      Crawl: 6 recorded, 1 cited but missing.
+
+      Nothing to repair.
+
+      7 links: 5 suspect, 1 unfetched, 1 unapproved.
+
+      """
+
+    third = crawl_line(kit, 16, 304)
+      + crawl_line(debt, 16, 404)
+      + crawl_line(deposits, 16, 304)
+      + unanswered_line(repairs, 16, "timeout")
+      + crawl_line(repairs, 16, 304)
+      + crawl_line(eviction, 16, 304)
+      + unanswered_line(eviction, 16, "timeout")
+      + crawl_line(rent, 9, 304)
+      + crawl_line("https://elsewhere.example/", 16, 304)
+    expect output_of("check -", third) == """
+      Crawl: 5 recorded, 1 already recorded or older, 1 never cited, 1 cited but missing.
+
+      1. https://debtline.example/advice (31,000 readers)
+         Dead: status 404
+         Cited on /money-worries
+
+      7 links: 1 condemned, 1 unfetched, 4 unapproved, 1 sound.
+
+      """
+
+    fourth = unanswered_line(kit, 23, "timeout")
+      + crawl_line(debt, 23, 304, via: [to_www])
+      + crawl_line(deposits, 23, 304, "Page not found")
+      + crawl_line(repairs, 23, 304)
+      + crawl_line(eviction, 23, 304)
+      + crawl_line(rent, 23, 304, via: ["/rent-rises"])
+    expect run_command("check -", input: fourth) == CommandResult {
+      exit_code: 1,
+      stdout: "Crawl: 5 recorded, 2 cited but missing.\n\nNothing to repair.\n\n"
+        + "7 links: 1 suspect, 1 unfetched, 4 unapproved, 1 sound.\n",
+      stderr: skip_warning(6, rent, page_elsewhere),
+    }
+
+    expect output_of("show {deposits}") == """
+      Link          https://tenants.example/deposits
+      State         unapproved
+      Last fetched  1970-01-23 00:00 UTC, at https://tenants.example/deposits
+      Main words    landlords, deposits, protect
+      Cited on      /renting
+
+      """
+    expect output_of("approve --by Ann --new")
+      == [deposits, repairs, eviction, rent].map(url => "Approved {url}\n").join("")
+  })
+}
+
 table Change | arguments: Str {
   cite       | "cite fewer.csv"
   check      | "check second.jsonl"
+  recheck    | "check unchanged.jsonl"
   approve    | "approve --by Ann https://a.org/flood"
   vouch      | "vouch --by Bo --until 1970-01-09 https://b.org/wind"
   unvouch    | "unvouch https://b.org/wind"
@@ -965,6 +1059,7 @@ fn prepare_changes() {
   _ = output_of("check -", crawl_line("https://b.org/wind", 2, 403))
   _ = output_of("vouch --by Ann --until 1970-01-02 https://b.org/wind")
   write_file("fewer.csv", "page,url,readers\n/floods,https://a.org/flood,70\n")
+  write_file("unchanged.jsonl", crawl_line("https://a.org/flood", 3, 304))
   write_file(
     "second.jsonl",
     crawl_line("https://a.org/flood", 2, 200, casino_text)

@@ -52,3 +52,11 @@ test "$("$PROGRAM" list vouched | wc -l)" -eq 20000
 test "$("$PROGRAM" unvouch $(head -n 15000 urls) | wc -l)" -eq 15000
 blocked 7 | "$PROGRAM" check - > out
 grep -x '20,000 links: 15,000 condemned, 5,000 suspect.' out
+
+# Then every page is unchanged. That clears the good links, but not those that had collapsed.
+awk '{
+  printf "{\"url\":\"%s\",\"fetched\":\"2026-01-08T00:00:00Z\",\"status\":304", $0
+  print ($0 ~ /h1\.example/ ? ",\"redirects\":[\"/\"]}" : "}")
+}' urls | "$PROGRAM" check - > out
+grep -x 'Crawl: 20,000 recorded.' out
+grep -x '20,000 links: 750 condemned, 250 suspect, 19,000 sound.' out
