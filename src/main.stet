@@ -202,9 +202,10 @@ fn cite(folder: Path, file: cli.File) -> Ending {
 }
 
 fn check_crawl(folder: Path, file: cli.FileOrDash, top: Size) -> Ending {
-  (reading, ending) = read_crawl(file)
+  var (reading, ending) = read_crawl(file)
   (saved, (crawl, skipped, recorded)) = storage.update(folder, (edit ledger) => {
-    (settled, skips) = unchanged.settle(reading, ledger.links)
+    // Without `replace`, the whole crawl would be copied.
+    (settled, skips) = unchanged.settle(replace(edit reading, Reading {}), ledger.links)
     count = ledger.record(settled)
     (settled, skips, count)
   })

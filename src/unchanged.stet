@@ -15,7 +15,7 @@ pub data Skipped { line_number: Int, address: Address, gap: Gap }
 pub fn settle(take reading: Reading, links: Map<Address, Link>) -> (Crawl, List<Skipped>) {
   var crawl = take reading.crawl, skipped = List<Skipped>()
   for address, lines in reading.not_modified {
-    link = links.get(address)
+    link: read Link? = links.get(address)
     page = copy last_page(link, crawl.last_page(address))
     newest = lines.filter(line => gap_in(line, link, page) is none).max_by(line => line.at)
     for line in lines {
