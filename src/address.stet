@@ -73,9 +73,14 @@ pub fn Address.domain(self) -> Text {
 
 // Whether the hosts are the same, or one is a subdomain of the other.
 pub fn Address.is_on_site_of(self, other: Address) -> Bool {
+  claim never panics
   claim if @host == other.host { result }
 
-  ".{@site()}".ends_with(".{other.site()}") or ".{other.site()}".ends_with(".{@site()}")
+  is_within(@site(), other.site()) or is_within(other.site(), @site())
+}
+
+fn is_within(site: Str, parent: Str) -> Bool {
+  site == parent or (site.strip_suffix(parent) is some(labels) and labels.ends_with("."))
 }
 
 // A key that the usual aliases of one page share: with or without https, www, a final slash or

@@ -76,3 +76,16 @@ test "aliases share a place, and other pages don't" {
   expect address_of("https://example.org/a?id=2").place() != place
   expect address_of("https://example.org:8443/a?id=1").place() != place
 }
+
+test "one site is within another exactly if it ends with all of that one's labels" {
+  var sites: List<Text> = [""]
+  for _ in 0..4 {
+    sites = [""] + sites.flat_map(site => List.filled_by(3, at => site + "ab."[at..at + 1]))
+  }
+
+  for site in sites {
+    for parent in sites {
+      expect is_within(site, parent) == ".{site}".ends_with(".{parent}")
+    }
+  }
+}

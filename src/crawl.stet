@@ -22,6 +22,8 @@ pub data Fetch {
   unchanged_since: Moment? = none,  // For a 304, when the crawler received the page in `outcome`.
 }
 
+pub type PageFetch = Fetch where it.outcome is :page(_)
+
 pub fn Fetch.received_at(self) -> Moment { @unchanged_since else @at }
 
 // What a later 304 amounts to.
@@ -35,8 +37,8 @@ pub data NotModified { line_number: Int, at: Moment, landing: Address? }
 // One fetch for each address, so a crawler's retries can't add up to several strikes.
 pub data Crawl {
   fetches: Map<Address, Fetch> = Map(),
-  earlier_pages: Map<Address, Fetch> = Map(),  // The last page before a failure in `fetches`.
-  earlier_304s: Map<Address, Fetch> = Map(),   // The last accepted 304 before such a failure.
+  earlier_pages: Map<Address, PageFetch> = Map(),  // The last page before a failure in `fetches`.
+  earlier_304s: Map<Address, PageFetch> = Map(),   // The last accepted 304 before such a failure.
 
   // The addresses whose latest line is a 304 that's out of date, or for a link that was never
   // cited.

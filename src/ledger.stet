@@ -5,8 +5,9 @@ import ./address { Address }
 import ./citations { Audience }
 import ./crawl { Crawl, Fetch }
 import ./link {
-  Link, Refusal, State, awaits_first_approval, has_approved, has_judged, has_vouched, has_withdrawn,
-  is_held_to_site, is_sound_if_unchanged, tracks_doubt, tracks_vouch,
+  Link, Refusal, State, awaits_first_approval, cleared_by, differs_only_in_last_page,
+  brings_approved_page, has_approved, has_judged, has_vouched, has_withdrawn, is_held_to_site,
+  is_sound_if_unchanged, tracks_doubt, tracks_vouch,
 }
 import ./survey { Survey }
 
@@ -61,6 +62,20 @@ pub spec fn is_fair(was: Ledger, now: Ledger, named: [Address]) -> Bool {
   }
 }
 
+// The same for a crawl, where a new 304 may let a link off even if a failure follows it.
+pub spec fn is_fair_after(was: Ledger, now: Ledger, crawl: Crawl) -> Bool {
+  every address, link in was.links {
+    now.links.get(address) is some(kept) and has_cause_in(crawl, address, link, kept)
+  }
+}
+
+spec fn has_cause_in(crawl: Crawl, address: Address, was: Link, now: Link) -> Bool {
+  has_cause(was, now, false)
+    or (crawl.earlier_304s.get(address) is some(earlier)
+      and was.is_news(earlier)
+      and not now.strikes.is_condemned())
+}
+
 spec fn has_cause(was: Link, now: Link, is_named: Bool) -> Bool {
   if was.strikes.is_condemned() == now.strikes.is_condemned() { return true }
   is_fetched = now.latest is some(fetch) and was.is_news(fetch)
@@ -70,16 +85,19 @@ spec fn has_cause(was: Link, now: Link, is_named: Bool) -> Bool {
 }
 
 // Unless the editor named it, a link that's in doubt stays so. It gains no approved version, and
-// has a strike if anything about it has changed.
+// has a strike if anything but its last page has changed.
 pub spec fn keeps_doubts(was: Ledger, now: Ledger, named: [Address]) -> Bool {
   every address, link in was.links {
     if link.is_in_doubt(address) and not named.has(address) {
-      now.links.get(address) is some(kept)
-        and kept.is_in_doubt(address)
-        and kept.approval is none
-        and (identical(kept, link) or kept.strikes.standing is not :sound)
+      now.links.get(address) is some(kept) and stays_in_doubt(address, link, kept)
     }
   }
+}
+
+spec fn stays_in_doubt(address: Address, was: Link, now: Link) -> Bool {
+  now.is_in_doubt(address)
+    and now.approval is none
+    and (differs_only_in_last_page(was, now) or now.strikes.standing is not :sound)
 }
 
 // Every vouch is just as it was, so none has begun or been lengthened.
@@ -145,9 +163,29 @@ pub fn Ledger.cite(edit self, take audiences: Map<Address, Audience>) {
 spec fn has_taken_in(crawl: Crawl, address: Address, was: Link, now: Link) -> Bool {
   opaque
   match crawl.fetches.get(address) {
-    some(fetch) => has_taken_fetch(address, was, now, fetch)
+    some(fetch) => (has_taken_fetch(address, was, now, fetch)
+        or has_started_over(crawl, address, was, now))
+      and spares_unchanged_page(crawl, address, was, now)
     none => identical(now, was)
   }
+}
+
+// A 304 has been judged sound, and then the link has taken the crawl's latest fetch.
+spec fn has_started_over(crawl: Crawl, address: Address, was: Link, now: Link) -> Bool {
+  some(earlier) = crawl.earlier_304s.get(address) else return false
+  some(fetch) = crawl.fetches.get(address) else return false
+  was.is_news(earlier)
+    and has_taken_fetch(address, was, cleared_by(was, earlier), earlier)
+    and has_taken_fetch(address, cleared_by(was, earlier), now, fetch)
+    and not now.strikes.is_condemned()
+}
+
+// No failure condemns a link if a 304 before it in the crawl shows that it's just as it was
+// approved.
+spec fn spares_unchanged_page(crawl: Crawl, address: Address, was: Link, now: Link) -> Bool {
+  some(earlier) = crawl.earlier_304s.get(address) else return true
+  some(fetch) = crawl.fetches.get(address) else return true
+  if was.is_news(fetch) and brings_approved_page(was, earlier) { not now.strikes.is_condemned() }
 }
 
 spec fn has_taken_fetch(address: Address, was: Link, now: Link, fetch: Fetch) -> Bool {
@@ -159,6 +197,14 @@ spec fn has_taken_fetch(address: Address, was: Link, now: Link, fetch: Fetch) ->
     and tracks_vouch(was, now, fetch)
 }
 
+// The ledger's rules, for one link.
+spec fn keeps_rules(crawl: Crawl, address: Address, was: Link, now: Link) -> Bool {
+  identical(now.approval, was.approval)
+    and (now.vouch is none or (now.vouch == was.vouch and not now.is_in_doubt(address)))
+    and has_cause_in(crawl, address, was, now)
+    and (not was.is_in_doubt(address) or stays_in_doubt(address, was, now))
+}
+
 pub spec fn has_recorded(was: Ledger, now: Ledger, crawl: Crawl) -> Bool {
   identical(now.cited, was.cited) and every address, link in was.links {
     now.links.get(address) is some(kept) and has_taken_in(crawl, address, link, kept)
@@ -168,7 +214,7 @@ pub spec fn has_recorded(was: Ledger, now: Ledger, crawl: Crawl) -> Bool {
 // Records each fetch of a link that the ledger has, and returns how many were new.
 pub fn Ledger.record(edit self, crawl: Crawl) -> Int {
   claim has_recorded(old self, self, crawl)
-  claim is_fair(old self, self, [])
+  claim is_fair_after(old self, self, crawl)
   claim keeps_doubts(old self, self, [])
 
   survey = Survey.of(@links, crawl)
@@ -179,33 +225,62 @@ pub fn Ledger.record(edit self, crawl: Crawl) -> Int {
         and if _rest.has(other) {
           identical(now, was)
         } else {
-          has_taken_in(crawl, other, was, now)
+          has_taken_in(crawl, other, was, now) and keeps_rules(crawl, other, was, now)
         }
     }
 
-    if crawl.earlier_304s.get(address) is some(fetch) {
-      link.record_if_sound(fetch, survey.context(address, link, fetch))
-    }
-
-    spec before = link
-    if crawl.fetches.get(address) is some(fetch) and link.is_news(fetch) {
-      link.record(fetch, survey.context(address, link, fetch))
-      recorded += 1
-
-      // Taken one at a time, these keep the proof quick.
-      prove is_held_to_site(address, before, link, fetch)
-      prove is_sound_if_unchanged(before, link, fetch)
-      prove tracks_doubt(address, before, link, fetch)
-      prove has_taken_fetch(address, before, link, fetch)
-    }
-
-    if crawl.last_page(address) is some(fetch) { link.keep_page(fetch) }
-
-    // So does this.
-    prove has_taken_in(crawl, address, before, link)
+    if take_in(edit link, address, crawl, survey) { recorded += 1 }
   }
 
   recorded
+}
+
+// Returns whether the crawl has a new fetch of the link.
+fn take_in(edit link: Link, address: Address, crawl: Crawl, survey: Survey) -> Bool {
+  proved require link.vouch is none or not link.is_in_doubt(address)
+  claim has_taken_in(crawl, address, old link, link)
+  claim keeps_rules(crawl, address, old link, link)
+
+  fetch = crawl.fetches.get(address) else return false
+  is_news = link.is_news(fetch)
+  if is_news {
+    // A 304 parts the failure that follows it from those before. A crawl gives at most one strike,
+    // so it's passed over if it would earn one.
+    if crawl.earlier_304s.get(address) is some(earlier) and link.is_news(earlier) {
+      var tried = copy link
+      judge(edit tried, address, earlier, survey)
+      if tried.strikes.standing is :sound { link = tried }
+    }
+
+    judge(edit link, address, fetch, survey)
+  }
+
+  spec judged = link
+  if crawl.last_page(address) is some(page) { link.keep_page(page) }
+  proof last_page_is_ignored(address, judged, link, fetch)
+  is_news
+}
+
+proof fn last_page_is_ignored(address: Address, judged: Link, now: Link, fetch: Fetch) {
+  require differs_only_in_last_page(judged, now)
+  claim every was: Link {
+    if has_taken_fetch(address, was, judged, fetch) { has_taken_fetch(address, was, now, fetch) }
+  }
+}
+
+fn judge(edit link: Link, address: Address, fetch: Fetch, survey: Survey) {
+  proved require link.vouch is none or not link.is_in_doubt(address)
+  claim has_taken_fetch(address, old link, link, fetch)
+  claim link.vouch is none or not link.is_in_doubt(address)
+  claim if (old link).is_in_doubt(address) { stays_in_doubt(address, old link, link) }
+
+  spec before = link
+  link.record(fetch, survey.context(address, link, fetch))
+
+  // Taken one at a time, these keep the proof quick.
+  prove is_held_to_site(address, before, link, fetch)
+  prove is_sound_if_unchanged(before, link, fetch)
+  prove tracks_doubt(address, before, link, fetch)
 }
 
 pub fn Ledger.approve(edit self, address: Address, editor: Str, now: Moment, force: Bool) {

@@ -5,7 +5,7 @@ import ./address { Address }
 import ./crawl { Fetch }
 import ./diagnosis { Context, Problem, diagnose }
 import ./page { Page }
-import ./profile { drift }
+import ./profile { exact_drift }
 import ./strikes { Strikes }
 import ./vouch { Excuse, Vouch, excuse_for, is_allowed_date }
 
@@ -76,8 +76,22 @@ pub fn Link.is_newer_page(self, fetch: Fetch) -> Bool {
   if @last_page() is some(known) { fetch.received_at() > known.received_at() } else { true }
 }
 
+pub spec fn differs_only_in_last_page(was: Link, now: Link) -> Bool {
+  identical(now, Link { ..was, page_source: now.page_source })
+}
+
+// Whichever the crawler received later: the link's last page or this one.
+pub spec fn newer_page(link: Link, fetch: Fetch) -> Fetch? {
+  some(known) = link.last_page() else return fetch
+  is_newer = (fetch.unchanged_since else fetch.at) > (known.unchanged_since else known.at)
+  if is_newer { fetch } else { known }
+}
+
 // Remembers a page that came before the latest fetch, since the crawler won't bring it again.
 pub fn Link.keep_page(edit self, fetch: Fetch) {
+  claim differs_only_in_last_page(old self, self)
+  claim identical(@last_page(), newer_page(old self, fetch))
+
   if @is_newer_page(fetch) { @page_source = :earlier(fetch) }
 }
 
@@ -108,7 +122,9 @@ fn raises_doubt(page: Page, cited: Address) -> Bool {
 // What recording a fetch does to a link.
 pub spec fn has_judged(was: Link, now: Link, fetch: Fetch) -> Bool {
   // No fetch counts twice.
-  if was.latest is some(latest) and fetch.at <= latest.at { return identical(now, was) }
+  if was.latest is some(latest) and fetch.at <= latest.at {
+    return differs_only_in_last_page(was, now)
+  }
 
   excuse = excuse_on(was, fetch)
   identical(now.latest, some(fetch))
@@ -152,7 +168,7 @@ spec fn has_counted_wrong_page(was: Strikes, now: Strikes) -> Bool {
 // Whatever the earlier crawls saw, a page is held to the approved version. After a disguised
 // failure, the drift that's on record is still that of the last real page.
 spec fn is_held_to(approved: Page, page: Page, excuse: Excuse?, strikes: Strikes) -> Bool {
-  amount = drift(approved.profile, page.profile)
+  amount = exact_drift(approved.profile, page.profile)
   match strikes.problem() {
     none => amount < drift_limit(excuse)
     some(:drifted(reported)) => reported == amount or strikes.failures > 0
@@ -168,7 +184,7 @@ spec fn is_compared_with(
   was: Strikes,
   now: Strikes,
 ) -> Bool {
-  amount = drift(approved.profile, page.profile)
+  amount = exact_drift(approved.profile, page.profile)
   is_blank = page.profile.is_blank()
   if has_new_phrase(page.sale_phrases, approved.sale_phrases) {
     return has_counted_wrong_page(was, now)
@@ -210,16 +226,16 @@ spec fn has_new_phrase(phrases: [Text], approved: [Text]) -> Bool {
 
 // A page that's just as it was approved is sound, whatever has become of the other links.
 pub spec fn is_sound_if_unchanged(was: Link, now: Link, fetch: Fetch) -> Bool {
-  :page(page) = fetch.outcome else return true
-  some(approval) = was.approval else return true
+  if brings_approved_page(was, fetch) { now.strikes.standing is :sound }
+}
+
+pub spec fn brings_approved_page(link: Link, fetch: Fetch) -> Bool {
+  :page(page) = fetch.outcome else return false
+  some(approval) = link.approval else return false
 
   // Page.of gives no other kind of page.
   is_well_formed = (page.fingerprint is none) == page.profile.is_blank()
-  if is_well_formed and page == approval.page and was.is_news(fetch) {
-    now.strikes.standing is :sound
-  } else {
-    true
-  }
+  is_well_formed and page == approval.page and link.is_news(fetch)
 }
 
 // Until it has an approved version, a link is held to the site that it's cited at.
@@ -259,8 +275,15 @@ pub spec fn tracks_vouch(was: Link, now: Link, fetch: Fetch) -> Bool {
   if is_kept { now.vouch == was.vouch } else { now.vouch is none }
 }
 
+// A link as it is after a page that earns no strike.
+pub spec fn cleared_by(link: Link, fetch: Fetch) -> Link {
+  vouch = if excuse_on(link, fetch) is none { none } else { link.vouch }
+  Link { approval: link.approval, latest: fetch, vouch }
+}
+
 pub fn Link.record(edit self, fetch: Fetch, context: Context = Context {}) {
   claim identical(@approval, old @approval)
+  claim if not (old self).is_news(fetch) { identical(self, old self) }
   claim has_judged(old self, self, fetch)
   claim tracks_vouch(old self, self, fetch)
   claim every cited: Address {
@@ -296,6 +319,20 @@ pub fn Link.record(edit self, fetch: Fetch, context: Context = Context {}) {
     @collapse() == (old self).collapse()
   }
 
+  claim if (old self).is_news(fetch)
+      and fetch.outcome is :page(_)
+      and @strikes.standing is :sound
+      and not context.is_in_doubt {
+    identical(self, cleared_by(old self, fetch))
+  }
+
+  // A failure never costs a link its last page.
+  claim if (old self).is_news(fetch) and fetch.outcome is :page(_) {
+    identical(@last_page(), some(fetch))
+  } else {
+    identical(@last_page(), (old self).last_page())
+  }
+
   if not @is_news(fetch) { return }
   finding = diagnose(fetch.outcome, @approved_page(), context)
   has_failed = finding is some(problem) and problem.is_failed_fetch()
@@ -315,12 +352,28 @@ pub fn Link.record(edit self, fetch: Fetch, context: Context = Context {}) {
   if is_wrong_page or @strikes.is_condemned() { @vouch = none }
 }
 
-// Records a 304 that a failure follows in the same crawl, so that it parts that failure from the
-// ones before it. A crawl gives at most one strike, so it's passed over if it would earn one.
-pub fn Link.record_if_sound(edit self, fetch: Fetch, context: Context) {
-  var tried = copy self
-  tried.record(fetch, context)
-  if tried.strikes.standing is :sound { self = tried }
+// Once a page has earned no strike, a 304 clears any failures since, so the next condemns nothing.
+// That leaves out a page that a vouch was excusing, or that's since been found to have collapsed.
+pub fn a_304_parts_failures(
+  take link: Link,
+  good: Fetch,
+  failures: [Fetch; 3],
+  at: Moment,
+  context: Context,
+) -> Bool {
+  require link.is_news(good) and diagnose(good.outcome, link.approved_page(), context) is none
+  require every failure in failures { failure.outcome is :failed(_) }
+  require good.at < failures[0].at < failures[1].at < at
+  claim result
+
+  link.record(good, context)
+  link.record(failures[0], context)
+  link.record(failures[1], context)
+  page = link.last_page() else return false
+  link.record(page.repeated_at(at), context)
+  if link.strikes.standing is not :sound { return false }
+  link.record(failures[2], context)
+  not link.strikes.is_condemned()
 }
 
 fn Link.is_excused(self, problem: Problem) -> Bool {

@@ -8,8 +8,8 @@ import ./citations
 import ./crawl { Reading }
 import ./details
 import ./ledger {
-  adds_no_vouch, approves_no_move, approves_only, has_recorded, is_fair, keeps_approvals,
-  keeps_doubts, keeps_links, vouches_only, withdraws_only,
+  Ledger, adds_no_vouch, approves_no_move, approves_only, has_recorded, is_fair, is_fair_after,
+  keeps_approvals, keeps_doubts, keeps_links, vouches_only, withdraws_only,
 }
 import ./link { State, has_approved }
 import ./report
@@ -46,8 +46,7 @@ claim before storage.save(_, now) {
   last storage.load returned was and any cli.read<Options>(_, _, _, _, _) returned options {
     match options.command {
       :cite(_) => keeps_links(was, now)
-      :check(_, _) => last read_crawl returned input
-        and has_recorded(was, now, unchanged.settle(input.0, was.links).0)
+      :check(_, _) => last Ledger.record(_, settled) returned _ and has_recorded(was, now, settled)
       :approve(_) => identical(now.cited, was.cited)
       :vouch(urls, terms) => vouches_only(was, now, urls, terms.editor, terms.until)
       :unvouch(urls) => withdraws_only(was, now, urls)
@@ -56,12 +55,20 @@ claim before storage.save(_, now) {
   }
 }
 
+// That crawl is the one that was read, with its 304s settled by the ledger that was loaded.
+claim before Ledger.record(_, settled) {
+  last read_crawl returned input
+    and last storage.load returned was
+    and identical(settled, unchanged.settle(input.0, was.links).0)
+}
+
 // No run puts a link on the repair list, or takes one off, without cause.
 claim before storage.save(_, now) {
   last storage.load returned was and any cli.read<Options>(_, _, _, _, _) returned options {
     match options.command {
       :approve(request) => is_fair(was, now, request.urls)
       :vouch(urls, _) => is_fair(was, now, urls)
+      :check(_, _) => last Ledger.record(_, settled) returned _ and is_fair_after(was, now, settled)
       else => is_fair(was, now, [])
     }
   }

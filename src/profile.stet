@@ -79,11 +79,15 @@ spec fn unpaired(profile: Profile, other: Profile) -> Int {
 }
 
 // The share of the two profiles' words that they don't have in common, counting repeats.
+pub spec fn exact_drift(before: Profile, after: Profile) -> Int {
+  opaque
+  100 * (unpaired(before, after) + unpaired(after, before))
+    / max(word_total(before) + word_total(after), 1)
+}
+
 pub fn drift(before: Profile, after: Profile) -> Percent {
   claim never panics
-  claim result
-    == 100 * (unpaired(before, after) + unpaired(after, before))
-      / max(word_total(before) + word_total(after), 1)
+  claim result == exact_drift(before, after)
   claim if before.counts == after.counts { result == 0 }
   claim if not (before.is_blank() and after.is_blank())
       and every word, _ in before.counts { not after.counts.has(word) } {

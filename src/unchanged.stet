@@ -2,7 +2,7 @@
 // page, and is judged like any other, so it clears a good link and never a bad one.
 import ./address { Address }
 import ./crawl { Crawl, Fetch, NotModified, Reading }
-import ./link { Link }
+import ./link { Link, newer_page }
 
 pub table Gap | message: Str {
   no_page     | "no page is on record for it"
@@ -11,10 +11,59 @@ pub table Gap | message: Str {
 
 pub data Skipped { line_number: Int, address: Address, gap: Gap }
 
+// Whether a fetch stands for a 304 in the file: it has that line's time and the link's last page,
+// and the line ends where that page did.
+spec fn repeats_last_page(
+  reading: Reading,
+  links: Map<Address, Link>,
+  address: Address,
+  fetch: Fetch,
+) -> Bool {
+  some(link) = links.get(address) else return false
+  some(lines) = reading.not_modified.get(address) else return false
+  last = if reading.crawl.last_page(address) is some(brought) {
+    newer_page(link, brought)
+  } else {
+    link.last_page()
+  }
+
+  identical(last?.outcome, some(fetch.outcome))
+    and fetch.outcome is :page(page)
+    and any line in lines { line.at == fetch.at and line.landing == page.landing }
+}
+
+// Each fetch is as it was read, or repeats the last page.
+spec fn is_settled(reading: Reading, links: Map<Address, Link>, crawl: Crawl) -> Bool {
+  (every address, fetch in crawl.fetches {
+    identical(reading.crawl.fetches.get(address), some(fetch))
+      or repeats_last_page(reading, links, address, fetch)
+  })
+    and every address, fetch in crawl.earlier_304s {
+      identical(reading.crawl.earlier_304s.get(address), some(fetch))
+        or repeats_last_page(reading, links, address, fetch)
+    }
+}
+
 // Returns the crawl with its 304s in it, and those that were skipped, in the order of their lines.
 pub fn settle(take reading: Reading, links: Map<Address, Link>) -> (Crawl, List<Skipped>) {
+  claim if (old reading).not_modified.is_empty() {
+    identical(result.0, (old reading).crawl) and result.1.is_empty()
+  }
+
+  claim is_settled(old reading, links, result.0)
+
+  spec was = reading
+  not_modified = take reading.not_modified
   var crawl = take reading.crawl, skipped = List<Skipped>()
-  for address, lines in reading.not_modified {
+  for address, lines in not_modified {
+    invariant is_settled(was, links, crawl)
+    invariant identical(crawl.earlier_pages, was.crawl.earlier_pages)
+    invariant every other, _ in was.not_modified {
+      if _rest.has(other) {
+        identical(crawl.fetches.get(other), was.crawl.fetches.get(other))
+      }
+    }
+
     link: read Link? = links.get(address)
     page = copy last_page(link, crawl.last_page(address))
     newest = lines.filter(line => gap_in(line, link, page) is none).max_by(line => line.at)
