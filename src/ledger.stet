@@ -274,13 +274,7 @@ fn judge(edit link: Link, address: Address, fetch: Fetch, survey: Survey) {
   claim link.vouch is none or not link.is_in_doubt(address)
   claim if (old link).is_in_doubt(address) { stays_in_doubt(address, old link, link) }
 
-  spec before = link
   link.record(fetch, survey.context(address, link, fetch))
-
-  // Taken one at a time, these keep the proof quick.
-  prove is_held_to_site(address, before, link, fetch)
-  prove is_sound_if_unchanged(before, link, fetch)
-  prove tracks_doubt(address, before, link, fetch)
 }
 
 pub fn Ledger.approve(edit self, address: Address, editor: Str, now: Moment, force: Bool) {

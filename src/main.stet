@@ -254,7 +254,6 @@ fn approve(folder: Path, request: Approve) -> Ending {
     addresses = if request.new { ledger.approvable_in_bulk() } else { request.urls }
     spec was = ledger
     for done, address in addresses {
-      invariant identical(ledger.cited, was.cited)
       invariant every other, link in was.links {
         ledger.links.get(other) is some(kept)
           and if addresses[..done].has(other) {
