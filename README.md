@@ -53,19 +53,22 @@ What's remembered is in `linkrot-data/`, or the folder that `--data` names. The 
 |-|-|
 | `url` | The address as it's cited. |
 | `fetched` | When, as in `2026-12-07T02:00:00Z`. |
-| `status` or `error` | The final HTTP status, or a few words on why there was no answer. Status 0 means no answer, with or without an `error`. A line with any other status outside 100 to 999 is skipped. |
+| `status` or `error` | The final HTTP status, or a few words on why there was no answer. Status 304 means that the page is [unchanged](#unchanged-pages). Status 0 means no answer, with or without an `error`. A line with any other status outside 100 to 999 is skipped. |
 | `redirects` | Optional: the locations that were followed, in order. |
 | `text` | Optional: the page's main text, without markup. Leave out menus if you can, since they hide drift. |
 
 ## How a link is judged
 A page's profile is its 64 most frequent words, apart from numbers and common English words. Drift is the share of two profiles' words that they don't have in common. A fetch earns a strike in one of two ways:
 
-- **It failed:** there was no answer, the status wasn't 2xx, or the page has lost all its words or newly says something like "page not found".
+- **It failed:** there was no answer, the status wasn't 2xx or 304, or the page has lost all its words or newly says something like "page not found".
 - **It brought the wrong page:** one that newly says something like "buy this domain", is an unfamiliar page on another site, has drifted by 50% or more, or is what three or more different pages have all become. Until a link has an approved version, any page on another site than its cited address is unfamiliar, with or without words.
 
 A link with no approved version is **in doubt** once it brings a wrong page that's for sale or on another site, collapsed or not. From then on, a page that would otherwise be sound is a wrong page too, and is listed as "Perhaps sold". Only approving the link by its address ends the doubt. A failed fetch or a disguised error page raises none, wherever it is.
 
 A strike makes a link suspect. Two failures in a row condemn it, and so do two wrong pages. A sound fetch, an approval or a vouch clears it. A host is down if a crawl tried three or more of its addresses, and each got no answer or a 5xx. Its condemned links make one repair.
+
+## Unchanged pages
+A line with status 304 and no `error` says that the page hasn't changed since the crawler last received it. It counts as another fetch of that last page, and any `text` is ignored. So it clears a good link's failures, even if they had condemned it, while a wrong page or a disguised error page earns another strike. It shows that its host is up, and `show` and `approve` treat it as they would the page. Among lines with the same address and time, a page beats a 304, and a 304 beats a failure. [Two kinds of 304](#limits) are skipped.
 
 ## Vouching
 An editor can vouch for a link that's listed as "Blocked" or "Drifted", if its latest fetch found that problem and it isn't in doubt. The date is 0 to 366 days after the UTC day of that fetch. A link with a vouch and no strike is `vouched`, and vouching for it again replaces the name and the date.
@@ -81,9 +84,9 @@ The proofs start from the citations and the crawl as they were read, and hold fo
 
 **Strikes**
 - A failed fetch that earns a strike condemns a link exactly when the fetch before it has a strike for failing too. A wrong page does so exactly when there has been another since the link was last sound, approved or vouched for, so four strikes of any kinds always do.
-- No run condemns a link that had no strike, and a fetch that's no newer than the last one recorded changes nothing.
+- No run condemns a link that had no strike, and a fetch that's no newer than the last one recorded changes nothing, except that its page is remembered for 304s if it's the newest page so far.
 - A link that's missing from a crawl is left exactly as it was. `cite` changes no link, and `report`, `list` and `show` save nothing.
-- A condemned link stays so until it brings a page that's judged sound, or an editor names it in `approve` or `vouch`.
+- A condemned link stays so until it brings a page or a 304 that's judged sound, or an editor names it in `approve` or `vouch`.
 
 **Judging a page**
 - Drift is the share of two profiles' words that they don't have in common, and the drift that's recorded is measured from the approved version. A profile has the page's 64 most frequent telling words, or all of them if there are fewer. Splitting text into words, and which words are telling, are only tested.
@@ -92,6 +95,14 @@ The proofs start from the citations and the crawl as they were read, and hold fo
 - Before that, a page that says it's for sale is a wrong page, and otherwise one that reads like an error page is a failed fetch. Any other page on the link's own site is sound, unless it's found to have collapsed or the link is in doubt.
 - If a link with no approved version brings a page on another site, that counts as a wrong page, or as a failed fetch if it reads like an error page.
 - Finding the phrases, following redirects, telling one site from another, and finding collapses and outages are only tested.
+
+**304s**
+- A 304 is only ever recorded as a fetch of the link's last page, and only if it ends where that page did. The rules for strikes, pages, doubt and vouches hold for it as they do for that page.
+- Recording a failed fetch never costs a link its last page.
+- If a page has no problem, and two failed fetches follow it, a 304 makes the link sound again, and the next failure doesn't condemn it. That's so long as the page hasn't since been found to have collapsed.
+- A failure never condemns a link if an accepted 304 before it, in the same crawl, stands for the approved version.
+- Settling 304s leaves a crawl that has none as it was read.
+- Which of a crawl's lines has its last page, that every 304 is accepted that should be, ties, the warnings, and that a crawl changes nothing when it's read again are only tested.
 
 **Doubt**
 - A new link isn't in doubt. A fetch puts it in doubt exactly when it has no approved version, and earns a wrong-page strike with a page that's for sale or on another site.
@@ -129,6 +140,7 @@ Until a link has an approved version, a crawl can't tell a sold domain from an h
 - A link with no approved version isn't compared with its first fetch, so its page can be replaced, or lose all its words, without a strike.
 - A host is down by its final statuses, even after redirects to other sites. So a link shortener is down if all its targets are.
 - An error phrase doesn't count within 10% drift of the approved version, so very long menus can hide an error page.
-- A line with status 304 is skipped, unless it gives an `error`. So two failures with only 304s between them condemn a link.
+- A 304 that would be a link's newest fetch is skipped if no crawl has brought a page for that link, or if it ends, after any redirects, at another address than the last page did. The crawl is read as if the line weren't there, the exit code is 1, and a warning gives the address. Have the crawler fetch it in full. That's also needed for a page that was only received before its link was first cited, or that an older ledger has lost to a failed fetch.
+- A 304 is taken on trust. If the crawl that brought a changed page is never read, later 304s stand for the page before it. And a 304 that's read after a later failure doesn't clear it, so read crawls in order.
 - A non-ASCII host doesn't match its `xn--` form. A redirect from one to the other leads to another site, and a crawl that respells the cited address misses the link.
 - A ledger from before doubt was recorded only has each link's latest fetch and its problem. If failed fetches or a sound page have already replaced a sale or a move there, the link isn't in doubt.
