@@ -82,9 +82,12 @@ A vouch excuses the one kind of problem that it was given for: a 401, 403 or 429
 ## What's proved
 The proofs start from the citations and the crawl as they were read, and hold for any ledger that loads. Reading those files, and writing the ledger and reading it back, are only tested.
 
+These rules are about the fetches that are recorded. If a crawl has several lines for one address, only the latest is recorded, and sometimes a 304 before it. Choosing those is only tested. The other lines earn no strike, clear none and raise no doubt. Nor does a line that's older than what an earlier run recorded. [REVIEWS.md](REVIEWS.md) has cases where that gives a wrong answer.
+
 **Strikes**
-- A failed fetch that earns a strike condemns a link exactly when the fetch before it has a strike for failing too. A wrong page does so exactly when there has been another since the link was last sound, approved or vouched for, so four strikes of any kinds always do.
-- No run condemns a link that had no strike, and a fetch that's no newer than the last one recorded changes nothing, except that its page is remembered for 304s if it's the newest page so far.
+- A failed fetch that earns a strike condemns a link exactly when the fetch before it has a strike for failing too. A wrong page does so exactly when there has been another since the link was last sound, approved or vouched for. So four strikes in a row, of any kinds, always do.
+- No run condemns a link that had no strike.
+- A fetch that's no newer than the last one recorded changes nothing but the page that later 304s stand for.
 - A link that's missing from a crawl is left exactly as it was. `cite` changes no link, and `report`, `list` and `show` save nothing.
 - A condemned link stays so until it brings a page or a 304 that's judged sound, or an editor names it in `approve` or `vouch`.
 
@@ -97,12 +100,12 @@ The proofs start from the citations and the crawl as they were read, and hold fo
 - Finding the phrases, following redirects, telling one site from another, and finding collapses and outages are only tested.
 
 **304s**
-- A 304 is only ever recorded as a fetch of the link's last page, and only if it ends where that page did. The rules for strikes, pages, doubt and vouches hold for it as they do for that page.
-- Recording a failed fetch never costs a link its last page.
-- If a page has no problem, and two failed fetches follow it, a 304 makes the link sound again, and the next failure doesn't condemn it. That's so long as the page hasn't since been found to have collapsed.
-- A failure never condemns a link if an accepted 304 before it, in the same crawl, stands for the approved version.
-- Settling 304s leaves a crawl that has none as it was read.
-- Which of a crawl's lines has its last page, that every 304 is accepted that should be, ties, the warnings, and that a crawl changes nothing when it's read again are only tested.
+- A 304 is only ever recorded as a fetch of the link's last page, and only if it ends where that page did. That's the newest page so far, even one that comes after the 304 in its crawl. The rules for strikes, pages, doubt and vouches hold for a 304 as they do for that page.
+- A fetch with no answer or an error status never costs a link its last page. A disguised error page does take its place.
+- If a good page is followed by two fetches with no answer or an error status, recording a 304 makes the link sound again, and the next such fetch doesn't condemn it. That's so long as the page hasn't since been found to have collapsed.
+- A 304 should also clear a good link's strikes when a failure follows it in the same crawl. What's proved is that, if the 304 is recorded and stands for the approved version, that failure doesn't condemn the link. It isn't recorded if the failure is a disguised error page, or if the crawl brings a later page at another address.
+- The handling of 304s changes nothing in a crawl that has none.
+- That every 304 is recorded that should be, that a crawl with 304s keeps its other lines, the warnings, and that a crawl changes nothing when it's read again are only tested.
 
 **Doubt**
 - A new link isn't in doubt. A fetch puts it in doubt exactly when it has no approved version, and earns a wrong-page strike with a page that's for sale or on another site.
