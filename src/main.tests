@@ -1045,6 +1045,24 @@ test "four crawls that are mostly 304s keep good links off the repair list" with
   })
 }
 
+test "a sale or a move raises doubt, even if a timeout follows it or its file is read late"
+    with scenarios {
+  sold = each(
+    crawl_line(flood, 1, 200, casino_text, ["https://casino.example/"]),
+    crawl_line(flood, 1, 200, "Buy this domain"),
+  )
+  timeout = crawl_line(flood, 2, 0)
+  files = if each(true, false) { [sold + timeout, ""] } else { [timeout, sold] }
+  with_tool(() => {
+    for file in files { _ = output_of("check -", file) }
+    for (today, state) in [(8, "suspect"), (15, "condemned")] {
+      crawl_flood(today, 200, casino_text)
+      expect output_of("approve --by Ann --new") == "Nothing new to approve.\n"
+      expect output_of("list {state}") == "9,500  {flood}  {perhaps_sold}\n"
+    }
+  })
+}
+
 table Change | arguments: Str {
   cite       | "cite fewer.csv"
   check      | "check second.jsonl"
