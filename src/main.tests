@@ -1267,6 +1267,49 @@ test "until a link is approved, any series of runs agrees with a model of doubt"
   })
 }
 
+type FewDays = Int where 1 <= it <= 4
+data Sighting { content: Content, is_elsewhere: Bool, on: FewDays }
+
+fn Sighting.line(self) -> Text {
+  landing = if @is_elsewhere { "https://win.bet/" } else { flood }
+  crawl_line(flood, @on, @content.status, @content.body, [landing])
+}
+
+fn Sighting.is_sale_or_move(self) -> Bool {
+  @content is :sale | :sale_and_error or (@is_elsewhere and @content is :ordinary | :wordless)
+}
+
+test "whatever the order of lines and files, a link is in doubt exactly if one has a sale or a move" (
+  files: List<List<Sighting>>,
+  is_vouched: Bool,
+) with scenarios {
+  with_tool(() => {
+    if is_vouched {
+      crawl_flood(2, 403)
+      _ = output_of("vouch --by Ann --until 1970-01-04 {flood}")
+    }
+
+    var is_in_doubt = false
+    for file in files {
+      crawl = file.map(seen => seen.line()).join("")
+      _ = output_of("check -", crawl)
+      if file.any(seen => seen.is_sale_or_move()) { is_in_doubt = true }
+      if is_in_doubt {
+        expect output_of("approve --by Ann --new --force") == "Nothing new to approve.\n"
+        expect not output_of("show {flood}").contains("Vouched")
+      }
+
+      saved = read_file(ledger_file)
+      _ = output_of("check -", crawl)
+      expect read_file(ledger_file) == saved
+    }
+
+    crawl_flood(5, 200, casino_text)
+    expect output_of("show {flood}").contains(perhaps_sold) == is_in_doubt
+    expect output_of("approve --by Ann --new").contains(flood) == not is_in_doubt
+  })
+}
+
 table Answer | status: Int | body: Str {
   forbidden  | 403         | ""
   throttled  | 429         | ""
