@@ -10,14 +10,13 @@ None.
 4. Only an editor's approval replaces that version, however many runs go by.
 5. A link that keeps failing reaches the repair list, unless a vouch excuses it. It stays until it's seen to be sound, is approved, is vouched for or is no longer cited.
 6. The repair list puts the most read first, and never drops a repair in favor of one that's less read.
-7. A link that a crawl finds on another site before it has an approved version is never approved in bulk, only by its address. A failed fetch or a disguised error page there doesn't count.
+7. A link that a crawl finds on another site before it has an approved version is never approved in bulk, only by its address, whatever the order of lines and files. Nor is one that's found for sale. A failed fetch or a disguised error page there doesn't count.
 8. Once a link has an approved version, a move is judged from that version, and not from the cited address.
 9. A link that's in doubt never becomes sound or `unapproved`, and is never approved in bulk, however many runs go by, until an editor approves it by its address.
 10. A vouch hides only the kind of problem that it was given for, and only in fetches up to its date. Only `vouch` begins or lengthens one.
 11. Vouching never changes an approved version, so drift is still measured from it, and never clears a link that's in doubt.
 12. Two timeouts with an accepted 304 between them never condemn a good link, which is one whose last page would earn no strike.
 13. Reading the same crawl twice changes nothing the second time.
-14. Crawls with no 304 in them give the answers that they gave before 304s were accepted.
 
 ## Other rules
 - A crawl has the format in README.md. The time of each fetch is how a crawl that's read twice is told from a second failure.
@@ -27,7 +26,9 @@ None.
 - A 401, 403 or 429 is a failed fetch, and is listed as "Blocked". As there's no page to approve, it stays until the crawler gets in, an editor vouches for it or the link is no longer cited.
 - A link with no approved version that leads to another site is worded as "Sold or moved", unless the page is for sale, an error page or collapsed. Approving it needs no `--force`.
 - An older ledger may have such a link as `unapproved`. It stays so until its next fetch, but it's in doubt, and `approve --new` passes over it.
-- In an older ledger, a link with no approved version is in doubt if its latest fetch or its recorded problem shows a wrong page that's for sale or on another site. A collapse that's remembered through failed fetches counts as a recorded problem. A sale that failed fetches have replaced raises no doubt.
+- In an older ledger, a link with no approved version is in doubt if its latest fetch or its recorded problem shows a wrong page that's for sale or on another site. A collapse that's remembered through failed fetches counts as a recorded problem. So does the last page, if that ledger kept one. A sale that it has forgotten raises no doubt.
+- A page raises doubt even if a later line counts instead, or its file is read late. It earns no strike, so the link may stay `unapproved` until its next fetch, which may be in the same crawl.
+- That doubt withdraws a vouch as `unvouch` does, so a fetch that was being excused earns its strike. If the crawl has a newer fetch, only that one earns a strike.
 - A link that was fetched before the rest of its collapse was seen gains no strike until its next fetch, but `approve --new` passes over it.
 - Addresses match whatever the case of the scheme and host, a usual port, a sign-in or a fragment.
 - A redirect is read as a browser would read it, so a backslash before its query is a slash. In a cited address, it isn't.

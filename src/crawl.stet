@@ -37,8 +37,8 @@ pub data NotModified { line_number: Int, at: Moment, landing: Address? }
 // One fetch for each address, so a crawler's retries can't add up to several strikes.
 pub data Crawl {
   fetches: Map<Address, Fetch> = Map(),
-  earlier_pages: Map<Address, PageFetch> = Map(),  // The last page before a failure in `fetches`.
-  earlier_304s: Map<Address, PageFetch> = Map(),   // The last accepted 304 before such a failure.
+  earlier_pages: Map<Address, List<Fetch>> = Map(),  // Every page that gave way to that fetch.
+  earlier_304s: Map<Address, PageFetch> = Map(),     // The last accepted 304 before a failure.
 
   // The addresses whose latest line is a 304 that's out of date, or for a link that was never
   // cited.
@@ -51,10 +51,17 @@ pub fn Crawl.addresses(self) -> Set<Address> {
   addresses
 }
 
-// The fetch with the last page that this crawl brought for an address.
+pub fn Crawl.pages_before_latest(self, address: Address) -> [Fetch] {
+  if @earlier_pages.get(address) is some(pages) { pages } else { [] }
+}
+
+// The fetch with the last page that this crawl brought for an address. The later line wins a tie.
 pub fn Crawl.last_page(self, address: Address) -> read Fetch? {
   fetch = try @fetches.get(address)
-  if fetch.outcome is :page(_) { fetch } else { @earlier_pages.get(address) }
+  if fetch.outcome is :page(_) { return fetch }
+  pages = @pages_before_latest(address)
+  last_at = (try pages.max_by(page => page.at)).at
+  pages.last_where(page => page.at == last_at)
 }
 
 // The later fetch wins. In a tie, a 304 only beats a failure.
@@ -103,16 +110,14 @@ pub fn Reading.add_line(edit self, line_number: Int, source: [u8], now: Moment) 
   }
 }
 
-fn Crawl.add(edit self, address: Address, take fetch: Fetch) {
+pub fn Crawl.add(edit self, address: Address, take fetch: Fetch) {
   edit kept = @fetches.get(address) else {
     @fetches[address] = fetch
     return
   }
 
   loser = if fetch.supersedes(kept) { replace(edit kept, fetch) } else { fetch }
-  if loser.outcome is :failed(_) or kept.outcome is :page(_) { return }
-  if @earlier_pages.get(address) is some(other) and not loser.supersedes(other) { return }
-  @earlier_pages[address] = loser
+  if loser.outcome is :page(_) { @earlier_pages.get_or_insert(address, []).push(loser) }
 }
 
 // The later fetch wins, and a page wins a tie.

@@ -137,6 +137,15 @@ pub Ledger is Json { is_saved = true }
 
 pub fn Ledger.new() -> Ledger { Ledger {} }
 
+// An older ledger may have kept a sale or a move as a link's last page, and raised no doubt.
+pub fn Ledger.recover_doubts(edit self) {
+  for address, edit link in @links {
+    if link.last_page() is some(page) and link.is_doubted_for(address, page) {
+      link.doubt_in_hindsight()
+    }
+  }
+}
+
 // No link has changed, and any that's new has no version, fetch, strike or doubt.
 pub spec fn keeps_links(was: Ledger, now: Ledger) -> Bool {
   (every address, _ in was.links { now.links.has(address) }) and every address, link in now.links {
@@ -243,6 +252,8 @@ fn take_in(edit link: Link, address: Address, crawl: Crawl, survey: Survey) -> B
 
   fetch = crawl.fetches.get(address) else return false
   is_news = link.is_news(fetch)
+  is_doubted = link.is_doubted_for(address, fetch)
+    or crawl.pages_before_latest(address).any(page => link.is_doubted_for(address, page))
   if is_news {
     // A 304 parts the failure that follows it from those before. A crawl gives at most one strike,
     // so it's passed over if it would earn one.
@@ -252,7 +263,10 @@ fn take_in(edit link: Link, address: Address, crawl: Crawl, survey: Survey) -> B
       if tried.strikes.standing is :sound { link = tried }
     }
 
+    if is_doubted { link.doubt() }
     judge(edit link, address, fetch, survey)
+  } else if is_doubted {
+    link.doubt_in_hindsight()
   }
 
   spec judged = link

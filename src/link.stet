@@ -27,7 +27,7 @@ pub type Link {
   // Kept while fetches fail, since they take its place in `latest` and `strikes`.
   interrupted_collapse: Collapse? = none,
 
-  // Whether it was in doubt before its latest fetch. An older ledger doesn't say.
+  // Whether it's in doubt, leaving aside its latest fetch. An older ledger doesn't say.
   was_in_doubt: Bool = false,
 
   page_source: PageSource = :latest,
@@ -117,6 +117,23 @@ pub fn Link.is_in_doubt(self, cited: Address) -> Bool {
 fn raises_doubt(page: Page, cited: Address) -> Bool {
   not page.sale_phrases.is_empty()
     or (page.error_phrases.is_empty() and not page.landing.is_on_site_of(cited))
+}
+
+// Whether a fetch calls for doubt, which it does whether or not it's the one that's recorded.
+pub fn Link.is_doubted_for(self, cited: Address, fetch: Fetch) -> Bool {
+  @approval is none and fetch.outcome is :page(page) and raises_doubt(page, cited)
+}
+
+// Puts the link in doubt just before it records a new fetch, which no vouch will excuse.
+pub fn Link.doubt(edit self) {
+  @was_in_doubt = true
+  @vouch = none
+}
+
+// The same with no new fetch to come, so the vouch is withdrawn from the one that's on record.
+pub fn Link.doubt_in_hindsight(edit self) {
+  @withdraw_vouch()
+  @doubt()
 }
 
 // What recording a fetch does to a link.
@@ -528,7 +545,10 @@ pub fn Link.unvouch(edit self) {
   claim if succeeds { has_withdrawn(old self, self) }
 
   if @vouch is none { fail Refusal.no_vouch }
+  @withdraw_vouch()
+}
 
+fn Link.withdraw_vouch(edit self) {
   // A page that has been approved since it was fetched has no problem any more.
   if @strikes.standing is :sound
       and @latest is some(latest)

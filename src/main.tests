@@ -1063,6 +1063,57 @@ test "a sale or a move raises doubt, even if a timeout follows it or its file is
   })
 }
 
+test "a sale that's read late earns no strike, even behind a 304" with scenarios {
+  unchanged = each("", crawl_line(flood, 2, 304))
+  with_tool(() => {
+    crawl_flood(2, 200, casino_text)
+    _ = output_of("check -", crawl_line(flood, 1, 200, "Buy this domain") + unchanged)
+    expect flood_state() == "unapproved"
+    expect output_of("approve --by Ann --new") == "Nothing new to approve.\n"
+  })
+}
+
+test "doubt withdraws a vouch, and only the latest fetch earns a strike" with scenarios {
+  (sold_on, blocked_on) = each((1, 2), (1, 4), (3, 4))
+  with_tool(() => {
+    crawl_flood(2, 403)
+    _ = output_of("{vouch_by_ann} {flood}")
+    sale = crawl_line(flood, sold_on, 200, "Buy this domain")
+    _ = output_of("check -", sale + crawl_line(flood, blocked_on, 403))
+    expect output_of("list suspect").contains("Blocked: status 403")
+    expect output_of("show {flood}").contains("First strike  1970-01-0{blocked_on}")
+    expect run_command("{vouch_by_ann} {flood}").stderr.contains("doubt")
+  })
+}
+
+// As an earlier release saved it, after a crawl with a move to a casino and then a 403.
+fn ledger_with_unheeded_move(is_vouched: Bool) -> Text {
+  standing = if is_vouched {
+    `"vouch":{"excuse":"blocked","editor":"Ann","until":"1970-01-09"}`
+  } else {
+    `"strikes":{"failures":1,"wrong_pages":0,"standing":{"suspect":{"dead":{"bad_status":403}}}}`
+  }
+
+  `{"cited":{"https://a.org/flood":{"/floods":9000}},"links":{"https://a.org/flood":{`
+    + `"latest":{"at":"1970-01-02T00:00:00.000Z","outcome":{"failed":{"bad_status":403}}},`
+    + `"page_source":{"earlier":{"at":"1970-01-01T00:00:00.000Z","outcome":{"page":{`
+    + `"landing":"https://win.bet/","profile":{"counts":{"slots":1}},`
+    + `"fingerprint":"eb43ebbcc76bdce0","error_phrases":[],"sale_phrases":[]}}}},`
+    + `"was_in_doubt":false,`
+    + standing
+    + "}}}"
+}
+
+test "a move that an older ledger kept as a link's last page puts it in doubt" with scenarios {
+  saved = ledger_with_unheeded_move(each(false, true))
+  with_tool(() => {
+    write_file(ledger_file, saved)
+    expect flood_state() == "suspect"
+    crawl_flood(3, 200, casino_text)
+    expect output_of("list suspect") == "9,000  {flood}  {perhaps_sold}\n"
+  })
+}
+
 table Change | arguments: Str {
   cite       | "cite fewer.csv"
   check      | "check second.jsonl"

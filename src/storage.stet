@@ -19,7 +19,9 @@ pub fn load(folder: Path) -> Ledger {
     fail Error.no_ledger
   }
 
-  json.decode_saved<Ledger>(saved) catch e { fail Error.damaged("{e}") }
+  var ledger = json.decode_saved<Ledger>(saved) catch e { fail Error.damaged("{e}") }
+  ledger.recover_doubts()
+  ledger
 }
 
 // Runs take turns here. Returns the ledger as it was saved, and what `change` returned. If that

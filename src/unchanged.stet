@@ -79,7 +79,7 @@ pub fn settle(take reading: Reading, links: Map<Address, Link>) -> (Crawl, List<
     is_latest = crawl.is_beaten_by(address, accepted)
     if is_news(accepted, link) and page is some(fetch) {
       if is_latest {
-        crawl.fetches[address] = fetch.repeated_at(accepted.at)
+        crawl.add(address, fetch.repeated_at(accepted.at))
       } else if crawl.fetches[address].outcome is :failed(_) {
         crawl.earlier_304s[address] = fetch.repeated_at(accepted.at)
       }
