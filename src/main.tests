@@ -1114,6 +1114,27 @@ test "a move that an older ledger kept as a link's last page puts it in doubt" w
   })
 }
 
+const spanish_grants = "El programa de ayudas del ayuntamiento cubre el aislamiento de las "
+  + "viviendas de los pensionistas. La solicitud se presenta en la oficina de la ciudad o en la "
+  + "sede de la red, y el plazo es de un mes."
+
+const spanish_casino = "El casino de moda te ofrece el mejor bono de bienvenida de la red. La "
+  + "ruleta y el póquer se juegan en la sala de los campeones o en la mesa de las estrellas, y el "
+  + "premio es de un millón."
+
+test "a Spanish page that becomes a Spanish casino on another site is listed" with scenarios {
+  with_tool(() => {
+    crawl_flood(1, 200, spanish_grants)
+    _ = output_of("approve --by Ann --new")
+    for today in [2, 3] {
+      _ = output_of("check -", crawl_line(flood, today, 200, spanish_casino, ["https://win.bet/"]))
+    }
+
+    expect output_of("list condemned")
+      == "9,500  {flood}  Sold or moved: it leads to an unfamiliar page on win.bet\n"
+  })
+}
+
 table Change | arguments: Str {
   cite       | "cite fewer.csv"
   check      | "check second.jsonl"
