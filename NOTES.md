@@ -51,6 +51,8 @@ None.
 - Links that were approved at the same address or with the same text count as one page toward a collapse. So do addresses that differ only in https, www, a final slash or `utm_` parameters.
 - Pages that now have one text have collapsed, whichever of them redirect. A page that's still at its own address, and that others redirect to, hasn't, unless its text is at three or more addresses.
 - A collapsed link stays so while it leads to the same page, even if the others no longer do, and whatever failed fetches or vouches come between.
+- The common words of English, Spanish, French and German are left out of every page, whatever its language. So "die", "war" and "son" don't count in English either.
+- A full profile from an older ledger loses its Spanish, French and German common words, and a page is compared with it by only as many of its most frequent words as are left.
 - Drift of 90% or more is worded as "Replaced or sold".
 - A host is named as "Down for one crawl so far" from a crawl that finds it down until it has a repair or one of its links answers.
 - A host's readership counts each citing page once. Repairs with equal readership keep the order of the citations.

@@ -92,7 +92,8 @@ fn compare(page: Page, approved: Page, context: Context) -> Problem? {
     return :error_page(phrase)
   }
 
-  is_recognized = amount < drift_limit and not page.profile.is_blank()
+  is_recognized =
+    amount < drift_limit and not page.profile.is_blank() and not approved.profile.is_blank()
   if not is_recognized and not page.landing.is_on_site_of(approved.landing) {
     return :other_site(page.landing.host)
   }

@@ -1,5 +1,5 @@
 import json
-import ./profile { Profile }
+import ./ledger { Ledger }
 import ./samples { casino_text, edited_flood_text, flood_text, page_of }
 import ./words
 
@@ -76,8 +76,15 @@ fn as_approved_earlier(text: Str) -> Page {
 
   ranked = counts.entry_list().sorted_by(entry => (-entry.value, -entry.key.size, entry.key[..]))
   fields = ranked.first_items(64).map(entry => "\"{entry.key}\":{entry.value}").join(",")
-  saved = `{"counts":{` + fields + "}}"
-  Page { ..page_of(text), profile: json.decode_saved<Profile>(saved) }
+  saved = `{"cited":{},"links":{"https://a.org/flood":{"approval":{"editor":"Ann",`
+    + `"at":"1970-01-01T00:00:00Z","page":{"landing":"https://a.org/flood",`
+    + `"error_phrases":[],"sale_phrases":[],"profile":{"counts":{`
+    + fields
+    + "}}}}}}}"
+
+  // The next run reads what this release saves of it.
+  ledger = json.decode_saved<Ledger>(json.encode(json.decode_saved<Ledger>(saved)))
+  ledger.links.value_at(0).approved_page() else panic("not approved")
 }
 
 test "in any of the languages, only a page's own words count, whichever release approved it" (
@@ -88,9 +95,21 @@ test "in any of the languages, only a page's own words count, whichever release 
   text = was.text("grant")
   approved = if is_approved_earlier { as_approved_earlier(text) } else { page_of(text) }
   reworded = Essay { ..now, size: was.size }.text("grant")
-  for same in [text, reworded] { expect drift(approved.profile, page_of(same).profile) == 0 }
+  for same in [text, reworded].map(own => page_of(own).profile) {
+    expect drift(approved.profile, same) == 0
+    expect same.words_not_in(approved.profile) == [] and approved.profile.words_not_in(same) == []
+  }
 
   unrelated = Essay { ..now, language: was.language }.text("casino")
   expect problem_with(page_of(unrelated), approved) == :drifted(100)
   expect problem_with(page_of(unrelated, "https://win.bet/"), approved) == :other_site("win.bet")
+}
+
+test "an earlier version with only common words is like one with none" {
+  filler = Language.all.map(language => language.filler).join(" ")
+  text = each("De la", "{filler} ".repeat(4) + flood_text)
+  approved = as_approved_earlier(text)
+  expect approved.profile.is_blank()
+  expect problem_with(page_of(text), approved) is none
+  expect problem_with(page_of(casino_text, "https://win.bet/"), approved) == :other_site("win.bet")
 }

@@ -211,7 +211,8 @@ spec fn is_compared_with(
     return has_counted_failure(was, now)
   }
 
-  if (is_blank or amount >= 50) and not page.landing.is_on_site_of(approved.landing) {
+  if (is_blank or approved.profile.is_blank() or amount >= 50)
+      and not page.landing.is_on_site_of(approved.landing) {
     return has_counted_wrong_page(was, now) and now.problem() == :other_site(page.landing.host)
   }
 

@@ -10,12 +10,33 @@ pub type Percent = Int where 0 <= it <= 100
 type Count = Size where it >= 1
 
 // The page's most frequent telling words, most frequent first.
-pub type Profile { counts: Map<Text, Count> }
+pub type Profile {
+  counts: Map<Text, Count>,
 
-pub Profile is Json
+  // Whether it was full, and has since lost words that are no longer telling. The page may have had
+  // others to take their places.
+  is_cut_short: Bool = false,
+}
+
+pub Profile is Json {
+  version = 2
+
+  fn upgrade(take old: ProfileV1) -> Profile {
+    var counts = take old.counts
+    was_full = counts.size >= max_words
+    counts.retain((word, _) => not words.is_common(word))
+    is_cut_short = was_full and counts.size < max_words
+    Profile { counts, is_cut_short }
+  }
+}
+
+// From when only English common words were left out.
+data ProfileV1 { counts: Map<Text, Count> }
+
+pub ProfileV1 is Json
 
 pub fn Profile.of(page_words: [Text]) -> Profile {
-  claim result.counts.size <= 64
+  claim result.counts.size <= 64 and not result.is_cut_short
   claim every word, count in result.counts {
     words.is_telling(word) and count == page_words.count(each => each == word)
   }
@@ -78,16 +99,40 @@ spec fn unpaired(profile: Profile, other: Profile) -> Int {
     .sum(entry => max(entry.value - (other.counts.get(entry.key) else 0), 0))
 }
 
-// The share of the two profiles' words that they don't have in common, counting repeats.
+// The words that can fairly be compared with another profile's. If that was cut short, they're only
+// as many as it has, or an unchanged page would seem to have gained the rest.
+fn Profile.as_far_as(self, other: Profile) -> Profile {
+  claim never panics
+
+  if not other.is_cut_short or @counts.size <= other.counts.size { return self }
+  kept = @counts.entry_list().first_items(other.counts.size)
+  Profile { counts: Map.of(kept, entry => (entry.key, entry.value)), is_cut_short: true }
+}
+
 pub spec fn exact_drift(before: Profile, after: Profile) -> Int {
   opaque
-  100 * (unpaired(before, after) + unpaired(after, before))
-    / max(word_total(before) + word_total(after), 1)
+  exact_difference(before.as_far_as(after), after.as_far_as(before))
 }
 
 pub fn drift(before: Profile, after: Profile) -> Percent {
   claim never panics
   claim result == exact_drift(before, after)
+  claim if before.counts == after.counts { result == 0 }
+
+  if not before.is_cut_short and not after.is_cut_short { return difference(before, after) }
+  difference(before.as_far_as(after), after.as_far_as(before))
+}
+
+// The share of the two profiles' words that they don't have in common, counting repeats.
+spec fn exact_difference(before: Profile, after: Profile) -> Int {
+  opaque
+  100 * (unpaired(before, after) + unpaired(after, before))
+    / max(word_total(before) + word_total(after), 1)
+}
+
+fn difference(before: Profile, after: Profile) -> Percent {
+  claim never panics
+  claim result == exact_difference(before, after)
   claim if before.counts == after.counts { result == 0 }
   claim if not (before.is_blank() and after.is_blank())
       and every word, _ in before.counts { not after.counts.has(word) } {
@@ -126,5 +171,6 @@ pub fn Profile.main_words(self) -> List<Text> { @counts.keys() }
 
 // The words of this profile that the other lacks, most frequent first.
 pub fn Profile.words_not_in(self, other: Profile) -> List<Text> {
-  @counts.keys().filter(word => not other.counts.has(word))
+  compared = other.as_far_as(self)
+  @as_far_as(other).counts.keys().filter(word => not compared.counts.has(word))
 }
