@@ -1135,6 +1135,21 @@ test "a Spanish page that becomes a Spanish casino on another site is listed" wi
   })
 }
 
+test "a timeout doesn't let the rest of a collapse be approved in bulk" with scenarios {
+  with_tool(() => {
+    rows = new_paths.map(path => "/floods,https://a.org/{path},9\n")
+    write_file("new.csv", "page,url,readers\n{rows.join("")}")
+    _ = output_of("cite new.csv")
+    home = Visit { content: :ordinary, is_elsewhere: false, is_collapsed: true }
+    _ = output_of("check -", home.crawl(1).lines()[..2].join("\n"))
+    _ = output_of("check -", home.crawl(2).lines()[2])
+    _ = output_of("check -", crawl_line("https://a.org/maps", 3, 0))
+    expect output_of("approve --by Ann --new") == "Nothing new to approve.\n"
+    _ = output_of("check -", home.crawl(4).lines()[0])
+    expect output_of("show {flood}").contains("Collapsed: 3 pages have become the one at")
+  })
+}
+
 table Change | arguments: Str {
   cite       | "cite fewer.csv"
   check      | "check second.jsonl"
