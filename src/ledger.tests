@@ -241,6 +241,61 @@ test "splitting a crawl into files doesn't change what's approved in bulk" (
   expect bulk_after(sightings, seen => seen.file) == bulk_after(sightings, _ => 0)
 }
 
+// How three links come to be one page. The third may count toward that without being collapsed.
+type Merger = redirected | same_text | third_is_the_page | third_is_an_error_page
+
+fn Merger.outcome(self, url: Str) -> Outcome {
+  text = "{flood_text} Welcome home, visitor. Read today's news."
+  :page(match self {
+    :redirected => page_of("{text} {url}", "https://a.org/")
+    :same_text => page_of(text, url)
+    :third_is_the_page => page_of(if url == urls[2] { "{flood_text} {url}" } else { text }, urls[2])
+    :third_is_an_error_page =>
+      page_of(if url == urls[2] { "Page not found" } else { text }, "https://a.org/")
+  })
+}
+
+fn Merger.collapsed(self) -> [Text] {
+  if self is :redirected | :same_text { urls } else { urls[..2] }
+}
+
+type Later = missing | timeout | blocked | error_page | same_page
+
+test "once a collapse has been found, no failed fetch lets any link out of it" (
+  merger: Merger,
+  is_approved: Bool,
+  files: [FileNumber; 3],
+  crawls: List<[Later; 3]>,
+) {
+  var ledger = if is_approved { approved_site() } else { cited_site() }
+  for file in 0..3 {
+    _ = ledger.record(
+      crawl_of(urls.filter(url => files[number_of(url)] == file), 2, url => merger.outcome(url))
+    )
+  }
+
+  for index, later in crawls {
+    fetched = urls.filter(url => later[number_of(url)] is not :missing)
+    _ = ledger.record(crawl_of(fetched, 3 + index, url => match later[number_of(url)] {
+      :timeout => :failed(:no_answer("timeout"))
+      :blocked => :failed(:bad_status(403))
+      :error_page => :page(page_of("Down for maintenance", url))
+      else => merger.outcome(url)
+    }))
+
+    // The next run only knows what was saved.
+    ledger = json.decode_saved<Ledger>(json.encode(ledger))
+    for at, url in merger.collapsed() {
+      expect not ledger.approvable_in_bulk().has(address_of(url))
+      if later[at] is :same_page {
+        expect ledger.links[address_of(url)].strikes.problem() is some(:collapsed(3, _))
+      }
+    }
+  }
+}
+
+fn number_of(url: Str) -> Int { urls.find(url) else panic("not cited") }
+
 // What an earlier release saved of a link with no approved version, after a fetch that failed.
 table OlderLink | standing: Str                                        | collapsed_onto: Str | is_in_doubt: Bool {
   for_sale      | `{"condemned":{"for_sale":"buy this domain"}}`       | ""                  | true
