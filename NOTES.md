@@ -17,6 +17,7 @@ None.
 11. Vouching never changes an approved version, so drift is still measured from it, and never clears a link that's in doubt.
 12. Two timeouts with an accepted 304 between them never condemn a good link, which is one whose last page would earn no strike.
 13. Reading the same crawl twice changes nothing the second time.
+14. Once a collapse has been found, no failed fetch lets any of its links out of it, even one that has no strike yet.
 
 ## Other rules
 - A crawl has the format in README.md. The time of each fetch is how a crawl that's read twice is told from a second failure.
@@ -30,6 +31,7 @@ None.
 - A page raises doubt even if a later line counts instead, or its file is read late. It earns no strike, so the link may stay `unapproved` until its next fetch, which may be in the same crawl.
 - That doubt withdraws a vouch as `unvouch` does, so a fetch that was being excused earns its strike. If the crawl has a newer fetch, only that one earns a strike.
 - A link that was fetched before the rest of its collapse was seen gains no strike until its next fetch, but `approve --new` passes over it.
+- A link whose fetches fail goes on counting toward a collapse that it was in, until it brings a real page or is approved. One that failed before the collapse was found doesn't count.
 - Addresses match whatever the case of the scheme and host, a usual port, a sign-in or a fragment.
 - A redirect is read as a browser would read it, so a backslash before its query is a slash. In a cited address, it isn't.
 - If a crawl has an address more than once, its latest fetch counts. In a tie, a page beats a 304, and a 304 beats a failure.

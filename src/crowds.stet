@@ -1,12 +1,12 @@
 // Notices addresses that used to be different pages, and now all lead to one.
 import graph { UnionFind }
 import ./address { Address }
-import ./page { Page }
+import ./page { Page, Spot }
 
 const pages_in_a_collapse = 3
 
 // A link, and the page that it leads to now.
-pub data Arrival { address: read Address, approved: read Page?, page: read Page }
+pub data Arrival { address: read Address, approved: read Page?, spot: Spot }
 
 // A site may redirect its lost pages to one address, or serve the same text at each of them.
 pub type Crowds {
@@ -21,10 +21,10 @@ pub fn Crowds.of(arrivals: [Arrival]) -> Crowds {
   var crowds = Crowds {}
   for at, former_page in former_pages(arrivals) {
     arrival = arrivals[at]
-    place = arrival.page.landing.place()
+    place = arrival.spot.landing.place()
     if arrival.has_moved() { crowds.moved_onto.add(place) }
     crowds.by_landing.get_or_insert(place, Crowd {}).add(former_page, place)
-    if arrival.page.fingerprint is some(text) {
+    if arrival.spot.fingerprint is some(text) {
       crowds.by_text.get_or_insert(text, Crowd {}).add(former_page, place)
     }
   }
@@ -48,7 +48,7 @@ fn former_pages(arrivals: [Arrival]) -> List<Size> {
 
 // If this link is part of a collapse, returns how many pages have become one.
 pub fn Crowds.collapse_of(self, arrival: Arrival) -> Int? {
-  place = arrival.page.landing.place()
+  place = arrival.spot.landing.place()
   var pages = 0
   if arrival.has_moved() and @by_landing.get(place) is some(crowd) {
     pages = crowd.former_pages.size
@@ -56,7 +56,7 @@ pub fn Crowds.collapse_of(self, arrival: Arrival) -> Int? {
 
   // The page that others have moved onto is still itself, unless its text is served all over.
   is_itself = not arrival.has_moved() and @moved_onto.has(place)
-  if arrival.page.fingerprint is some(text)
+  if arrival.spot.fingerprint is some(text)
       and @by_text.get(text) is some(crowd)
       and (not is_itself or crowd.landings.size >= pages_in_a_collapse) {
     pages = max(pages, crowd.former_pages.size)
@@ -65,12 +65,23 @@ pub fn Crowds.collapse_of(self, arrival: Arrival) -> Int? {
   if pages >= pages_in_a_collapse { pages } else { none }
 }
 
+// Whether this link counts toward a collapse, as even the page that the others have moved onto
+// does.
+pub fn Crowds.counts(self, arrival: Arrival) -> Bool {
+  (@by_landing.get(arrival.spot.landing.place()) is some(crowd) and crowd.is_collapse())
+    or (arrival.spot.fingerprint is some(text)
+      and @by_text.get(text) is some(same)
+      and same.is_collapse())
+}
+
+fn Crowd.is_collapse(self) -> Bool { @former_pages.size >= pages_in_a_collapse }
+
 fn Crowd.add(edit self, former_page: Size, landing: Str) {
   @former_pages.add(former_page)
   @landings.add(landing)
 }
 
-pub fn Arrival.has_moved(self) -> Bool { @page.landing.place() != @former_place() }
+pub fn Arrival.has_moved(self) -> Bool { @spot.landing.place() != @former_place() }
 
 fn Arrival.former_place(self) -> Text {
   claim if @approved is some(version) { result == version.landing.place() }

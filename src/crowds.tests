@@ -7,7 +7,7 @@ fn collapses(cited: [Text], approved: fn(Str) -> Page?, now: fn(Str) -> Page) ->
   links = cited.map(url => (address_of(url), approved(url), now(url)))
   var arrivals = List<Arrival>()
   for link in links {
-    arrivals.push(Arrival { address: link.0, approved: link.1, page: link.2 })
+    arrivals.push(Arrival { address: link.0, approved: link.1, spot: link.2.spot() })
   }
 
   crowds = Crowds.of(arrivals)

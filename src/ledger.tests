@@ -296,6 +296,32 @@ test "once a collapse has been found, no failed fetch lets any link out of it" (
 
 fn number_of(url: Str) -> Int { urls.find(url) else panic("not cited") }
 
+test "a link that failed before a collapse was found doesn't count toward it" {
+  home = Outcome.page(page_of("Welcome home, visitor", "https://a.org/"))
+  var ledger = cited_site()
+  _ = ledger.record(crawl_of(urls[..2], 1, _ => home))
+  _ = ledger.record(crawl_of(urls[1..], 2, url => if url == urls[1] {
+    :failed(:bad_status(404))
+  } else {
+    home
+  }))
+
+  expect ledger.approvable_in_bulk() == [address_of(urls[0]), address_of(urls[2])]
+}
+
+test "a link stops counting toward a collapse when it brings its own page again" {
+  home = Outcome.page(page_of("Welcome home, visitor", "https://a.org/"))
+  var ledger = cited_site()
+  _ = ledger.record(crawl_of(urls[..2], 1, _ => home))
+  _ = ledger.record(crawl_of(urls[2..], 2, _ => home))
+  if each(true, false) {
+    _ = ledger.record(crawl_of(urls[2..], 3, _ => :failed(:bad_status(404))))
+  }
+
+  _ = ledger.record(crawl_of(urls[2..], 4, url => :page(page_of(flood_text, url))))
+  expect ledger.approvable_in_bulk().size == 3
+}
+
 // What an earlier release saved of a link with no approved version, after a fetch that failed.
 table OlderLink | standing: Str                                        | collapsed_onto: Str | is_in_doubt: Bool {
   for_sale      | `{"condemned":{"for_sale":"buy this domain"}}`       | ""                  | true

@@ -4,7 +4,7 @@ import time { Date }
 import ./address { Address }
 import ./crawl { Fetch }
 import ./diagnosis { Context, Problem, diagnose }
-import ./page { Page }
+import ./page { Page, Spot }
 import ./profile { exact_drift }
 import ./strikes { Strikes }
 import ./vouch { Excuse, Vouch, excuse_for, is_allowed_date }
@@ -26,6 +26,9 @@ pub type Link {
 
   // Kept while fetches fail, since they take its place in `latest` and `strikes`.
   interrupted_collapse: Collapse? = none,
+
+  // While fetches fail, where it counted toward a collapse, even if it had no strike for that.
+  held_spot: Spot? = none,
 
   // Whether it's in doubt, leaving aside its latest fetch. An older ledger doesn't say.
   was_in_doubt: Bool = false,
@@ -101,6 +104,13 @@ pub fn Link.collapse(self) -> Collapse? {
   some(:collapsed(pages, landing)) = @strikes.problem() else return none
   fingerprint = if @latest?.outcome is some(:page(seen)) { seen.fingerprint } else { none }
   Collapse { pages, landing, fingerprint }
+}
+
+// Where the link is taken to be, for the sake of a collapse, for as long as its fetches fail.
+pub fn Link.spot_in_collapse(self) -> Spot? {
+  if @held_spot is some(spot) { return spot }
+  collapse = try @collapse()
+  Spot { landing: collapse.landing, fingerprint: collapse.fingerprint }
 }
 
 // Whether the link has no approved version, and has been for sale or on another site. Its recorded
@@ -355,6 +365,7 @@ pub fn Link.record(edit self, fetch: Fetch, context: Context = Context {}) {
   finding = diagnose(fetch.outcome, @approved_page(), context)
   has_failed = finding is some(problem) and problem.is_failed_fetch()
   @interrupted_collapse = if has_failed { @collapse() } else { none }
+  @held_spot = if has_failed { context.held_spot } else { none }
   @was_in_doubt = context.is_in_doubt
   @page_source = match fetch.outcome {
     :page(_) => :latest
@@ -444,6 +455,7 @@ pub fn Link.approve(edit self, editor: Str, now: Moment, force: Bool = false) {
   @approval = Approval { page, editor, at: now }
   @strikes = Strikes.new()
   @interrupted_collapse = none
+  @held_spot = none
   @was_in_doubt = false
 }
 

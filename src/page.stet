@@ -13,6 +13,11 @@ pub data Page {
   sale_phrases: List<Text>,
 }
 
+// As much of a page as a collapse goes by.
+pub data Spot { landing: Address, fingerprint: Text? }
+
+pub fn Page.spot(self) -> Spot { Spot { landing: @landing, fingerprint: @fingerprint } }
+
 // `via` has the addresses that redirected to it.
 pub fn Page.of(landing: Address, text: Str, via: [Address] = []) -> Page {
   claim result.landing == landing and identical(result.profile, Profile.of(words.split(text)))

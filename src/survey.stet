@@ -4,25 +4,79 @@ import ./crawl { Crawl, Fetch }
 import ./crowds { Arrival, Crowds }
 import ./diagnosis { Context, diagnose }
 import ./link { Link }
+import ./page { Spot }
 
 const fetches_in_an_outage = 3
 
-pub type Survey { crowds: Crowds, hosts_down: Set<Text> }
+pub type Survey {
+  crowds: Crowds,
+
+  // A failed fetch breaks up no collapse, since its link is held where it was.
+  held: Map<Address, Spot>,
+  crowds_with_held: Crowds?,
+
+  hosts_down: Set<Text>,
+}
 
 pub fn Survey.of(links: Map<Address, Link>, crawl: Crawl) -> Survey {
+  held = spots_held(links, crawl)
+  var arrivals = latest_arrivals(links, crawl)
+  crowds = Crowds.of(arrivals)
+  for address, spot in held { arrivals.push(arrival_at(address, links[address], spot)) }
+  crowds_with_held = if held.is_empty() { none } else { some(Crowds.of(arrivals)) }
+  Survey { crowds, held, crowds_with_held, hosts_down: hosts_down(crawl) }
+}
+
+fn latest_arrivals(links: Map<Address, Link>, crawl: Crawl) -> List<Arrival> {
   var arrivals = List<Arrival>()
   for address, link in links {
     // A link that this crawl has no news of is taken to be where it was last seen.
-    fetch = if crawl.fetches.get(address) is some(new) and link.is_news(new) {
-      new
-    } else {
-      link.latest else continue
-    }
-
+    fetch = news_of(address, link, crawl) else link.latest else continue
     if arrival_of(address, link, fetch) is some(arrival) { arrivals.push(arrival) }
   }
 
-  Survey { crowds: Crowds.of(arrivals), hosts_down: hosts_down(crawl) }
+  arrivals
+}
+
+fn news_of(address: Address, link: Link, crawl: Crawl) -> read Fetch? {
+  if crawl.fetches.get(address) is some(new) and link.is_news(new) { new } else { none }
+}
+
+// The links that counted toward a collapse before this crawl, and have brought no real page since.
+fn spots_held(links: Map<Address, Link>, crawl: Crawl) -> Map<Address, Spot> {
+  var held = Map<Address, Spot>(), newly_failing = List<Arrival>()
+  for address, link in links {
+    news = news_of(address, link, crawl)
+    if news is some(fetch) and not has_failed(link, fetch) { continue }
+    if link.spot_in_collapse() is some(spot) {
+      held[address] = spot
+    } else if news is not none
+        and link.latest is some(last)
+        and arrival_of(address, link, last) is some(arrival) {
+      newly_failing.push(arrival)
+    }
+  }
+
+  if newly_failing.is_empty() { return held }
+  before = crowds_on_record(links)
+  for arrival in newly_failing {
+    if before.counts(arrival) { held[arrival.address] = arrival.spot }
+  }
+
+  held
+}
+
+fn has_failed(link: Link, fetch: Fetch) -> Bool {
+  diagnose(fetch.outcome, link.approved_page()) is some(problem) and problem.is_failed_fetch()
+}
+
+fn crowds_on_record(links: Map<Address, Link>) -> Crowds {
+  var arrivals = latest_arrivals(links, Crawl {})
+  for address, link in links {
+    if link.spot_in_collapse() is some(spot) { arrivals.push(arrival_at(address, link, spot)) }
+  }
+
+  Crowds.of(arrivals)
 }
 
 pub fn Survey.context(self, address: Address, link: Link, fetch: Fetch) -> Context {
@@ -40,11 +94,15 @@ pub fn Survey.context(self, address: Address, link: Link, fetch: Fetch) -> Conte
   }
 
   is_in_doubt = link.is_in_doubt(address)
+  held_spot = @held.get(address)
   arrival = arrival_of(address, link, fetch)
-    else return Context { is_host_down: @hosts_down.has(address.host), is_in_doubt }
+    else return Context { is_host_down: @hosts_down.has(address.host), is_in_doubt, held_spot }
   Context {
-    collapsed_pages: @crowds.collapse_of(arrival) else earlier_collapse(link, arrival),
-    has_left_cited_site: not arrival.page.landing.is_on_site_of(address),
+    collapsed_pages: @crowds.collapse_of(arrival)
+      else earlier_collapse(link, arrival)
+      else @crowds_with_held?.collapse_of(arrival),
+    held_spot,
+    has_left_cited_site: not arrival.spot.landing.is_on_site_of(address),
     is_in_doubt,
   }
 }
@@ -58,8 +116,8 @@ pub fn Survey.finds_collapsed(self, address: Address, link: Link) -> Bool {
 fn earlier_collapse(link: Link, arrival: Arrival) -> Int? {
   collapse = try link.collapse()
   has_same_landing =
-    arrival.has_moved() and arrival.page.landing.place() == collapse.landing.place()
-  has_same_text = collapse.fingerprint is some(text) and arrival.page.fingerprint == text
+    arrival.has_moved() and arrival.spot.landing.place() == collapse.landing.place()
+  has_same_text = collapse.fingerprint is some(text) and arrival.spot.fingerprint == text
   if has_same_landing or has_same_text { collapse.pages } else { none }
 }
 
@@ -80,7 +138,11 @@ fn hosts_down(crawl: Crawl) -> Set<Text> {
 
 fn arrival_of(address: Address, link: Link, fetch: Fetch) -> Arrival? {
   :page(page) = fetch.outcome else return none
-  Arrival { address, approved: link.approved_page(), page }
+  arrival_at(address, link, page.spot())
+}
+
+fn arrival_at(address: Address, link: Link, take spot: Spot) -> Arrival {
+  Arrival { address, approved: link.approved_page(), spot }
 }
 
 // Once a link has an approved version, the address that it's cited at has no bearing on a move.
