@@ -1150,6 +1150,23 @@ test "a timeout doesn't let the rest of a collapse be approved in bulk" with sce
   })
 }
 
+test "a good answer parts two failures, whatever follows it in its crawl" with scenarios {
+  crawl = each(
+    crawl_line(flood, 3, 200, flood_text) + crawl_line(flood, 4, 0),
+    crawl_line(flood, 3, 304) + crawl_line(flood, 4, 200, "Down for maintenance"),
+    crawl_line(flood, 3, 304)
+      + crawl_line(flood, 4, 200, flood_text, ["/flood/"])
+      + crawl_line(flood, 5, 0),
+  )
+  with_tool(() => {
+    crawl_flood(1, 200, flood_text)
+    _ = output_of("approve --by Ann --new")
+    crawl_flood(2, 0)
+    _ = output_of("check -", crawl)
+    expect flood_state() == "suspect"
+  })
+}
+
 table Change | arguments: Str {
   cite       | "cite fewer.csv"
   check      | "check second.jsonl"
