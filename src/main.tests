@@ -1600,13 +1600,20 @@ fn RevisitedLink.read(edit self, crawl: [Sent]) -> Text {
 
   if newest is some(sent) {
     is_good = page != :error_page
-    if is_good and fit.any(other => other.reply.status == 304) { @failures = 0 }
+    if news.any(other => @is_good_answer(other)) { @failures = 0 }
     @failures = if is_good and sent.reply is not :timeout { 0 } else { @failures + 1 }
     @latest_day = sent.on
   }
 
   reason = if page is none { no_page } else { page_elsewhere }
   skipped.map(sent => skip_warning(sent.line_number, flood, reason)).join("")
+}
+
+// A 304 stands for the last page before it, and has to end where that page did.
+fn RevisitedLink.is_good_answer(self, sent: Sent) -> Bool {
+  if sent.reply.status != 304 { return sent.reply is :advice | :moved_advice }
+  page = @pages.filter(other => other.on < sent.on).max_by(other => other.on) else return false
+  page.reply is not :error_page and page.reply.path == sent.reply.path
 }
 
 fn RevisitedLink.state(self) -> Str {
@@ -1641,6 +1648,45 @@ test "any series of crawls agrees with a model of 304s, and reading one twice ch
       _ = run_command("check -", input: input)
       expect read_file(ledger_file) == saved
     }
+  })
+}
+
+// What one line says of a link whose page is the flood advice, or was.
+table Retry       | status: Int | body: Str              | location: Str {
+  advice          | 200         | flood_text             | "/flood"
+  moved_advice    | 200         | flood_text             | "/moved"
+  casino          | 200         | casino_text            | "/flood"
+  parked          | 200         | "Buy this domain"      | "/flood"
+  maintenance     | 200         | "Down for maintenance" | "/flood"
+  unchanged       | 304         | ""                     | "/flood"
+  moved_unchanged | 304         | ""                     | "/moved"
+  timeout         | 0           | ""                     | "/flood"
+}
+
+fn Retry.line(self, on: Int) -> Text { crawl_line(flood, on, @status, @body, [@location]) }
+
+test "a crawl clears a link's strikes exactly if its lines would, in a file each" (
+  is_approved: Bool,
+  retries: List<Retry>,
+  is_reversed: Bool,
+) with scenarios {
+  with_tool(() => {
+    crawl_flood(1, 200, flood_text)
+    if is_approved { _ = output_of("approve --by Ann --new") }
+    for today in [2, 3] { crawl_flood(today, 0) }
+    condemned = read_file(ledger_file) else panic("no ledger")
+
+    var lines = List.filled_by(retries.size, at => retries[at].line(4 + at)), is_cleared = false
+    lines.push(crawl_line(flood, 4 + retries.size, 0))
+    for line in lines {
+      _ = run_command("check -", input: line)
+      if flood_state() is "sound" | "unapproved" { is_cleared = true }
+    }
+
+    write_file(ledger_file, condemned)
+    if is_reversed { lines.reverse() }
+    _ = output_of("check -", lines.join(""))
+    expect flood_state() == if is_cleared { "suspect" } else { "condemned" }
   })
 }
 
