@@ -15,7 +15,7 @@ None.
 9. A link that's in doubt never becomes sound or `unapproved`, and is never approved in bulk, however many runs go by, until an editor approves it by its address.
 10. A vouch hides only the kind of problem that it was given for, and only in fetches up to its date. Only `vouch` begins or lengthens one.
 11. Vouching never changes an approved version, so drift is still measured from it, and never clears a link that's in doubt.
-12. Two timeouts with an accepted 304 between them never condemn a good link, which is one whose last page would earn no strike.
+12. If crawls are read in order, a good answer between two failures parts them. That's a new page or 304 that would earn no strike.
 13. Reading the same crawl twice changes nothing the second time.
 14. Once a collapse has been found, no failed fetch lets any of its links out of it, even one that has no strike yet.
 
@@ -31,13 +31,14 @@ None.
 - A page raises doubt even if a later line counts instead, or its file is read late. It earns no strike, so the link may stay `unapproved` until its next fetch, which may be in the same crawl.
 - That doubt withdraws a vouch as `unvouch` does, so a fetch that was being excused earns its strike. If the crawl has a newer fetch, only that one earns a strike.
 - A link that was fetched before the rest of its collapse was seen gains no strike until its next fetch, but `approve --new` passes over it.
-- A link whose fetches fail goes on counting toward a collapse that it was in, until it brings a real page or is approved. One that failed before the collapse was found doesn't count.
+- A link whose fetches fail goes on counting toward a collapse that it was in, until it brings a real page or is approved. One that failed before the collapse was found doesn't count, and only a crawl's latest fetches can find one.
 - Addresses match whatever the case of the scheme and host, a usual port, a sign-in or a fragment.
 - A redirect is read as a browser would read it, so a backslash before its query is a slash. In a cited address, it isn't.
 - If a crawl has an address more than once, its latest fetch counts. In a tie, a page beats a 304, and a 304 beats a failure.
 - A 304 is judged as if the link's last page had been fetched again. So a wrong page or a disguised error page earns another strike, doubt stays, and a vouch excuses it or ends as usual.
 - A link's last page is the newest 2xx page that any crawl has brought since it was first cited, even if a later failure counted instead, or its crawl was read late.
-- A 304 that's followed by a failure in the same crawl still clears a good link's strikes first. It never earns one, and doesn't show that its host is up.
+- A good answer clears the link's strikes whatever follows it in its crawl, even a sale or a line that beats it in a tie. One that comes after a sale or a move that raises doubt isn't good, and nor is one that would collapse with any of the crawl's other pages.
+- A page or a 304 that gives way to a later line never earns a strike, and doesn't show that its host is up. Such a 304 stands for the last page that's dated before it, and gets no warning if it ends elsewhere.
 - A 304 that's no newer than the link's latest recorded fetch clears nothing. It gets no warning, and nor does one for an address that was never cited. Both show that their host is up.
 - A 304 has to end at just the address that the last page did, so https, www and a final slash make a difference. One that redirects to something that isn't a web address is skipped too.
 - If an older ledger has lost a link's last page, only a page that's newer than that ledger's latest fetch takes its place, since an older one may not be the last.

@@ -38,7 +38,7 @@ pub data NotModified { line_number: Int, at: Moment, landing: Address? }
 pub data Crawl {
   fetches: Map<Address, Fetch> = Map(),
   earlier_pages: Map<Address, List<Fetch>> = Map(),  // Every page that gave way to that fetch.
-  earlier_304s: Map<Address, PageFetch> = Map(),     // The last accepted 304 before a failure.
+  earlier_304s: Map<Address, PageFetch> = Map(),     // A 304 that gave way to it.
 
   // The addresses whose latest line is a 304 that's out of date, or for a link that was never
   // cited.
@@ -55,13 +55,29 @@ pub fn Crawl.pages_before_latest(self, address: Address) -> [Fetch] {
   if @earlier_pages.get(address) is some(pages) { pages } else { [] }
 }
 
-// The fetch with the last page that this crawl brought for an address. The later line wins a tie.
-pub fn Crawl.last_page(self, address: Address) -> read Fetch? {
+// Those pages, and any 304 that gave way too.
+pub fn Crawl.answers_before_latest(self, address: Address) -> List<read Fetch> {
+  var answers = List<read Fetch>()
+  for page in @pages_before_latest(address) { answers.push(page) }
+  if @earlier_304s.get(address) is some(unchanged) { answers.push(unchanged) }
+  answers
+}
+
+// The fetch with the last page that this crawl brought for an address, or the last before some
+// time. The later line wins a tie.
+pub fn Crawl.last_page(self, address: Address, before: Moment? = none) -> read Fetch? {
   fetch = try @fetches.get(address)
-  if fetch.outcome is :page(_) { return fetch }
-  pages = @pages_before_latest(address)
-  last_at = (try pages.max_by(page => page.at)).at
-  pages.last_where(page => page.at == last_at)
+  if fetch.outcome is :page(_) and fetch.is_before(before) { return fetch }
+  var last: read Fetch? = none
+  for page in @pages_before_latest(address) {
+    if page.is_before(before) and page.at >= (last?.at else page.at) { last = page }
+  }
+
+  last
+}
+
+fn Fetch.is_before(self, limit: Moment?) -> Bool {
+  if limit is some(at) { @at < at } else { true }
 }
 
 // The later fetch wins. In a tie, a 304 only beats a failure.

@@ -252,20 +252,12 @@ fn take_in(edit link: Link, address: Address, crawl: Crawl, survey: Survey) -> B
 
   fetch = crawl.fetches.get(address) else return false
   is_news = link.is_news(fetch)
-  is_doubted = link.is_doubted_for(address, fetch)
-    or crawl.pages_before_latest(address).any(page => link.is_doubted_for(address, page))
+  doubted_at = first_doubt(link, address, crawl)
   if is_news {
-    // A 304 parts the failure that follows it from those before. A crawl gives at most one strike,
-    // so it's passed over if it would earn one.
-    if crawl.earlier_304s.get(address) is some(earlier) and link.is_news(earlier) {
-      var tried = copy link
-      judge(edit tried, address, earlier, survey)
-      if tried.strikes.standing is :sound { link = tried }
-    }
-
-    if is_doubted { link.doubt() }
+    if has_good_answer(link, address, crawl, survey, doubted_at) { link.clear_strikes() }
+    if doubted_at is not none { link.doubt() }
     judge(edit link, address, fetch, survey)
-  } else if is_doubted {
+  } else if doubted_at is not none {
     link.doubt_in_hindsight()
   }
 
@@ -273,6 +265,33 @@ fn take_in(edit link: Link, address: Address, crawl: Crawl, survey: Survey) -> B
   if crawl.last_page(address) is some(page) { link.keep_page(page) }
   proof last_page_is_ignored(address, judged, link, fetch)
   is_news
+}
+
+// When the crawl first brought a page that puts the link in doubt.
+fn first_doubt(link: Link, address: Address, crawl: Crawl) -> Moment? {
+  times = crawl.pages_before_latest(address).filter_map(page => {
+    if link.is_doubted_for(address, page) { some(page.at) } else { none }
+  })
+
+  if times.min() is some(first) { return first }
+  latest = try crawl.fetches.get(address)
+  if link.is_doubted_for(address, latest) { latest.at } else { none }
+}
+
+// Whether a new page or 304 before the crawl's latest fetch would earn no strike. None is good that
+// comes after the link is put in doubt.
+fn has_good_answer(
+  link: Link,
+  address: Address,
+  crawl: Crawl,
+  survey: Survey,
+  doubted_at: Moment?,
+) -> Bool {
+  crawl.answers_before_latest(address).any(answer => {
+    link.is_news(answer)
+      and answer.at <= (doubted_at else answer.at)
+      and link.would_pass(answer, survey.context_of_earlier(address, link, answer))
+  })
 }
 
 proof fn last_page_is_ignored(address: Address, judged: Link, now: Link, fetch: Fetch) {

@@ -381,6 +381,18 @@ pub fn Link.record(edit self, fetch: Fetch, context: Context = Context {}) {
   if is_wrong_page or @strikes.is_condemned() { @vouch = none }
 }
 
+// Whether a new fetch would earn no strike, if it were recorded.
+pub fn Link.would_pass(self, fetch: Fetch, context: Context) -> Bool {
+  problem = diagnose(fetch.outcome, @approved_page(), context) else return true
+  @vouch is some(vouch) and not vouch.has_expired(fetch.at) and vouch.excuses(problem)
+}
+
+// What such a fetch does, if a later line of its crawl is about to be recorded instead.
+pub fn Link.clear_strikes(edit self) {
+  @strikes = Strikes.new()
+  @interrupted_collapse = none
+}
+
 // Once a page has earned no strike, a 304 clears any failures since, so the next condemns nothing.
 // That leaves out a page that a vouch was excusing, or that's since been found to have collapsed.
 pub fn a_304_parts_failures(

@@ -1167,6 +1167,33 @@ test "a good answer parts two failures, whatever follows it in its crawl" with s
   })
 }
 
+test "a page that's part of a collapse clears nothing, though failures follow them all"
+    with scenarios {
+  is_collapsed = each(true, false)
+  with_tool(() => {
+    rows = new_paths.map(path => "/floods,https://a.org/{path},9\n")
+    write_file("new.csv", "page,url,readers\n{rows.join("")}")
+    _ = output_of("cite new.csv")
+    gone = Visit { content: :gone, is_elsewhere: false, is_collapsed }
+    _ = output_of("check -", gone.crawl(1))
+    _ = output_of("check -", Visit { ..gone, content: :ordinary }.crawl(2) + gone.crawl(3))
+    expect flood_state() == if is_collapsed { "condemned" } else { "suspect" }
+  })
+}
+
+test "a page or a 304 that a vouch excuses clears strikes, until the vouch's date" with scenarios {
+  status = each(200, 304)
+  (on, state) = each((9, "suspect"), (10, "condemned"))
+  with_tool(() => {
+    drift_and_block()
+    _ = output_of("{vouch_by_ann} {flood}")
+    crawl_flood(4, 0)
+    crawl = crawl_line(flood, on, status, later_news_text) + crawl_line(flood, 11, 0)
+    _ = output_of("check -", crawl)
+    expect flood_state() == state
+  })
+}
+
 table Change | arguments: Str {
   cite       | "cite fewer.csv"
   check      | "check second.jsonl"

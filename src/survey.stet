@@ -15,6 +15,9 @@ pub type Survey {
   held: Map<Address, Spot>,
   crowds_with_held: Crowds?,
 
+  // These also have the new pages and 304s that gave way to the crawl's latest fetches.
+  crowds_with_earlier: Crowds?,
+
   hosts_down: Set<Text>,
 }
 
@@ -24,7 +27,23 @@ pub fn Survey.of(links: Map<Address, Link>, crawl: Crawl) -> Survey {
   crowds = Crowds.of(arrivals)
   for address, spot in held { arrivals.push(arrival_at(address, links[address], spot)) }
   crowds_with_held = if held.is_empty() { none } else { some(Crowds.of(arrivals)) }
-  Survey { crowds, held, crowds_with_held, hosts_down: hosts_down(crawl) }
+
+  earlier = earlier_arrivals(links, crawl)
+  crowds_with_earlier = if earlier.is_empty() { none } else { some(Crowds.of(arrivals + earlier)) }
+  Survey { crowds, held, crowds_with_held, crowds_with_earlier, hosts_down: hosts_down(crawl) }
+}
+
+fn earlier_arrivals(links: Map<Address, Link>, crawl: Crawl) -> List<Arrival> {
+  var arrivals = List<Arrival>()
+  for address, link in links {
+    for answer in crawl.answers_before_latest(address) {
+      if link.is_news(answer) and arrival_of(address, link, answer) is some(arrival) {
+        arrivals.push(arrival)
+      }
+    }
+  }
+
+  arrivals
 }
 
 fn latest_arrivals(links: Map<Address, Link>, crawl: Crawl) -> List<Arrival> {
@@ -105,6 +124,16 @@ pub fn Survey.context(self, address: Address, link: Link, fetch: Fetch) -> Conte
     has_left_cited_site: not arrival.spot.landing.is_on_site_of(address),
     is_in_doubt,
   }
+}
+
+// The same for a page or a 304 that gave way to a later line, as those of other links may have.
+pub fn Survey.context_of_earlier(self, address: Address, link: Link, answer: Fetch) -> Context {
+  var context = @context(address, link, answer)
+  if context.collapsed_pages is none and arrival_of(address, link, answer) is some(arrival) {
+    context.collapsed_pages = @crowds_with_earlier?.collapse_of(arrival)
+  }
+
+  context
 }
 
 // Whether the page that a link last brought is part of a collapse.

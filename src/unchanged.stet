@@ -75,21 +75,38 @@ pub fn settle(take reading: Reading, links: Map<Address, Link>) -> (Crawl, List<
       }
     }
 
+    earlier = lines.filter(line => {
+      is_news(line, link)
+        and (line.at < (newest?.at else line.at) or not crawl.is_beaten_by(address, line))
+    })
+
+    if first_repeat(earlier, link, crawl, address) is some(fetch) {
+      crawl.earlier_304s[address] = fetch
+    }
+
     accepted = newest else continue
-    is_latest = crawl.is_beaten_by(address, accepted)
+    if not crawl.is_beaten_by(address, accepted) { continue }
     if is_news(accepted, link) and page is some(fetch) {
-      if is_latest {
-        crawl.add(address, fetch.repeated_at(accepted.at))
-      } else if crawl.fetches[address].outcome is :failed(_) {
-        crawl.earlier_304s[address] = fetch.repeated_at(accepted.at)
-      }
-    } else if is_latest {
+      crawl.add(address, fetch.repeated_at(accepted.at))
+    } else {
       crawl.unrecorded_304s.add(address)
     }
   }
 
   skipped.sort_by(line => line.line_number)
   (crawl, skipped)
+}
+
+// The first of these 304s that stands for the page that the crawler had before any of them. The
+// others could clear nothing more, since each repeats that page or a new one in the crawl.
+fn first_repeat(lines: [NotModified], link: read Link?, crawl: Crawl, address: Address) -> Fetch? {
+  first = try lines.min_by(line => line.at)
+  had = last_page(link, crawl.last_page(address, before: first.at))
+  repeat = try lines.filter(line => gap_in(line, link, had) is none).min_by(line => line.at)
+
+  // A new page may have come between the two.
+  page = try last_page(link, crawl.last_page(address, before: repeat.at))
+  if gap_in(repeat, link, page) is none { page.repeated_at(repeat.at) } else { none }
 }
 
 // The newer of the link's last page and the crawl's.
