@@ -1194,6 +1194,21 @@ test "a page or a 304 that a vouch excuses clears strikes, until the vouch's dat
   })
 }
 
+test "a PDF that now redirects to a wordless home page is listed" with scenarios {
+  with_tool(() => {
+    crawl_flood(1, 200)
+    _ = output_of("approve --by Ann --new")
+    _ = output_of("check -", crawl_line(flood, 2, 200, via: ["/files/flood.pdf"]))
+    expect flood_state() == "sound"
+    for today in [3, 4] {
+      _ = output_of("check -", crawl_line(flood, today, 200, via: ["/"]))
+    }
+
+    expect output_of("list condemned")
+      == "9,500  {flood}  Sold or moved: it leads to an unfamiliar page on a.org\n"
+  })
+}
+
 table Change | arguments: Str {
   cite       | "cite fewer.csv"
   check      | "check second.jsonl"
