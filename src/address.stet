@@ -71,6 +71,8 @@ pub fn Address.domain(self) -> Text {
   labels.last_items(if has_registry { 3 } else { 2 }).join(".")
 }
 
+pub fn Address.is_home_page(self) -> Bool { @path == "/" }
+
 // Whether the hosts are the same, or one is a subdomain of the other.
 pub fn Address.is_on_site_of(self, other: Address) -> Bool {
   claim never panics

@@ -62,6 +62,15 @@ pub fn diagnose(outcome: Outcome, approved: read Page?, context: Context = Conte
     result is none
   }
 
+  // A home page with no words never passes for a page that was approved elsewhere.
+  claim if outcome is :page(now)
+      and approved is some(was)
+      and now.profile.is_blank()
+      and now.landing.is_home_page()
+      and not was.landing.is_home_page() {
+    result is not none
+  }
+
   match outcome {
     :failed(failure) => if context.is_host_down { :host_down(failure) } else { :dead(failure) }
     :page(page) => if approved is some(version) {

@@ -113,3 +113,35 @@ test "an earlier version with only common words is like one with none" {
   expect problem_with(page_of(text), approved) is none
   expect problem_with(page_of(casino_text, "https://win.bet/"), approved) == :other_site("win.bet")
 }
+
+table Place | url: Str                   | is_home: Bool | is_own_site: Bool {
+  file      | "https://a.org/damp.pdf"   | false         | true
+  folder    | "https://a.org/files/"     | false         | true
+  index     | "https://a.org/index.html" | false         | true
+  home      | "https://a.org/"           | true          | true
+  bare      | "http://www.a.org"         | true          | true
+  queried   | "https://a.org/?gone=1"    | true          | true
+  subdomain | "https://files.a.org/x/.." | true          | true
+  sold_file | "https://win.bet/damp.pdf" | false         | false
+  sold_home | "https://win.bet/"         | true          | false
+}
+
+test "a page with no words is wrong exactly if it has left its site, or gone to a home page" {
+  was = each(Place.all.filter(place => place.is_own_site))
+  now = each(Place.all)
+  collapsed_pages: Int? = each(none, some(3))
+  page = page_of("", now.url)
+  found = diagnose(:page(page), page_of("", was.url), Context { collapsed_pages })
+  if now.is_own_site and collapsed_pages is some(pages) {
+    expect found == :collapsed(pages, page.landing)
+  } else if not now.is_own_site or (now.is_home and not was.is_home) {
+    expect found == :other_site(page.landing.host)
+  } else {
+    expect found is none
+  }
+}
+
+// A page with words is known by those, wherever it is.
+expect problem_with(page_of(flood_text, "https://a.org/"), page_of(flood_text)) is none
+expect problem_with(page_of("", "https://a.org/"), page_of(flood_text)) == :blank_page
+expect problem_with(page_of(flood_text, "https://a.org/"), page_of("")) == :drifted(100)
