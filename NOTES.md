@@ -50,6 +50,7 @@ None.
 - A failed fetch between two wrong pages doesn't excuse them, and a condemned link that comes back as the wrong page stays condemned.
 - A page within 10% drift of its approved version isn't taken for an error page or a collapse, unless it has no words to go by.
 - An approved page may move to another site if it has drifted by less than 50%. One with no words, such as a PDF, needs approving again.
+- A home page's path is just `/`, whatever its query. Once a link has an approved version, any wordless page on another site is "Sold or moved", even a home page that's collapsed.
 - https and www make no difference to a site. A subdomain is the same site as its parent, but not as another subdomain beside it.
 - Links that were approved at the same address or with the same text count as one page toward a collapse. So do addresses that differ only in https, www, a final slash or `utm_` parameters.
 - Pages that now have one text have collapsed, whichever of them redirect. A page that's still at its own address, and that others redirect to, hasn't, unless its text is at three or more addresses.

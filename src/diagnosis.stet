@@ -16,7 +16,7 @@ pub type Problem =
   | error_page(phrase: Text)
   | blank_page
   | for_sale(phrase: Text)
-  | other_site(host: Text)
+  | other_site(host: Text)  // Or a home page, in place of a page with no words.
   | collapsed(pages: Int, landing: Address)
   | drifted(Percent)
   | perhaps_sold
@@ -111,6 +111,13 @@ fn compare(page: Page, approved: Page, context: Context) -> Problem? {
   if page.profile.is_blank() and not approved.profile.is_blank() { return :blank_page }
   if context.collapsed_pages is some(pages) and (amount > slight_drift or page.profile.is_blank()) {
     return :collapsed(pages, page.landing)
+  }
+
+  // With no words to compare, only its address shows that a document has been taken down.
+  if page.profile.is_blank()
+      and page.landing.is_home_page()
+      and not approved.landing.is_home_page() {
+    return :other_site(page.landing.host)
   }
 
   if amount >= drift_limit { :drifted(amount) } else { none }

@@ -232,6 +232,11 @@ spec fn is_compared_with(
       and now.problem() is some(:drifted(_) | :collapsed(_, _))
   }
 
+  if is_blank and page.landing.is_home_page() and not approved.landing.is_home_page() {
+    return has_counted_wrong_page(was, now)
+      and now.problem() is some(:other_site(_) | :collapsed(_, _))
+  }
+
   now.standing is :sound
     or ((is_blank or amount > 10)
       and has_counted_wrong_page(was, now)
