@@ -68,8 +68,21 @@ pub fn Crawl.answers_before_latest(self, address: Address) -> List<read Fetch> {
 pub fn Crawl.last_page(self, address: Address, before: Moment? = none) -> read Fetch? {
   fetch = try @fetches.get(address)
   if fetch.outcome is :page(_) and fetch.is_before(before) { return fetch }
+  last_of(@pages_before_latest(address), before)
+}
+
+fn last_of(pages: [Fetch], before: Moment?) -> read Fetch? {
+  claim never panics
+  claim every page in pages {
+    if page.is_before(before) { result is some(last) and last.at >= page.at }
+  }
+
+  claim if result is some(last) {
+    last.is_before(before) and any page in pages { identical(page, last) }
+  }
+
   var last: read Fetch? = none
-  for page in @pages_before_latest(address) {
+  for page in pages {
     if page.is_before(before) and page.at >= (last?.at else page.at) { last = page }
   }
 
@@ -127,6 +140,14 @@ pub fn Reading.add_line(edit self, line_number: Int, source: [u8], now: Moment) 
 }
 
 pub fn Crawl.add(edit self, address: Address, take fetch: Fetch) {
+  // The later fetch is kept, and a page wins a tie.
+  claim @fetches.get(address) is some(kept) and match (old @fetches).get(address) {
+    some(had) if had.at > (old fetch).at => identical(kept, had)
+    some(had) if had.at == (old fetch).at and (old fetch).outcome is :failed(_) =>
+      identical(kept, had)
+    else => identical(kept, old fetch)
+  }
+
   edit kept = @fetches.get(address) else {
     @fetches[address] = fetch
     return

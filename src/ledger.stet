@@ -7,7 +7,8 @@ import ./crawl { Crawl, Fetch }
 import ./link {
   Link, Refusal, State, awaits_first_approval, cleared_by, differs_only_in_last_page,
   brings_approved_page, has_approved, has_judged, has_vouched, has_withdrawn, is_held_to_site,
-  is_sound_if_unchanged, tracks_doubt, tracks_vouch,
+  is_sound_if_unchanged, tracks_doubt, tracks_vouch, doubted, has_doubted, is_sale_or_move,
+  without_strikes,
 }
 import ./survey { Survey }
 
@@ -62,7 +63,7 @@ pub spec fn is_fair(was: Ledger, now: Ledger, named: [Address]) -> Bool {
   }
 }
 
-// The same for a crawl, where a new 304 may let a link off even if a failure follows it.
+// The same for a crawl, where a new page or 304 may let a link off whatever follows it.
 pub spec fn is_fair_after(was: Ledger, now: Ledger, crawl: Crawl) -> Bool {
   every address, link in was.links {
     now.links.get(address) is some(kept) and has_cause_in(crawl, address, link, kept)
@@ -70,10 +71,7 @@ pub spec fn is_fair_after(was: Ledger, now: Ledger, crawl: Crawl) -> Bool {
 }
 
 spec fn has_cause_in(crawl: Crawl, address: Address, was: Link, now: Link) -> Bool {
-  has_cause(was, now, false)
-    or (crawl.earlier_304s.get(address) is some(earlier)
-      and was.is_news(earlier)
-      and not now.strikes.is_condemned())
+  has_cause(was, now, false) or (has_passed(crawl, address, was) and not now.strikes.is_condemned())
 }
 
 spec fn has_cause(was: Link, now: Link, is_named: Bool) -> Bool {
@@ -137,8 +135,18 @@ pub Ledger is Json { is_saved = true }
 
 pub fn Ledger.new() -> Ledger { Ledger {} }
 
+spec fn has_recovered(address: Address, was: Link, now: Link) -> Bool {
+  is_doubted = was.last_page() is some(page) and was.is_doubted_for(address, page)
+  if is_doubted { has_doubted(was, now) } else { identical(now, was) }
+}
+
 // An older ledger may have kept a sale or a move as a link's last page, and raised no doubt.
 pub fn Ledger.recover_doubts(edit self) {
+  claim identical(@cited, old @cited)
+  claim every address, was in old @links {
+    @links.get(address) is some(now) and has_recovered(address, was, now)
+  }
+
   for address, edit link in @links {
     if link.last_page() is some(page) and link.is_doubted_for(address, page) {
       link.doubt_in_hindsight()
@@ -171,30 +179,44 @@ pub fn Ledger.cite(edit self, take audiences: Map<Address, Audience>) {
 // A link that's missing from a crawl is left exactly as it was.
 spec fn has_taken_in(crawl: Crawl, address: Address, was: Link, now: Link) -> Bool {
   opaque
-  match crawl.fetches.get(address) {
-    some(fetch) => (has_taken_fetch(address, was, now, fetch)
-        or has_started_over(crawl, address, was, now))
-      and spares_unchanged_page(crawl, address, was, now)
-    none => identical(now, was)
+  some(fetch) = crawl.fetches.get(address) else return identical(now, was)
+
+  // Any of the crawl's pages may raise doubt, whether or not it's the latest, or is new.
+  is_doubted =
+    was.approval is none and not was.is_in_doubt(address) and has_sale_or_move(crawl, address)
+  if now.is_in_doubt(address) != (was.is_in_doubt(address) or is_doubted) { return false }
+  if not was.is_news(fetch) {
+    return if is_doubted { has_doubted(was, now) } else { differs_only_in_last_page(was, now) }
   }
+
+  // Only the latest fetch can earn a strike, and only a good answer before it can clear any first.
+  start = if is_doubted { doubted(was) } else { was }
+  (has_taken_fetch(address, start, now, fetch) and not confirms_approved_page(crawl, address, was))
+    or (has_passed(crawl, address, was)
+      and has_taken_fetch(address, without_strikes(start), now, fetch)
+      and not now.strikes.is_condemned())
 }
 
-// A 304 has been judged sound, and then the link has taken the crawl's latest fetch.
-spec fn has_started_over(crawl: Crawl, address: Address, was: Link, now: Link) -> Bool {
-  some(earlier) = crawl.earlier_304s.get(address) else return false
-  some(fetch) = crawl.fetches.get(address) else return false
-  was.is_news(earlier)
-    and has_taken_fetch(address, was, cleared_by(was, earlier), earlier)
-    and has_taken_fetch(address, cleared_by(was, earlier), now, fetch)
-    and not now.strikes.is_condemned()
+spec fn has_sale_or_move(crawl: Crawl, address: Address) -> Bool {
+  (crawl.fetches.get(address) is some(latest) and is_sale_or_move(latest, address))
+    or any page in crawl.pages_before_latest(address) { is_sale_or_move(page, address) }
 }
 
-// No failure condemns a link if a 304 before it in the crawl shows that it's just as it was
-// approved.
-spec fn spares_unchanged_page(crawl: Crawl, address: Address, was: Link, now: Link) -> Bool {
-  some(earlier) = crawl.earlier_304s.get(address) else return true
-  some(fetch) = crawl.fetches.get(address) else return true
-  if was.is_news(fetch) and brings_approved_page(was, earlier) { not now.strikes.is_condemned() }
+// Whether the rules allow a new page or 304 before the crawl's latest fetch to be judged sound.
+spec fn has_passed(crawl: Crawl, address: Address, link: Link) -> Bool {
+  (crawl.earlier_304s.get(address) is some(unchanged) and may_pass(address, link, unchanged))
+    or any page in crawl.pages_before_latest(address) { may_pass(address, link, page) }
+}
+
+spec fn may_pass(address: Address, link: Link, answer: Fetch) -> Bool {
+  opaque
+  link.is_news(answer) and has_taken_fetch(address, link, cleared_by(link, answer), answer)
+}
+
+// Whether one of them shows that the link is just as it was approved, which has to clear it.
+spec fn confirms_approved_page(crawl: Crawl, address: Address, link: Link) -> Bool {
+  (crawl.earlier_304s.get(address) is some(unchanged) and brings_approved_page(link, unchanged))
+    or any page in crawl.pages_before_latest(address) { brings_approved_page(link, page) }
 }
 
 spec fn has_taken_fetch(address: Address, was: Link, now: Link, fetch: Fetch) -> Bool {
@@ -269,6 +291,11 @@ fn take_in(edit link: Link, address: Address, crawl: Crawl, survey: Survey) -> B
 
 // When the crawl first brought a page that puts the link in doubt.
 fn first_doubt(link: Link, address: Address, crawl: Crawl) -> Moment? {
+  claim (result is not none)
+    == (link.approval is none
+      and not link.is_in_doubt(address)
+      and has_sale_or_move(crawl, address))
+
   times = crawl.pages_before_latest(address).filter_map(page => {
     if link.is_doubted_for(address, page) { some(page.at) } else { none }
   })
@@ -287,11 +314,29 @@ fn has_good_answer(
   survey: Survey,
   doubted_at: Moment?,
 ) -> Bool {
+  proved require link.vouch is none or not link.is_in_doubt(address)
+  claim if result {
+    has_passed(crawl, address, link) and not link.is_in_doubt(address)
+  }
+
+  claim if doubted_at is none and confirms_approved_page(crawl, address, link) { result }
+
   crawl.answers_before_latest(address).any(answer => {
-    link.is_news(answer)
-      and answer.at <= (doubted_at else answer.at)
-      and link.would_pass(answer, survey.context_of_earlier(address, link, answer))
+    answer.at <= (doubted_at else answer.at) and is_good(link, address, answer, survey)
   })
+}
+
+fn is_good(link: Link, address: Address, answer: Fetch, survey: Survey) -> Bool {
+  proved require link.vouch is none or not link.is_in_doubt(address)
+  claim if result {
+    may_pass(address, link, answer) and not link.is_in_doubt(address)
+  }
+
+  claim if brings_approved_page(link, answer) { result }
+
+  link.is_news(answer)
+    and answer.outcome is :page(_)
+    and link.would_pass(answer, survey.context_of_earlier(address, link, answer))
 }
 
 proof fn last_page_is_ignored(address: Address, judged: Link, now: Link, fetch: Fetch) {

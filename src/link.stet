@@ -129,9 +129,33 @@ fn raises_doubt(page: Page, cited: Address) -> Bool {
     or (page.error_phrases.is_empty() and not page.landing.is_on_site_of(cited))
 }
 
-// Whether a fetch calls for doubt, which it does whether or not it's the one that's recorded.
+// Whether a fetch puts the link in doubt, which it does whether or not it's the one that's
+// recorded.
 pub fn Link.is_doubted_for(self, cited: Address, fetch: Fetch) -> Bool {
-  @approval is none and fetch.outcome is :page(page) and raises_doubt(page, cited)
+  claim result == (@approval is none and not @is_in_doubt(cited) and is_sale_or_move(fetch, cited))
+
+  @approval is none
+    and fetch.outcome is :page(page)
+    and raises_doubt(page, cited)
+    and not @is_in_doubt(cited)
+}
+
+pub spec fn is_sale_or_move(fetch: Fetch, cited: Address) -> Bool {
+  :page(page) = fetch.outcome else return false
+  if not page.sale_phrases.is_empty() { return true }
+  page.error_phrases.is_empty() and not page.landing.is_on_site_of(cited)
+}
+
+pub spec fn doubted(link: Link) -> Link { Link { ..link, was_in_doubt: true, vouch: none } }
+
+// What doubt does to a link that has no new fetch. The page that raised it earns no strike.
+pub spec fn has_doubted(was: Link, now: Link) -> Bool {
+  identical(now, Link { ..doubted(was), strikes: now.strikes, page_source: now.page_source })
+    and if was.vouch is none {
+      identical(now.strikes, was.strikes)
+    } else {
+      has_withdrawn(was, now)
+    }
 }
 
 // Puts the link in doubt just before it records a new fetch, which no vouch will excuse.
@@ -142,6 +166,8 @@ pub fn Link.doubt(edit self) {
 
 // The same with no new fetch to come, so the vouch is withdrawn from the one that's on record.
 pub fn Link.doubt_in_hindsight(edit self) {
+  claim has_doubted(old self, self)
+
   @withdraw_vouch()
   @doubt()
 }
@@ -390,6 +416,10 @@ pub fn Link.record(edit self, fetch: Fetch, context: Context = Context {}) {
 pub fn Link.would_pass(self, fetch: Fetch, context: Context) -> Bool {
   problem = diagnose(fetch.outcome, @approved_page(), context) else return true
   @vouch is some(vouch) and not vouch.has_expired(fetch.at) and vouch.excuses(problem)
+}
+
+pub spec fn without_strikes(link: Link) -> Link {
+  Link { ..link, strikes: Strikes.new(), interrupted_collapse: none }
 }
 
 // What such a fetch does, if a later line of its crawl is about to be recorded instead.

@@ -103,6 +103,10 @@ spec fn unpaired(profile: Profile, other: Profile) -> Int {
 // as many as it has, or an unchanged page would seem to have gained the rest.
 fn Profile.as_far_as(self, other: Profile) -> Profile {
   claim never panics
+  claim if not other.is_cut_short { identical(result, self) }
+  claim if other.is_cut_short {
+    result.counts.entry_list() == @counts.entry_list().first_items(other.counts.size)
+  }
 
   if not other.is_cut_short or @counts.size <= other.counts.size { return self }
   kept = @counts.entry_list().first_items(other.counts.size)
@@ -118,6 +122,13 @@ pub fn drift(before: Profile, after: Profile) -> Percent {
   claim never panics
   claim result == exact_drift(before, after)
   claim if before.counts == after.counts { result == 0 }
+
+  // One that was cut short of all its words has nothing to be compared by.
+  claim if not (before.is_blank() and (after.is_blank() or before.is_cut_short))
+      and not (after.is_blank() and after.is_cut_short)
+      and every word, _ in before.counts { not after.counts.has(word) } {
+    result == 100
+  }
 
   if not before.is_cut_short and not after.is_cut_short { return difference(before, after) }
   difference(before.as_far_as(after), after.as_far_as(before))

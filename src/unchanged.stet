@@ -12,22 +12,23 @@ pub table Gap | message: Str {
 pub data Skipped { line_number: Int, address: Address, gap: Gap }
 
 // Whether a fetch stands for a 304 in the file: it has that line's time and the link's last page,
-// and the line ends where that page did.
+// or its last before some time, and the line ends where that page did.
 spec fn repeats_last_page(
   reading: Reading,
   links: Map<Address, Link>,
   address: Address,
   fetch: Fetch,
+  before: Moment?,
 ) -> Bool {
   some(link) = links.get(address) else return false
   some(lines) = reading.not_modified.get(address) else return false
-  last = if reading.crawl.last_page(address) is some(brought) {
-    newer_page(link, brought)
-  } else {
-    link.last_page()
-  }
+  repeats(fetch, lines, link, reading.crawl.last_page(address, before))
+}
 
-  identical(last?.outcome, some(fetch.outcome))
+spec fn repeats(fetch: Fetch, lines: [NotModified], link: Link, brought: read Fetch?) -> Bool {
+  last = if brought is some(page) { newer_page(link, page) } else { link.last_page() }
+  link.is_news(fetch)
+    and identical(last?.outcome, some(fetch.outcome))
     and fetch.outcome is :page(page)
     and any line in lines { line.at == fetch.at and line.landing == page.landing }
 }
@@ -36,12 +37,30 @@ spec fn repeats_last_page(
 spec fn is_settled(reading: Reading, links: Map<Address, Link>, crawl: Crawl) -> Bool {
   (every address, fetch in crawl.fetches {
     identical(reading.crawl.fetches.get(address), some(fetch))
-      or repeats_last_page(reading, links, address, fetch)
+      or repeats_last_page(reading, links, address, fetch, none)
   })
     and every address, fetch in crawl.earlier_304s {
       identical(reading.crawl.earlier_304s.get(address), some(fetch))
-        or repeats_last_page(reading, links, address, fetch)
+        or repeats_last_page(reading, links, address, fetch, fetch.at)
     }
+}
+
+// A fetch only gives way to an accepted 304 that beats it, and no page is lost or made up.
+spec fn keeps_fetches(reading: Reading, links: Map<Address, Link>, crawl: Crawl) -> Bool {
+  every address, fetch in reading.crawl.fetches {
+    earlier = reading.crawl.pages_before_latest(address)
+    crawl.fetches.get(address) is some(kept)
+      and if identical(kept, fetch) {
+        identical(crawl.pages_before_latest(address), earlier)
+      } else {
+        repeats_last_page(reading, links, address, kept, none)
+          and (kept.at > fetch.at or (kept.at == fetch.at and fetch.outcome is :failed(_)))
+          and identical(
+            crawl.pages_before_latest(address),
+            if fetch.outcome is :page(_) { earlier + [fetch] } else { earlier },
+          )
+      }
+  }
 }
 
 // Returns the crawl with its 304s in it, and those that were skipped, in the order of their lines.
@@ -51,16 +70,18 @@ pub fn settle(take reading: Reading, links: Map<Address, Link>) -> (Crawl, List<
   }
 
   claim is_settled(old reading, links, result.0)
+  claim keeps_fetches(old reading, links, result.0)
 
   spec was = reading
   not_modified = take reading.not_modified
   var crawl = take reading.crawl, skipped = List<Skipped>()
   for address, lines in not_modified {
     invariant is_settled(was, links, crawl)
-    invariant identical(crawl.earlier_pages, was.crawl.earlier_pages)
+    invariant keeps_fetches(was, links, crawl)
     invariant every other, _ in was.not_modified {
       if _rest.has(other) {
         identical(crawl.fetches.get(other), was.crawl.fetches.get(other))
+          and identical(crawl.earlier_pages.get(other), was.crawl.earlier_pages.get(other))
       }
     }
 
