@@ -60,3 +60,16 @@ awk '{
 }' urls | "$PROGRAM" check - > out
 grep -x 'Crawl: 20,000 recorded.' out
 grep -x '20,000 links: 750 condemned, 250 suspect, 19,000 sound.' out
+
+# Then the good links time out, and in the next crawl each answers before it times out again.
+grep -v 'h1\.example' urls > good
+awk '{
+  printf "{\"url\":\"%s\",\"fetched\":\"2026-01-09T00:00:00Z\",\"error\":\"timeout\"}\n", $0
+}' good | "$PROGRAM" check - > out
+awk '{
+  printf "{\"url\":\"%s\",\"fetched\":\"2026-01-10T00:00:00Z\",\"status\":304}\n", $0
+  printf "{\"url\":\"%s\",\"fetched\":\"2026-01-10T01:00:00Z\",\"status\":200,", $0
+  print "\"text\":\"Down for maintenance\"}"
+  printf "{\"url\":\"%s\",\"fetched\":\"2026-01-10T02:00:00Z\",\"error\":\"timeout\"}\n", $0
+}' good | "$PROGRAM" check - > out
+grep -x '20,000 links: 750 condemned, 19,250 suspect.' out
