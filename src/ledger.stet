@@ -5,10 +5,10 @@ import ./address { Address }
 import ./citations { Audience }
 import ./crawl { Crawl, Fetch }
 import ./link {
-  Link, Refusal, State, awaits_first_approval, cleared_by, differs_only_in_last_page,
-  brings_approved_page, has_approved, has_judged, has_vouched, has_withdrawn, is_held_to_site,
-  is_sound_if_unchanged, tracks_doubt, tracks_vouch, doubted, has_doubted, is_sale_or_move,
-  without_strikes,
+  Link, Refusal, State, awaits_first_approval, brings_approved_page, cleared_by,
+  differs_only_in_last_page, doubted, has_approved, has_doubted, has_judged, has_vouched,
+  has_withdrawn, is_held_to_site, is_sale_or_move, is_sound_if_unchanged, tracks_doubt,
+  tracks_vouch, without_strikes,
 }
 import ./survey { Survey }
 
