@@ -1,7 +1,7 @@
 # Notes
 
 ## Open questions
-None.
+- When a sale that's read late withdraws a vouch, should the fetch that the vouch was excusing earn its strike? It does today, as after `unvouch`, so a blocked link is `suspect` and not `unapproved`.
 
 ## Rules that must always hold
 1. One failed fetch never condemns a link, in doubt or not, even if its crawl is read twice, and whether before, during or after a vouch.
@@ -31,9 +31,9 @@ None.
 - A page raises doubt even if a later line counts instead, or its file is read late. It earns no strike, so the link may stay `unapproved` until its next fetch, which may be in the same crawl.
 - That doubt withdraws a vouch as `unvouch` does, so a fetch that was being excused earns its strike. If the crawl has a newer fetch, only that one earns a strike.
 - A link that was fetched before the rest of its collapse was seen gains no strike until its next fetch, but `approve --new` passes over it.
-- A link whose fetches fail goes on counting toward a collapse that it was in, until it brings a real page or is approved. One that failed before the collapse was found doesn't count, and only a crawl's latest fetches can find one.
-- Addresses match whatever the case of the scheme and host, a usual port, a sign-in or a fragment.
-- A redirect is read as a browser would read it, so a backslash before its query is a slash. In a cited address, it isn't.
+- A link whose fetches fail goes on counting toward a collapse that it was in, even as an error page, until a crawl's latest fetch is a real page or it's approved. So a link that joins the collapse meanwhile is collapsed too. One that failed before the collapse was found doesn't count, and only a crawl's latest fetches can find one.
+- Addresses match whatever the case of the scheme and the host's ASCII letters, a usual port, a sign-in or a fragment.
+- Apart from README.md's limits, a redirect is read as a browser would read it, so a backslash before its query is a slash. In a cited address, it isn't.
 - If a crawl has an address more than once, its latest fetch counts. In a tie, a page beats a 304, and a 304 beats a failure.
 - A 304 is judged as if the link's last page had been fetched again. So a wrong page or a disguised error page earns another strike, doubt stays, and a vouch excuses it or ends as usual.
 - A link's last page is the newest 2xx page that any crawl has brought since it was first cited, even if a later failure counted instead, or its crawl was read late.
