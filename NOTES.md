@@ -1,8 +1,5 @@
 # Notes
 
-## Open questions
-- When a sale that's read late withdraws a vouch, should the fetch that the vouch was excusing earn its strike? It does today, as after `unvouch`, so a blocked link is `suspect` and not `unapproved`.
-
 ## Rules that must always hold
 1. One failed fetch never condemns a link, in doubt or not, even if its crawl is read twice, and whether before, during or after a vouch.
 2. A link that's missing from a crawl gains no strike, and loses none.
@@ -29,7 +26,7 @@
 - An older ledger may have such a link as `unapproved`. It stays so until its next fetch, but it's in doubt, and `approve --new` passes over it.
 - In an older ledger, a link with no approved version is in doubt if its latest fetch or its recorded problem shows a wrong page that's for sale or on another site. A collapse that's remembered through failed fetches counts as a recorded problem. So does the last page, if that ledger kept one. A sale that it has forgotten raises no doubt.
 - A page raises doubt even if a later line counts instead, or its file is read late. It earns no strike, so the link may stay `unapproved` until its next fetch, which may be in the same crawl.
-- That doubt withdraws a vouch as `unvouch` does, so a fetch that was being excused earns its strike. If the crawl has a newer fetch, only that one earns a strike.
+- When a sale that's read late withdraws a vouch, the fetch that was being excused earns its strike. If the crawl has a newer fetch, only that one earns a strike.
 - A link that was fetched before the rest of its collapse was seen gains no strike until its next fetch, but `approve --new` passes over it.
 - A link whose fetches fail goes on counting toward a collapse that it was in, even as an error page, until a crawl's latest fetch is a real page or it's approved. So a link that joins the collapse meanwhile is collapsed too. One that failed before the collapse was found doesn't count, and only a crawl's latest fetches can find one.
 - Addresses match whatever the case of the scheme and the host's ASCII letters, a usual port, a sign-in or a fragment.
