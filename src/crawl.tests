@@ -1,4 +1,4 @@
-import ./samples { address_of, day }
+import ./samples { address_of, crawl_line, day }
 
 fn reading_of(lines: [Str]) -> Reading {
   var reading = Reading {}
@@ -107,14 +107,9 @@ test "a page is for sale exactly if it says so of a domain that the link passed 
   is_sure: Bool,
 ) {
   text = "{named.domain} {if is_sure { "is" } else { "may be" }} for sale!"
-  line = json.object()
-    .put("url", "https://{cited.host}/x")
-    .put("fetched", "{day(1)}")
-    .put("status", 200)
-    .put("redirects", redirects.map(to => "//{to.host}/"))
-    .put("text", text)
+  line = crawl_line("https://{cited.host}/x", 1, 200, text, redirects.map(to => "//{to.host}/"))
   is_own = cited.domain == named.domain or redirects.any(to => to.domain == named.domain)
-  expect crawl_of([line.finish()]).fetches.value_at(0).outcome is :page(page)
+  expect crawl_of([line]).fetches.value_at(0).outcome is :page(page)
     and page.sale_phrases.is_empty() == not is_own
 }
 

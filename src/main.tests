@@ -1,8 +1,7 @@
 // These tests run the real main on a simulated machine.
-import json
 import time
 import server/scenarios { CommandResult, read_file, run_command, write_file }
-import ./samples { casino_text, day, edited_flood_text, flood_text }
+import ./samples { CrawlLine, casino_text, crawl_line, day, edited_flood_text, flood_text }
 
 const citations_file = """
   page,url,readers
@@ -19,11 +18,6 @@ fn with_tool(scene: fn()) {
     expect run_command("cite links.csv") == CommandResult { stdout: "Watching 2 links.\n" }
     scene()
   })
-}
-
-fn crawl_line(url: Str, on: Int, status: Int, text: Str = "", via: List<Text> = []) -> Text {
-  line = json.object().put("url", url).put("fetched", "{day(on)}").put("status", status)
-  line.put("redirects", via).put("text", text).finish() + "\n"
 }
 
 // The flood page works, and the wind page doesn't.
@@ -98,9 +92,8 @@ test "a crawl that's read twice is one strike, and one that's a moment later is 
   )
   with_tool(() => {
     for (fetched, state) in [(first, "suspect"), (first, "suspect"), (later, "condemned")] {
-      line =
-        json.object().put("url", "https://b.org/wind").put("fetched", fetched).put("status", 404)
-      expect output_of("check -", line.finish()).ends_with("2 links: 1 {state}, 1 unfetched.\n")
+      line = CrawlLine { url: "https://b.org/wind", fetched, status: 404 }
+      expect output_of("check -", line.written()).ends_with("2 links: 1 {state}, 1 unfetched.\n")
     }
   })
 }
@@ -346,15 +339,10 @@ test "a casino that an older ledger has with no strike puts its link in doubt" w
   })
 }
 
-fn unanswered_line(url: Str, on: Int, error: Str) -> Text {
-  line = json.object().put("url", url).put("fetched", "{day(on)}").put("status", 0)
-  line.put("error", error).finish() + "\n"
-}
-
 test "a link that has status 0 twice is dead" with scenarios {
   with_tool(() => {
     for (today, state) in [(1, "suspect"), (2, "condemned")] {
-      _ = output_of("check -", unanswered_line("https://b.org/wind", today, "dns"))
+      _ = output_of("check -", crawl_line("https://b.org/wind", today, 0, error: "dns"))
       expect output_of("list {state}") == "500  https://b.org/wind  Dead: no answer (dns)\n"
     }
   })
@@ -363,7 +351,7 @@ test "a link that has status 0 twice is dead" with scenarios {
 test "status 0 counts toward a host being down" with scenarios {
   with_tool(() => {
     crawl = crawl_line("https://b.org/wind", 1, 0)
-      + unanswered_line("https://b.org/2", 1, "dns")
+      + crawl_line("https://b.org/2", 1, 0, error: "dns")
       + crawl_line("https://b.org/3", 1, 503)
     expect output_of("check -", crawl).contains("Down for one crawl so far: b.org.")
     expect output_of("list suspect").ends_with("Whole host down: no answer (status 0)\n")
@@ -394,13 +382,15 @@ fn doubtful_crawl(week: Int) -> Text {
     crawl.add(crawl_line(library, week, 200, notice, ["https://hosting.example/status"]))
   } else {
     hours = "The clinic opens on weekdays for vaccinations and checkups."
-    timeout = unanswered_line(clinic, week, "timeout")
+    timeout = crawl_line(clinic, week, 0, error: "timeout")
     crawl.add(if week == 2 { timeout } else { crawl_line(clinic, week, 200, hours) })
     crawl.add(crawl_line(library, week, 200, "Join the library to borrow books, films and music."))
   }
 
   forms = "https://gone.example/forms"
-  crawl.add(if week == 3 { crawl_line(forms, 3, 0) } else { unanswered_line(forms, week, "dns") })
+  crawl.add(
+    if week == 3 { crawl_line(forms, 3, 0) } else { crawl_line(forms, week, 0, error: "dns") }
+  )
   crawl + crawl_line("https://floodhelp.example/kit", week, 200, kit)
 }
 
@@ -730,13 +720,13 @@ table Site | url: Str {
 
 // Status 0 stands for a timeout.
 fn check_sites(fetched: Str, answers: [(Site, Int, Str)]) -> Text {
-  lines = answers.map(((site, status, text)) => {
-    line = json.object().put("url", site.url).put("fetched", fetched)
-    if status == 0 { return line.put("error", "timeout").finish() }
-    line.put("status", status).put("text", text).finish()
+  lines = answers.map(((site, status, text)) => if status == 0 {
+    CrawlLine { url: site.url, fetched, error: "timeout" }.written()
+  } else {
+    CrawlLine { url: site.url, fetched, status, text }.written()
   })
 
-  output_of("check -", lines.join("\n"))
+  output_of("check -", lines.join(""))
 }
 
 const four_repairs = """
@@ -938,14 +928,10 @@ test "a 304 never stands for the approved version of a page that an older ledger
   with_tool(() => {
     write_file(ledger_file, ledger_before_vouches)
     lines = [Site.council, Site.rail].map(site => {
-      json.object()
-        .put("url", site.url)
-        .put("fetched", "2026-11-23T02:00:00Z")
-        .put("status", 304)
-        .finish()
+      CrawlLine { url: site.url, fetched: "2026-11-23T02:00:00Z", status: 304 }.written()
     })
 
-    answer = run_command("check -", input: lines.join("\n"))
+    answer = run_command("check -", input: lines.join(""))
     expect answer.exit_code == 1 and answer.stderr == skip_warning(2, Site.rail.url, no_page)
     expect answer.stdout.starts_with("Crawl: 1 recorded, 6 cited but missing.")
     expect answer.stdout.ends_with("7 links: 7 condemned.\n")
@@ -987,7 +973,7 @@ test "four crawls that are mostly 304s keep good links off the repair list" with
     }
 
     expect output_of("approve --by Ann {kit} {debt}") == "Approved {kit}\nApproved {debt}\n"
-    second = [kit, debt].map(url => unanswered_line(url, 9, "timeout")).join("")
+    second = [kit, debt].map(url => crawl_line(url, 9, 0, error: "timeout")).join("")
       + [deposits, repairs, eviction].map(url => crawl_line(url, 9, 503)).join("")
       + crawl_line(rent, 9, 304)
     expect output_of("check -", second) == """
@@ -1002,10 +988,10 @@ test "four crawls that are mostly 304s keep good links off the repair list" with
     third = crawl_line(kit, 16, 304)
       + crawl_line(debt, 16, 404)
       + crawl_line(deposits, 16, 304)
-      + unanswered_line(repairs, 16, "timeout")
+      + crawl_line(repairs, 16, 0, error: "timeout")
       + crawl_line(repairs, 16, 304)
       + crawl_line(eviction, 16, 304)
-      + unanswered_line(eviction, 16, "timeout")
+      + crawl_line(eviction, 16, 0, error: "timeout")
       + crawl_line(rent, 9, 304)
       + crawl_line("https://elsewhere.example/", 16, 304)
     expect output_of("check -", third) == """
@@ -1019,7 +1005,7 @@ test "four crawls that are mostly 304s keep good links off the repair list" with
 
       """
 
-    fourth = unanswered_line(kit, 23, "timeout")
+    fourth = crawl_line(kit, 23, 0, error: "timeout")
       + crawl_line(debt, 23, 304, via: [to_www])
       + crawl_line(deposits, 23, 304, "Page not found")
       + crawl_line(repairs, 23, 304)
@@ -1137,9 +1123,7 @@ test "a Spanish page that becomes a Spanish casino on another site is listed" wi
 
 test "a timeout doesn't let the rest of a collapse be approved in bulk" with scenarios {
   with_tool(() => {
-    rows = new_paths.map(path => "/floods,https://a.org/{path},9\n")
-    write_file("new.csv", "page,url,readers\n{rows.join("")}")
-    _ = output_of("cite new.csv")
+    cite_new_links()
     home = Visit { content: :ordinary, is_elsewhere: false, is_collapsed: true }
     _ = output_of("check -", home.crawl(1).lines()[..2].join("\n"))
     _ = output_of("check -", home.crawl(2).lines()[2])
@@ -1171,9 +1155,7 @@ test "a page that's part of a collapse clears nothing, though failures follow th
     with scenarios {
   is_collapsed = each(true, false)
   with_tool(() => {
-    rows = new_paths.map(path => "/floods,https://a.org/{path},9\n")
-    write_file("new.csv", "page,url,readers\n{rows.join("")}")
-    _ = output_of("cite new.csv")
+    cite_new_links()
     gone = Visit { content: :gone, is_elsewhere: false, is_collapsed }
     _ = output_of("check -", gone.crawl(1))
     _ = output_of("check -", Visit { ..gone, content: :ordinary }.crawl(2) + gone.crawl(3))
@@ -1323,6 +1305,12 @@ data Visit { content: Content, is_elsewhere: Bool, is_collapsed: Bool }
 
 const new_paths: List<Text> = ["flood", "kit", "maps"]
 
+fn cite_new_links() {
+  rows = new_paths.map(path => "/floods,https://a.org/{path},9\n")
+  write_file("new.csv", "page,url,readers\n{rows.join("")}")
+  _ = output_of("cite new.csv")
+}
+
 fn Visit.host(self) -> Str {
   if @is_elsewhere { "win.bet" } else { "www.a.org" }
 }
@@ -1378,10 +1366,8 @@ data Week { visit: Visit, is_uncited: Bool, is_read_twice: Bool, is_unchanged: B
 test "until a link is approved, any series of runs agrees with a model of doubt" (weeks: List<Week>)
     with scenarios {
   with_tool(() => {
-    rows = new_paths.map(path => "/floods,https://a.org/{path},9\n")
-    write_file("new.csv", "page,url,readers\n{rows.join("")}")
+    cite_new_links()
     write_file("none.csv", "page,url,readers\n")
-    _ = output_of("cite new.csv")
 
     var model = NewLink {}, last_page: Visit? = none
     for index, week in weeks {

@@ -1,4 +1,5 @@
 // Sample data and helpers that the tests share.
+import json { Json }
 import ./address { Address }
 import ./page { Page }
 
@@ -8,6 +9,32 @@ pub fn page_of(text: Str, at: Str = "https://a.org/flood") -> Page { Page.of(add
 
 // Days count from the start of 1970, which is in the past on any clock.
 pub fn day(number: Int) -> Moment { Moment.epoch() + 24h * (number - 1) }
+
+// A line of a crawler's file. A field that's none is left out.
+pub data CrawlLine {
+  url: Text,
+  fetched: Text,
+  status: Int? = none,
+  error: Text? = none,
+  redirects: List<Text>? = none,
+  text: Text? = none,
+}
+
+pub CrawlLine is Json
+
+pub fn CrawlLine.written(self) -> Text { json.encode(self) + "\n" }
+
+// The usual line, for a fetch at the start of a day.
+pub fn crawl_line(
+  url: Str,
+  on: Int,
+  status: Int,
+  text: Str = "",
+  via: List<Text> = [],
+  error: Str? = none,
+) -> Text {
+  CrawlLine { url, fetched: "{day(on)}", status, error, redirects: via, text }.written()
+}
 
 pub const flood_text = """
   Flood advice for households. Check your flood risk, sign up for flood warnings and prepare an
