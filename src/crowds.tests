@@ -96,22 +96,22 @@ test "links that redirect to one address count as the different pages that they 
 }
 
 // A link stays where it was approved, or leads to where some link may have been.
-data Fate { former: Former, redirected_to: Few? }
+data Route { former: Former, redirected_to: Few? }
 
-fn Fate.landing(self) -> Few { @redirected_to else @former.place }
-fn Fate.has_moved(self) -> Bool { @landing() != @former.place }
+fn Route.landing(self) -> Few { @redirected_to else @former.place }
+fn Route.has_moved(self) -> Bool { @landing() != @former.place }
 
 test "different pages that now have one text have collapsed, however each is reached" (
-  fates: List<Fate>,
+  routes: List<Route>,
 ) {
-  formers = fates.map(fate => fate.former)
+  formers = routes.map(route => route.former)
   pages = pages_among(formers)
-  found = collapses_from(formers, n => page_of("Hello", "https://a.org/was{fates[n].landing()}"))
-  landings = Set.of(fates.map(fate => fate.landing())).size
-  for n, fate in fates {
+  found = collapses_from(formers, n => page_of("Hello", "https://a.org/was{routes[n].landing()}"))
+  landings = Set.of(routes.map(route => route.landing())).size
+  for n, route in routes {
     // A page that others redirect to is still itself, unless its text is at two more addresses.
-    is_itself = not fate.has_moved()
-      and fates.any(other => other.has_moved() and other.landing() == fate.landing())
+    is_itself = not route.has_moved()
+      and routes.any(other => other.has_moved() and other.landing() == route.landing())
       and landings < 3
     expect (found[n] is not none) == (pages >= 3 and not is_itself)
   }

@@ -218,14 +218,14 @@ test "links that were approved as one page don't collapse when it's edited" {
 }
 
 // What a new link brings, and which of a crawl's files has it.
-data Sighting { is_redirected: Bool, has_own_text: Bool, file: FileNumber }
+data FirstFetch { is_redirected: Bool, has_own_text: Bool, file: FileNumber }
 type FileNumber = Int where 0 <= it <= 2
 
-fn bulk_after(sightings: [Sighting], file_of: fn(Sighting) -> Int) -> List<Address> {
-  cited = List.filled_by(sightings.size, n => address_of("https://a.org/{n}"))
+fn bulk_after(fetches: [FirstFetch], file_of: fn(FirstFetch) -> Int) -> List<Address> {
+  cited = List.filled_by(fetches.size, n => address_of("https://a.org/{n}"))
   var ledger = Ledger(), files = List.filled(3, Crawl {})
   ledger.cite(Map.of(cited, address => (copy address, Audience())))
-  for n, seen in sightings {
+  for n, seen in fetches {
     text = if seen.has_own_text { "Advice{n}" } else { "Welcome" }
     page = page_of(text, if seen.is_redirected { "https://a.org/" } else { cited[n].text() })
     files[file_of(seen)].fetches[cited[n]] = Fetch { at: day(1), outcome: :page(page) }
@@ -236,9 +236,9 @@ fn bulk_after(sightings: [Sighting], file_of: fn(Sighting) -> Int) -> List<Addre
 }
 
 test "splitting a crawl into files doesn't change what's approved in bulk" (
-  sightings: List<Sighting>,
+  fetches: List<FirstFetch>,
 ) {
-  expect bulk_after(sightings, seen => seen.file) == bulk_after(sightings, _ => 0)
+  expect bulk_after(fetches, seen => seen.file) == bulk_after(fetches, _ => 0)
 }
 
 // How three links come to be one page. The third may count toward that without being collapsed.

@@ -1124,7 +1124,7 @@ test "a Spanish page that becomes a Spanish casino on another site is listed" wi
 test "a timeout doesn't let the rest of a collapse be approved in bulk" with scenarios {
   with_tool(() => {
     cite_new_links()
-    home = Visit { content: :ordinary, is_elsewhere: false, is_collapsed: true }
+    home = NewLinksCrawl { content: :ordinary, is_elsewhere: false, is_collapsed: true }
     _ = output_of("check -", home.crawl(1).lines()[..2].join("\n"))
     _ = output_of("check -", home.crawl(2).lines()[2])
     _ = output_of("check -", crawl_line("https://a.org/maps", 3, 0))
@@ -1156,9 +1156,9 @@ test "a page that's part of a collapse clears nothing, though failures follow th
   is_collapsed = each(true, false)
   with_tool(() => {
     cite_new_links()
-    gone = Visit { content: :gone, is_elsewhere: false, is_collapsed }
+    gone = NewLinksCrawl { content: :gone, is_elsewhere: false, is_collapsed }
     _ = output_of("check -", gone.crawl(1))
-    _ = output_of("check -", Visit { ..gone, content: :ordinary }.crawl(2) + gone.crawl(3))
+    _ = output_of("check -", NewLinksCrawl { ..gone, content: :ordinary }.crawl(2) + gone.crawl(3))
     expect flood_state() == if is_collapsed { "condemned" } else { "suspect" }
   })
 }
@@ -1301,7 +1301,7 @@ table Content    | status: Int | body: Str {
 }
 
 // What a crawl finds at each of three links that have no approved version.
-data Visit { content: Content, is_elsewhere: Bool, is_collapsed: Bool }
+data NewLinksCrawl { content: Content, is_elsewhere: Bool, is_collapsed: Bool }
 
 const new_paths: List<Text> = ["flood", "kit", "maps"]
 
@@ -1311,11 +1311,11 @@ fn cite_new_links() {
   _ = output_of("cite new.csv")
 }
 
-fn Visit.host(self) -> Str {
+fn NewLinksCrawl.host(self) -> Str {
   if @is_elsewhere { "win.bet" } else { "www.a.org" }
 }
 
-fn Visit.crawl(self, on: Int, is_304: Bool = false) -> Text {
+fn NewLinksCrawl.crawl(self, on: Int, is_304: Bool = false) -> Text {
   lines = new_paths.map(path => {
     name = if @is_collapsed { "home" } else { path }
     text = if @content is :wordless { "" } else { "{@content.body} {name}" }
@@ -1333,7 +1333,7 @@ data NewLink {
   finding: Text = "",
 }
 
-fn NewLink.visit(edit self, visit: Visit) {
+fn NewLink.visit(edit self, visit: NewLinksCrawl) {
   is_for_sale = visit.content is :sale | :sale_and_error
   has_failed = visit.content is :error_page | :gone
   finding = match visit.content {
@@ -1361,7 +1361,7 @@ fn NewLink.state(self) -> Str {
   if @failed.is_empty() { "unapproved" } else { "suspect" }
 }
 
-data Week { visit: Visit, is_uncited: Bool, is_read_twice: Bool, is_unchanged: Bool }
+data Week { visit: NewLinksCrawl, is_uncited: Bool, is_read_twice: Bool, is_unchanged: Bool }
 
 test "until a link is approved, any series of runs agrees with a model of doubt" (weeks: List<Week>)
     with scenarios {
@@ -1369,7 +1369,7 @@ test "until a link is approved, any series of runs agrees with a model of doubt"
     cite_new_links()
     write_file("none.csv", "page,url,readers\n")
 
-    var model = NewLink {}, last_page: Visit? = none
+    var model = NewLink {}, last_page: NewLinksCrawl? = none
     for index, week in weeks {
       repeated = if week.is_unchanged { last_page } else { none }
       visit = repeated else week.visit
@@ -1390,7 +1390,7 @@ test "until a link is approved, any series of runs agrees with a model of doubt"
     }
 
     // Whatever came before, an editor can approve an ordinary page, and then it's sound.
-    ordinary = Visit { content: :ordinary, is_elsewhere: false, is_collapsed: false }
+    ordinary = NewLinksCrawl { content: :ordinary, is_elsewhere: false, is_collapsed: false }
     _ = output_of("check -", ordinary.crawl(weeks.size + 1))
     expect output_of("approve --by Ann --new").contains("a.org/flood") == not model.is_in_doubt
     _ = output_of("approve --by Ann https://a.org/flood")
@@ -1400,19 +1400,19 @@ test "until a link is approved, any series of runs agrees with a model of doubt"
 }
 
 type FewDays = Int where 1 <= it <= 4
-data Sighting { content: Content, is_elsewhere: Bool, on: FewDays }
+data DatedLine { content: Content, is_elsewhere: Bool, on: FewDays }
 
-fn Sighting.line(self) -> Text {
+fn DatedLine.line(self) -> Text {
   landing = if @is_elsewhere { "https://win.bet/" } else { flood }
   crawl_line(flood, @on, @content.status, @content.body, [landing])
 }
 
-fn Sighting.is_sale_or_move(self) -> Bool {
+fn DatedLine.is_sale_or_move(self) -> Bool {
   @content is :sale | :sale_and_error or (@is_elsewhere and @content is :ordinary | :wordless)
 }
 
 test "whatever the order of lines and files, a link is in doubt exactly if one has a sale or a move" (
-  files: List<List<Sighting>>,
+  files: List<List<DatedLine>>,
   is_vouched: Bool,
 ) with scenarios {
   with_tool(() => {
@@ -1719,7 +1719,7 @@ test "a crawl clears a link's strikes exactly if its lines would, in a file each
 }
 
 // A link for each way to rot. Three of them make an outage, and three a collapse.
-table Fate    | url: Str          | finding: Str {
+table Rot     | url: Str          | finding: Str {
   healthy     | "https://a.org/"  | ""
   dead        | "https://b.org/"  | "Dead: status 404"
   blocked     | "https://c.org/"  | "Blocked: status 403, perhaps only for the crawler"
@@ -1737,9 +1737,9 @@ table Fate    | url: Str          | finding: Str {
   merged_3    | "https://k.org/3" | "Collapsed: 3 pages have become the one at https://k.org/"
 }
 
-fn Fate.healthy_line(self, on: Int) -> Text { crawl_line(@url, on, 200, "Advice{Int(self)}") }
+fn Rot.healthy_line(self, on: Int) -> Text { crawl_line(@url, on, 200, "Advice{Int(self)}") }
 
-fn Fate.rotten_line(self, on: Int) -> Text {
+fn Rot.rotten_line(self, on: Int) -> Text {
   match self {
     :healthy => @healthy_line(on)
     :dead => crawl_line(@url, on, 404)
@@ -1755,7 +1755,7 @@ fn Fate.rotten_line(self, on: Int) -> Text {
   }
 }
 
-fn Fate.subject(self) -> Str {
+fn Rot.subject(self) -> Str {
   if self is :down_1 | :down_2 | :down_3 { "j.org" } else { @url }
 }
 
@@ -1765,33 +1765,33 @@ table OurPage | readers: Int {
   popular     | 9000
 }
 
-fn cite_all(cited: [(OurPage, Fate)]) {
-  rows = cited.map(((page, fate)) => "/{page.name},{fate.url},{page.readers}\n")
-  write_file("fates.csv", "page,url,readers\n{rows.join("")}")
-  _ = output_of("cite fates.csv")
+fn cite_all(cited: [(OurPage, Rot)]) {
+  rows = cited.map(((page, rot)) => "/{page.name},{rot.url},{page.readers}\n")
+  write_file("rots.csv", "page,url,readers\n{rows.join("")}")
+  _ = output_of("cite rots.csv")
 }
 
 // The entries of the repair list, worked out from the citations alone.
-fn expected_entries(cited: [(OurPage, Fate)]) -> List<Text> {
-  var jobs = List<(Fate, List<OurPage>)>()
-  for (_, fate) in cited {
-    if fate is :healthy or jobs.any(job => job.0.subject() == fate.subject()) { continue }
+fn expected_entries(cited: [(OurPage, Rot)]) -> List<Text> {
+  var jobs = List<(Rot, List<OurPage>)>()
+  for (_, rot) in cited {
+    if rot is :healthy or jobs.any(job => job.0.subject() == rot.subject()) { continue }
     pages = OurPage.all.reversed().filter(page => {
-      cited.any(other => other.0 == page and other.1.subject() == fate.subject())
+      cited.any(other => other.0 == page and other.1.subject() == rot.subject())
     })
 
-    jobs.push((fate, pages))
+    jobs.push((rot, pages))
   }
 
   var entries = List<Text>()
   while jobs.find_max_by(job => job.1.sum(page => page.readers)) is some(at) {
-    (fate, pages) = jobs.remove(at)
+    (rot, pages) = jobs.remove(at)
     readers = pages.sum(page => page.readers).with_noun("reader", "readers")
     label = "{entries.size + 1}. "
     margin = " ".repeat(label.size)
     entries.push("""
-      {label}{fate.subject()} ({readers})
-      {margin}{fate.finding}
+      {label}{rot.subject()} ({readers})
+      {margin}{rot.finding}
       {margin}Cited on {pages.map(page => "/{page.name}").join(", ")}
 
       """)
@@ -1800,14 +1800,14 @@ fn expected_entries(cited: [(OurPage, Fate)]) -> List<Text> {
   entries
 }
 
-fn expect_repair_list(cited: [(OurPage, Fate)], top: Size) {
+fn expect_repair_list(cited: [(OurPage, Rot)], top: Size) {
   with_tool(() => {
-    cite_all(Fate.all.map(fate => (OurPage.obscure, fate)))
-    _ = output_of("check -", Fate.all.map(fate => fate.healthy_line(1)).join(""))
+    cite_all(Rot.all.map(rot => (OurPage.obscure, rot)))
+    _ = output_of("check -", Rot.all.map(rot => rot.healthy_line(1)).join(""))
     _ = output_of("approve --by Ann --new")
     cite_all(cited)
-    _ = output_of("check -", Fate.all.map(fate => fate.rotten_line(2)).join(""))
-    checked = output_of("check - --top {top}", Fate.all.map(fate => fate.rotten_line(3)).join(""))
+    _ = output_of("check -", Rot.all.map(rot => rot.rotten_line(2)).join(""))
+    checked = output_of("check - --top {top}", Rot.all.map(rot => rot.rotten_line(3)).join(""))
 
     entries = expected_entries(cited)
     var expected = entries.first_items(top).join("")
@@ -1825,9 +1825,9 @@ fn expect_repair_list(cited: [(OurPage, Fate)], top: Size) {
 test "every kind of rot is listed, even if nobody reads it, and ties keep their order"
     with scenarios {
   page = each(OurPage.all)
-  expect_repair_list(Fate.all.reversed().map(fate => (page, fate)), top: 20)
+  expect_repair_list(Rot.all.reversed().map(rot => (page, rot)), top: 20)
 }
 
-test "the repair list agrees with a model" (cited: List<(OurPage, Fate)>, top: u8) with scenarios {
+test "the repair list agrees with a model" (cited: List<(OurPage, Rot)>, top: u8) with scenarios {
   expect_repair_list(cited, top % 16)
 }

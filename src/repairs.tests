@@ -4,9 +4,9 @@ import ./samples { address_of, day, page_of }
 const urls: List<Text> = List.filled_by(4, n => "https://a.org/{n}")
 
 // Which of the host's links a crawl tried, and whether the host answered.
-data Visit { tried: [Bool; 4], is_up: Bool }
+data HostCrawl { tried: [Bool; 4], is_up: Bool }
 
-fn ledger_after(visits: [Visit]) -> Ledger {
+fn ledger_after(visits: [HostCrawl]) -> Ledger {
   var ledger = Ledger()
   ledger.cite(Map.of(urls, url => (address_of(url), Audience())))
   for at, visit in visits {
@@ -32,20 +32,20 @@ fn ledger_after(visits: [Visit]) -> Ledger {
 fn watched(ledger: Ledger) -> List<Text> { hosts_to_watch(ledger, needed(ledger)) }
 
 test "a host isn't down for one crawl once it's been down for two, or has come back" {
-  first = Visit { tried: [true, true, true, false], is_up: false }
+  first = HostCrawl { tried: [true, true, true, false], is_up: false }
   second = each(
-    Visit { tried: [true, true, true, true], is_up: false },
-    Visit { tried: [true, true, false, true], is_up: true },
+    HostCrawl { tried: [true, true, true, true], is_up: false },
+    HostCrawl { tried: [true, true, false, true], is_up: true },
   )
   expect watched(ledger_after([first])) == ["a.org"]
   expect watched(ledger_after([first, second])).is_empty()
 }
 
-fn Visit.is_outage(self) -> Bool { not @is_up and @tried.count(is_tried => is_tried) >= 3 }
-fn Visit.has_answer(self) -> Bool { @is_up and @tried.has(true) }
+fn HostCrawl.is_outage(self) -> Bool { not @is_up and @tried.count(is_tried => is_tried) >= 3 }
+fn HostCrawl.has_answer(self) -> Bool { @is_up and @tried.has(true) }
 
 test "a host is watched from an outage until it answers, unless it has a repair" (
-  visits: List<Visit>,
+  visits: List<HostCrawl>,
 ) {
   ledger = ledger_after(visits)
   is_watched = watched(ledger).has("a.org")
