@@ -1,33 +1,7 @@
 import ./crawl { Failure, Fetch, Outcome }
 import ./samples { address_of, casino_text, day, edited_flood_text, flood_text, page_of }
 import ./strikes { Standing }
-
-const urls: List<Text> = ["https://a.org/kit", "https://a.org/maps", "https://a.org/claims"]
-
-fn crawl_of(fetched: [Text], on: Int, outcome: fn(Str) -> Outcome) -> Crawl {
-  Crawl {
-    fetches: Map.of(
-      fetched,
-      url => (address_of(url), Fetch { at: day(on), outcome: outcome(url) }),
-    ),
-  }
-}
-
-fn cited_site() -> Ledger {
-  var ledger = Ledger()
-  ledger.cite(Map.of(urls, url => (address_of(url), Audience())))
-  ledger
-}
-
-// Three approved pages on one site, which have most of their words in common.
-fn approved_site() -> Ledger {
-  var ledger = cited_site()
-  _ = ledger.record(crawl_of(urls, 1, url => :page(page_of("{flood_text} {url}", url))))
-  for url in urls { ledger.approve(address_of(url), "Ann", day(1), force: false) }
-  ledger
-}
-
-fn Ledger.standings(self) -> List<Standing> { @links.values().map(link => link.strikes.standing) }
+import ./tests/site { approved_site, cited_site, crawl_of, standings, urls }
 
 test "a collapse is noticed with little drift, and across crawls that each see part of it" {
   home = page_of("{flood_text} Welcome home, visitor", "https://a.org/")
@@ -35,9 +9,9 @@ test "a collapse is noticed with little drift, and across crawls that each see p
   var ledger = approved_site()
   _ = ledger.record(crawl_of(urls[..2], 2, _ => :page(home)))
   _ = ledger.record(crawl_of(urls[2..], 3, _ => :page(home)))
-  expect ledger.standings() == [:sound, :sound, collapsed]
+  expect standings(ledger) == [:sound, :sound, collapsed]
   _ = ledger.record(crawl_of(urls, 4, _ => :page(home)))
-  expect ledger.standings() == [collapsed, collapsed, :condemned(:collapsed(3, home.landing))]
+  expect standings(ledger) == [collapsed, collapsed, :condemned(:collapsed(3, home.landing))]
 }
 
 test "a collapse is noticed when some pages redirect to the home page, and one serves its text" {
@@ -47,7 +21,7 @@ test "a collapse is noticed when some pages redirect to the home page, and one s
     :page(page_of("{flood_text} Welcome home, visitor", landing))
   }))
 
-  expect ledger.standings().all(standing => standing is :suspect(:collapsed(3, _)))
+  expect standings(ledger).all(standing => standing is :suspect(:collapsed(3, _)))
 }
 
 test "a host isn't down if it answered once, or if too few of its links were tried" {
@@ -60,7 +34,7 @@ test "a host isn't down if it answered once, or if too few of its links were tri
   }
 
   _ = ledger.record(crawl)
-  expect ledger.standings()[0] == :suspect(:dead(:bad_status(503)))
+  expect standings(ledger)[0] == :suspect(:dead(:bad_status(503)))
 }
 
 test "a collapsed link stays so when the others die, until its own page is back" {
@@ -74,9 +48,9 @@ test "a collapsed link stays so when the others die, until its own page is back"
     }))
   }
 
-  expect ledger.standings()[0] is :condemned(:collapsed(3, _))
+  expect standings(ledger)[0] is :condemned(:collapsed(3, _))
   _ = ledger.record(crawl_of(urls[..1], 4, url => :page(page_of("{flood_text} New kit list", url))))
-  expect ledger.standings()[0] == :sound
+  expect standings(ledger)[0] == :sound
 }
 
 test "failed fetches don't excuse a collapsed link that comes back as the same page" {
@@ -97,7 +71,7 @@ test "failed fetches don't excuse a collapsed link that comes back as the same p
   // The next run only knows what was saved.
   ledger = json.decode_saved<Ledger>(json.encode(ledger))
   _ = ledger.record(collapsed)
-  expect ledger.standings()[0] is :condemned(:collapsed(3, _))
+  expect standings(ledger)[0] is :condemned(:collapsed(3, _))
 }
 
 test "before approval, another site is the wrong page, and so is its own after that" {
@@ -106,15 +80,15 @@ test "before approval, another site is the wrong page, and so is its own after t
   back = page_of(flood_text, each("http://a.org/kit", "https://www.a.org/", "https://help.a.org/"))
   var ledger = cited_site()
   _ = ledger.record(crawl_of(urls[..1], 1, _ => :page(elsewhere)))
-  expect ledger.standings()[0] == :suspect(:other_site(host))
+  expect standings(ledger)[0] == :suspect(:other_site(host))
   _ = ledger.record(crawl_of(urls[..1], 2, _ => :failed(:bad_status(404))))
-  expect ledger.standings()[0] == :suspect(:dead(:bad_status(404)))
+  expect standings(ledger)[0] == :suspect(:dead(:bad_status(404)))
   _ = ledger.record(crawl_of(urls[..1], 3, _ => :page(elsewhere)))
-  expect ledger.standings()[0] == :condemned(:other_site(host))
+  expect standings(ledger)[0] == :condemned(:other_site(host))
   expect ledger.approvable_in_bulk().is_empty()
 
   _ = ledger.record(crawl_of(urls[..1], 4, _ => :page(back)))
-  expect ledger.standings()[0] == :condemned(:perhaps_sold)
+  expect standings(ledger)[0] == :condemned(:perhaps_sold)
   expect ledger.approvable_in_bulk().is_empty()
 
   // The same page is no move for a link that has never left.
@@ -128,7 +102,7 @@ test "a collapse that was seen across two crawls isn't approved in bulk" {
   var ledger = cited_site()
   _ = ledger.record(crawl_of(urls[..2], 1, _ => :page(home)))
   _ = ledger.record(crawl_of(urls[2..], 2, _ => :page(home)))
-  expect ledger.standings() == [:sound, :sound, :suspect(:collapsed(3, home.landing))]
+  expect standings(ledger) == [:sound, :sound, :suspect(:collapsed(3, home.landing))]
   expect ledger.approvable_in_bulk().is_empty()
 }
 
@@ -141,14 +115,14 @@ test "a sale, an error page or a collapse on another site is reported as that" {
   for (text, standing) in findings {
     var ledger = cited_site()
     _ = ledger.record(crawl_of(urls, 1, _ => :page(page_of(text, "https://win.bet/"))))
-    expect ledger.standings() == [standing, standing, standing]
+    expect standings(ledger) == [standing, standing, standing]
   }
 }
 
 test "an approved page that's recognized on another site is sound" {
   var ledger = approved_site()
   _ = ledger.record(crawl_of(urls[..1], 2, _ => :page(page_of(flood_text, "https://new.org/"))))
-  expect ledger.standings()[0] == :sound
+  expect standings(ledger)[0] == :sound
 }
 
 test "once it's approved on another site, a link is held to that one" {
@@ -158,11 +132,11 @@ test "once it's approved on another site, a link is held to that one" {
   _ = ledger.record(crawl_of(urls[..1], 1, _ => :page(moved)))
   ledger.approve(address_of(urls[0]), "Ann", day(1), force: false)
   _ = ledger.record(crawl_of(urls[..1], 2, _ => :page(moved)))
-  expect ledger.standings()[0] == :sound
+  expect standings(ledger)[0] == :sound
   _ = ledger.record(crawl_of(urls[..1], 3, _ => :page(page_of(casino_text, "https://new.org/kit"))))
-  expect ledger.standings()[0] == :suspect(:drifted(100))
+  expect standings(ledger)[0] == :suspect(:drifted(100))
   _ = ledger.record(crawl_of(urls[..1], 4, url => :page(page_of(casino_text, url))))
-  expect ledger.standings()[0] == :condemned(:other_site("a.org"))
+  expect standings(ledger)[0] == :condemned(:other_site("a.org"))
 }
 
 test "pages without words have collapsed if they leave for one address, but not the one that's there" {
@@ -171,7 +145,7 @@ test "pages without words have collapsed if they leave for one address, but not 
   for url in urls { ledger.approve(address_of(url), "Ann", day(1), force: false) }
   _ = ledger.record(crawl_of(urls, 2, _ => :page(page_of("", urls[0]))))
   collapsed = Standing.suspect(:collapsed(3, address_of(urls[0])))
-  expect ledger.standings() == [:sound, collapsed, collapsed]
+  expect standings(ledger) == [:sound, collapsed, collapsed]
 }
 
 test "a host is down if each address gave no answer or a 5xx" {
@@ -187,7 +161,7 @@ test "a host is down if each address gave no answer or a 5xx" {
     var ledger = cited_site()
     _ = ledger.record(crawl_of(urls, 1, _ => :failed(failure)))
     standing = Standing.suspect(if is_down { :host_down(failure) } else { :dead(failure) })
-    expect ledger.standings() == [standing, standing, standing]
+    expect standings(ledger) == [standing, standing, standing]
   }
 }
 
@@ -196,7 +170,7 @@ test "fetches that are out of date don't make a collapse" {
   var ledger = approved_site(), crawl = crawl_of(urls, 1, _ => :page(home))
   crawl.fetches[address_of(urls[0])].at = day(2)
   expect ledger.record(crawl) == 1
-  expect ledger.standings() == [:sound, :sound, :sound]
+  expect standings(ledger) == [:sound, :sound, :sound]
 }
 
 test "a link that collapsed at its own address is let off when it has its own text again" {
@@ -204,9 +178,9 @@ test "a link that collapsed at its own address is let off when it has its own te
   _ = ledger.record(
     crawl_of(urls, 2, url => :page(page_of("{flood_text} Welcome home, visitor", url)))
   )
-  expect ledger.standings()[0] is :suspect(:collapsed(3, _))
+  expect standings(ledger)[0] is :suspect(:collapsed(3, _))
   _ = ledger.record(crawl_of(urls[..1], 3, url => :page(page_of(edited_flood_text, url))))
-  expect ledger.standings()[0] == :sound
+  expect standings(ledger)[0] == :sound
 }
 
 test "links that were approved as one page don't collapse when it's edited" {
@@ -214,7 +188,7 @@ test "links that were approved as one page don't collapse when it's edited" {
   _ = ledger.record(crawl_of(urls, 1, _ => :page(page_of(flood_text, "https://new.org/"))))
   for url in urls { ledger.approve(address_of(url), "Ann", day(1), force: false) }
   _ = ledger.record(crawl_of(urls, 2, _ => :page(page_of(edited_flood_text, "https://new.org/"))))
-  expect ledger.standings() == [:sound, :sound, :sound]
+  expect standings(ledger) == [:sound, :sound, :sound]
 }
 
 // What a new link brings, and which of a crawl's files has it.
@@ -359,7 +333,7 @@ test "in an older ledger, a recorded sale or move puts a link in doubt, and noth
 
   _ = ledger.record(crawl_of(urls[..1], back_on, url => :page(page_of(casino_text, url))))
   expect ledger.approvable_in_bulk().is_empty() == older.is_in_doubt
-  expect (ledger.standings()[0] is :condemned(_)) == older.is_in_doubt
+  expect (standings(ledger)[0] is :condemned(_)) == older.is_in_doubt
 }
 
 test "a collapse is remembered through vouching and blocked fetches" {
@@ -373,10 +347,10 @@ test "a collapse is remembered through vouching and blocked fetches" {
     _ = ledger.record(crawl_of(urls, today, _ => :failed(:bad_status(403))))
   }
 
-  expect ledger.standings()[0] == :sound
+  expect standings(ledger)[0] == :sound
   ledger = json.decode_saved<Ledger>(json.encode(ledger))
   _ = ledger.record(crawl_of(urls[..1], back_on, _ => :page(home)))
-  expect ledger.standings()[0] == :suspect(:collapsed(3, home.landing))
+  expect standings(ledger)[0] == :suspect(:collapsed(3, home.landing))
   expect ledger.links[address_of(urls[0])].vouch is none
 }
 
@@ -386,11 +360,11 @@ test "a vouch hides neither a collapse nor an outage" {
   _ = ledger.record(crawl_of(urls, 2, url => :page(page_of("{changed} {url}", url))))
   for url in urls { ledger.vouch_for(address_of(url), "Ann", time.date(day(9))) }
   _ = ledger.record(crawl_of(urls, 3, _ => :failed(:bad_status(503))))
-  expect ledger.standings().all(standing => standing is :suspect(:host_down(_)))
+  expect standings(ledger).all(standing => standing is :suspect(:host_down(_)))
   _ = ledger.record(crawl_of(urls, 4, url => :page(page_of("{changed} {url}", url))))
   expect ledger.cited_in_state(:vouched).size == 3
   _ = ledger.record(crawl_of(urls, 5, url => :page(page_of(changed, url))))
-  expect ledger.standings().all(standing => standing is :suspect(:collapsed(3, _)))
+  expect standings(ledger).all(standing => standing is :suspect(:collapsed(3, _)))
 }
 
 test "a vouched link isn't approved in bulk until its vouch has ended" {

@@ -2,18 +2,19 @@
 import time
 import server/scenarios { CommandResult, read_file, run_command, write_file }
 import ./samples { CrawlLine, casino_text, crawl_line, day, edited_flood_text, flood_text }
+import ./tests/new_links { Content, NewLinksCrawl, cite_new_links }
 
-const citations_file = """
+pub const citations_file = """
   page,url,readers
   /floods,https://a.org/flood,9000
   /storms,https://a.org/flood,500
   /storms,https://b.org/wind,500
   """
 
-const ledger_file = "linkrot-data/ledger.json"
+pub const ledger_file = "linkrot-data/ledger.json"
 
 // Runs a scene on a machine where the two links above are being watched.
-fn with_tool(scene: fn()) {
+pub fn with_tool(scene: fn()) {
   scenarios.run(main, autostart: false, files: [("links.csv", citations_file)], () => {
     expect run_command("cite links.csv") == CommandResult { stdout: "Watching 2 links.\n" }
     scene()
@@ -21,19 +22,29 @@ fn with_tool(scene: fn()) {
 }
 
 // The flood page works, and the wind page doesn't.
-fn first_crawl() -> Text {
+pub fn first_crawl() -> Text {
   crawl_line("https://a.org/flood", 1, 200, flood_text) + crawl_line("https://b.org/wind", 1, 404)
 }
 
 // Runs a command that should succeed, and returns what it printed.
-fn output_of(arguments: Str, input: Str = "") -> Text {
+pub fn output_of(arguments: Str, input: Str = "") -> Text {
   answer = run_command(arguments, input: input)
   expect answer.exit_code == 0 and answer.stderr == ""
   answer.stdout
 }
 
-fn refusal(message: Str) -> CommandResult {
+pub fn refusal(message: Str) -> CommandResult {
   CommandResult { exit_code: 2, stderr: "linkrot: {message}\n" }
+}
+
+pub const flood = "https://a.org/flood"
+
+pub fn crawl_flood(on: Int, status: Int, text: Str = "") {
+  _ = output_of("check -", crawl_line("https://a.org/flood", on, status, text))
+}
+
+pub fn flood_state() -> Text {
+  output_of("show {flood}").lines()[1].trim_prefix("State").trim()
 }
 
 test "cite skips what isn't a web address" with scenarios {
@@ -555,10 +566,6 @@ const vouch_by_ann = "vouch --by Ann --until 1970-01-09"
 const news_text = "Council news: parking fees."
 const later_news_text = "Council news: tram strike."
 
-fn crawl_flood(on: Int, status: Int, text: Str = "") {
-  _ = output_of("check -", crawl_line("https://a.org/flood", on, status, text))
-}
-
 // By day 3, the flood link is condemned for drift, and the wind link for being blocked.
 fn drift_and_block() {
   crawl_flood(1, 200, news_text)
@@ -819,12 +826,6 @@ test "vouches set links aside for three crawls, and each ends in its own way" wi
 
       """
   })
-}
-
-const flood = "https://a.org/flood"
-
-fn flood_state() -> Text {
-  output_of("show {flood}").lines()[1].trim_prefix("State").trim()
 }
 
 fn skip_warning(line_number: Int, url: Str, reason: Str) -> Text {
@@ -1289,41 +1290,6 @@ test "any series of runs agrees with a model of the rules" (events: List<Event>)
       expect output_of("report").contains("a.org/flood") == (state == "condemned")
     }
   })
-}
-
-table Content    | status: Int | body: Str {
-  ordinary       | 200         | casino_text
-  wordless       | 200         | ""
-  sale           | 200         | "Buy this domain"
-  sale_and_error | 200         | "Page not found. Buy this domain"
-  error_page     | 200         | "Page not found"
-  gone           | 404         | "Buy this domain"
-}
-
-// What a crawl finds at each of three links that have no approved version.
-data NewLinksCrawl { content: Content, is_elsewhere: Bool, is_collapsed: Bool }
-
-const new_paths: List<Text> = ["flood", "kit", "maps"]
-
-fn cite_new_links() {
-  rows = new_paths.map(path => "/floods,https://a.org/{path},9\n")
-  write_file("new.csv", "page,url,readers\n{rows.join("")}")
-  _ = output_of("cite new.csv")
-}
-
-fn NewLinksCrawl.host(self) -> Str {
-  if @is_elsewhere { "win.bet" } else { "www.a.org" }
-}
-
-fn NewLinksCrawl.crawl(self, on: Int, is_304: Bool = false) -> Text {
-  lines = new_paths.map(path => {
-    name = if @is_collapsed { "home" } else { path }
-    text = if @content is :wordless { "" } else { "{@content.body} {name}" }
-    status = if is_304 { 304 } else { @content.status }
-    crawl_line("https://a.org/{path}", on, status, text, ["https://{@host()}/{name}"])
-  })
-
-  lines.join("")
 }
 
 // The rules for such a link, over its whole history.
