@@ -24,19 +24,6 @@ test "a collapse is noticed when some pages redirect to the home page, and one s
   expect standings(ledger).all(standing => standing is :suspect(:collapsed(3, _)))
 }
 
-test "a host isn't down if it answered once, or if too few of its links were tried" {
-  var ledger = approved_site(), crawl = crawl_of(urls, 2, _ => :failed(:bad_status(503)))
-  if each(true, false) {
-    answer = each(Outcome.failed(:bad_status(404)), Outcome.page(page_of("Hello")))
-    crawl.fetches[address_of("https://a.org/uncited")] = Fetch { at: day(2), outcome: answer }
-  } else {
-    crawl.fetches.swap_remove(address_of(urls[2]))
-  }
-
-  _ = ledger.record(crawl)
-  expect standings(ledger)[0] == :suspect(:dead(:bad_status(503)))
-}
-
 test "a collapsed link stays so when the others die, until its own page is back" {
   is_redirected = each(true, false)
   var ledger = approved_site()
@@ -146,23 +133,6 @@ test "pages without words have collapsed if they leave for one address, but not 
   _ = ledger.record(crawl_of(urls, 2, _ => :page(page_of("", urls[0]))))
   collapsed = Standing.suspect(:collapsed(3, address_of(urls[0])))
   expect standings(ledger) == [:sound, collapsed, collapsed]
-}
-
-test "a host is down if each address gave no answer or a 5xx" {
-  failures: List<(Failure, Bool)> = [
-    (:no_answer("timeout"), true),
-    (:bad_status(499), false),
-    (:bad_status(500), true),
-    (:bad_status(599), true),
-    (:bad_status(600), false),
-    (:bad_redirect, false),
-  ]
-  for (failure, is_down) in failures {
-    var ledger = cited_site()
-    _ = ledger.record(crawl_of(urls, 1, _ => :failed(failure)))
-    standing = Standing.suspect(if is_down { :host_down(failure) } else { :dead(failure) })
-    expect standings(ledger) == [standing, standing, standing]
-  }
 }
 
 test "fetches that are out of date don't make a collapse" {

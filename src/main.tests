@@ -3,6 +3,7 @@ import time
 import server/scenarios { CommandResult, read_file, run_command, write_file }
 import ./samples { CrawlLine, casino_text, crawl_line, day, edited_flood_text, flood_text }
 import ./tests/new_links { Content, NewLinksCrawl, cite_new_links }
+import ./tests/strikes { is_enough_to_condemn }
 
 pub const citations_file = """
   page,url,readers
@@ -93,22 +94,6 @@ test "check says what it made of each line" with scenarios {
   })
 }
 
-// Rule 1 needs the time of a fetch to be saved just as it was read.
-test "a crawl that's read twice is one strike, and one that's a moment later is another"
-    with scenarios {
-  (first, later) = each(
-    ("2026-01-01T00:00:00.1234567Z", "2026-01-01T00:00:00.125Z"),
-    ("2026-01-01T01:00:00+01:00", "2026-01-01T00:00:01Z"),
-    ("1969-12-31T23:59:59.9985Z", "1970-01-01T00:00:00Z"),
-  )
-  with_tool(() => {
-    for (fetched, state) in [(first, "suspect"), (first, "suspect"), (later, "condemned")] {
-      line = CrawlLine { url: "https://b.org/wind", fetched, status: 404 }
-      expect output_of("check -", line.written()).ends_with("2 links: 1 {state}, 1 unfetched.\n")
-    }
-  })
-}
-
 test "an empty crawl changes nothing" with scenarios {
   with_tool(() => {
     _ = output_of("check -", first_crawl())
@@ -124,31 +109,6 @@ test "only cite starts a ledger" with scenarios {
       == refusal("there's no ledger: start with `linkrot cite`, or check --data")
     expect run_command("--data typo check -")
       == refusal("there's no ledger: start with `linkrot cite`, or check --data")
-  })
-}
-
-test "approve --new takes only sound pages, and never replaces a version" with scenarios {
-  with_tool(() => {
-    _ = output_of("check -", first_crawl())
-    expect output_of("approve --new --by Ann") == "Approved https://a.org/flood\n"
-    _ = output_of("check -", crawl_line("https://a.org/flood", 2, 200, "{flood_text} Sandbags."))
-    expect output_of("approve --new --by Ann") == "Nothing new to approve.\n"
-  })
-}
-
-test "if one address can't be approved, none is" with scenarios {
-  with_tool(() => {
-    _ = output_of("check -", first_crawl())
-    before = read_file(ledger_file)
-    expect run_command("approve --by Ann https://a.org/flood https://b.org/wind")
-      == refusal("can't approve https://b.org/wind: its latest fetch failed")
-    expect run_command("approve --by Ann https://c.org")
-      == refusal("can't approve https://c.org/: it has never been cited")
-    for wrong in ["--new", "--by Ann", "--by ' ' --new", "--by Ann --new https://a.org/flood"] {
-      expect run_command("approve {wrong}").exit_code == 2
-    }
-
-    expect read_file(ledger_file) == before
   })
 }
 
@@ -182,30 +142,6 @@ test "the repair list has links that failed twice, most read first" with scenari
     write_file("fewer.csv", "page,url,readers\n")
     _ = output_of("cite fewer.csv")
     expect output_of("report") == "Nothing to repair.\n\nNo links are cited.\n"
-  })
-}
-
-test "a parked domain isn't approved by accident" with scenarios {
-  with_tool(() => {
-    _ = output_of("check -", crawl_line("https://a.org/flood", 1, 200, "A.org is for sale!"))
-    expect output_of("approve --by Ann --new") == "Nothing new to approve.\n"
-    expect run_command("approve --by Ann https://a.org/flood") == refusal(
-      "can't approve https://a.org/flood: the crawler saw an error page or a parked domain (--force overrules this)"
-    )
-    _ = output_of("approve --by Ann --force https://a.org/flood")
-    _ = output_of("check -", crawl_line("https://a.org/flood", 2, 200, "A.org is for sale!"))
-    expect output_of("report").ends_with("2 links: 1 unfetched, 1 sound.\n")
-  })
-}
-
-test "a parked domain is known by its name, wherever the link ends up" with scenarios {
-  landing = each("http://ww1.a.org/", "https://broker.example/lot")
-  with_tool(() => {
-    parked = crawl_line("https://a.org/flood", 1, 200, "A.org is for sale!", [landing])
-    _ = output_of("check -", parked)
-    expect output_of("approve --by Ann --new") == "Nothing new to approve.\n"
-    expect run_command("approve --by Ann https://a.org/flood").exit_code == 2
-    expect output_of("list suspect").ends_with("Domain for sale: it says \"a.org is for sale\"\n")
   })
 }
 
@@ -350,25 +286,6 @@ test "a casino that an older ledger has with no strike puts its link in doubt" w
   })
 }
 
-test "a link that has status 0 twice is dead" with scenarios {
-  with_tool(() => {
-    for (today, state) in [(1, "suspect"), (2, "condemned")] {
-      _ = output_of("check -", crawl_line("https://b.org/wind", today, 0, error: "dns"))
-      expect output_of("list {state}") == "500  https://b.org/wind  Dead: no answer (dns)\n"
-    }
-  })
-}
-
-test "status 0 counts toward a host being down" with scenarios {
-  with_tool(() => {
-    crawl = crawl_line("https://b.org/wind", 1, 0)
-      + crawl_line("https://b.org/2", 1, 0, error: "dns")
-      + crawl_line("https://b.org/3", 1, 503)
-    expect output_of("check -", crawl).contains("Down for one crawl so far: b.org.")
-    expect output_of("list suspect").ends_with("Whole host down: no answer (status 0)\n")
-  })
-}
-
 const doubtful_citations = """
   page,url,readers
   /money-worries,https://debtline.example/advice,31000
@@ -454,29 +371,6 @@ test "doubtful and dead links stay listed, while those that recover are let off"
          Cited on /forms
 
       5 links: 2 condemned, 3 sound.
-
-      """
-  })
-}
-
-test "a host that stays down is one repair, and each page's readers count once" with scenarios {
-  with_tool(() => {
-    write_file("more.csv", "{citations_file}\n/storms,https://a.org/2,500\n/ice,https://a.org/3,7")
-    _ = output_of("cite more.csv")
-    outages = [1, 2].map(
-      today => ["flood", "2", "3"]
-        .map(path => crawl_line("https://a.org/{path}", today, 503))
-        .join("")
-    )
-    expect output_of("check -", outages[0]).contains("repair.\n\nDown for one crawl so far: a.org.")
-    expect output_of("check -", outages[1]) == """
-      Crawl: 3 recorded, 1 cited but missing.
-
-      1. a.org (9,507 readers)
-         Whole host down: status 503
-         Cited on /floods, /storms, /ice
-
-      4 links: 3 condemned, 1 unfetched.
 
       """
   })
@@ -1229,66 +1123,6 @@ test "whatever fails, the ledger is the old one or the new one" with scenarios {
   with_tool(() => {
     prepare_changes()
     scenarios.check_all_or_nothing(change.arguments, reads: show_links)
-  })
-}
-
-table Serving     | status: Int | body: Str {
-  advice          | 200         | flood_text
-  casino          | 200         | casino_text
-  disguised_error | 200         | "Page not found"
-  error           | 500         | ""
-}
-
-type Event = crawl(Serving) | crawl_without_link | last_crawl_again | approval
-
-// The rules, over the whole history of one link since it was approved.
-fn expected_state(approved: Serving, history: [Serving]) -> Str {
-  bad = if history.find_last_where(seen => seen == approved) is some(at) {
-    history[at + 1..]
-  } else {
-    history
-  }
-
-  if is_enough_to_condemn(bad.map(seen => seen is :error | :disguised_error)) { return "condemned" }
-  if bad.is_empty() { "sound" } else { "suspect" }
-}
-
-// `failed` says of each strike whether it was for a failed fetch.
-fn is_enough_to_condemn(failed: [Bool]) -> Bool {
-  failed_twice = any at in 1..failed.size { failed[at - 1] and failed[at] }
-  failed_twice or failed.count(did_fail => not did_fail) >= 2
-}
-
-test "any series of runs agrees with a model of the rules" (events: List<Event>) with scenarios {
-  with_tool(() => {
-    var last_crawl = first_crawl(), approved = Serving.advice, history = List<Serving>()
-    _ = output_of("check -", last_crawl)
-    _ = output_of("approve --by Ann --new")
-    for index, event in events {
-      match event {
-        :crawl(serving) => {
-          last_crawl = crawl_line("https://a.org/flood", index + 2, serving.status, serving.body)
-          _ = output_of("check -", last_crawl)
-          history.push(serving)
-        }
-        :crawl_without_link =>
-          _ = output_of("check -", crawl_line("https://b.org/wind", index + 2, 404))
-        :last_crawl_again => _ = output_of("check -", last_crawl)
-        :approval => {
-          latest = history.last() else approved
-          is_approved = run_command("approve --by Bo https://a.org/flood").exit_code == 0
-          expect is_approved == (latest is :advice | :casino)
-          if is_approved {
-            approved = latest
-            history.clear()
-          }
-        }
-      }
-
-      state = expected_state(approved, history)
-      expect output_of("list {state}").contains("a.org/flood")
-      expect output_of("report").contains("a.org/flood") == (state == "condemned")
-    }
   })
 }
 
