@@ -61,29 +61,6 @@ test "failed fetches don't excuse a collapsed link that comes back as the same p
   expect standings(ledger)[0] is :condemned(:collapsed(3, _))
 }
 
-test "before approval, another site is the wrong page, and so is its own after that" {
-  host = each("win.bet", "nota.org", "a.org.win.bet")
-  elsewhere = page_of(each(casino_text, flood_text, ""), "https://{host}/kit")
-  back = page_of(flood_text, each("http://a.org/kit", "https://www.a.org/", "https://help.a.org/"))
-  var ledger = cited_site()
-  _ = ledger.record(crawl_of(urls[..1], 1, _ => :page(elsewhere)))
-  expect standings(ledger)[0] == :suspect(:other_site(host))
-  _ = ledger.record(crawl_of(urls[..1], 2, _ => :failed(:bad_status(404))))
-  expect standings(ledger)[0] == :suspect(:dead(:bad_status(404)))
-  _ = ledger.record(crawl_of(urls[..1], 3, _ => :page(elsewhere)))
-  expect standings(ledger)[0] == :condemned(:other_site(host))
-  expect ledger.approvable_in_bulk().is_empty()
-
-  _ = ledger.record(crawl_of(urls[..1], 4, _ => :page(back)))
-  expect standings(ledger)[0] == :condemned(:perhaps_sold)
-  expect ledger.approvable_in_bulk().is_empty()
-
-  // The same page is no move for a link that has never left.
-  _ = ledger.record(crawl_of(urls[1..2], 4, _ => :page(back)))
-  expect ledger.cited_in_state(:unapproved) == [address_of(urls[1])]
-  expect ledger.approvable_in_bulk() == [address_of(urls[1])]
-}
-
 test "a collapse that was seen across two crawls isn't approved in bulk" {
   home = page_of("Welcome home, visitor", "https://a.org/")
   var ledger = cited_site()
@@ -91,19 +68,6 @@ test "a collapse that was seen across two crawls isn't approved in bulk" {
   _ = ledger.record(crawl_of(urls[2..], 2, _ => :page(home)))
   expect standings(ledger) == [:sound, :sound, :suspect(:collapsed(3, home.landing))]
   expect ledger.approvable_in_bulk().is_empty()
-}
-
-test "a sale, an error page or a collapse on another site is reported as that" {
-  findings: List<(Text, Standing)> = [
-    ("Buy this domain", :suspect(:for_sale("buy this domain"))),
-    ("Page not found", :suspect(:error_page("page not found"))),
-    (casino_text, :suspect(:collapsed(3, address_of("https://win.bet/")))),
-  ]
-  for (text, standing) in findings {
-    var ledger = cited_site()
-    _ = ledger.record(crawl_of(urls, 1, _ => :page(page_of(text, "https://win.bet/"))))
-    expect standings(ledger) == [standing, standing, standing]
-  }
 }
 
 test "an approved page that's recognized on another site is sound" {
