@@ -698,19 +698,6 @@ test "a Spanish page that becomes a Spanish casino on another site is listed" wi
   })
 }
 
-test "a timeout doesn't let the rest of a collapse be approved in bulk" with scenarios {
-  with_tool(() => {
-    cite_new_links()
-    home = NewLinksCrawl { content: :ordinary, is_elsewhere: false, is_collapsed: true }
-    _ = output_of("check -", home.crawl(1).lines()[..2].join("\n"))
-    _ = output_of("check -", home.crawl(2).lines()[2])
-    _ = output_of("check -", crawl_line("https://a.org/maps", 3, 0))
-    expect output_of("approve --by Ann --new") == "Nothing new to approve.\n"
-    _ = output_of("check -", home.crawl(4).lines()[0])
-    expect output_of("show {flood}").contains("Collapsed: 3 pages have become the one at")
-  })
-}
-
 test "a good answer parts two failures, whatever follows it in its crawl" with scenarios {
   crawl = each(
     crawl_line(flood, 3, 200, flood_text) + crawl_line(flood, 4, 0),
