@@ -1,7 +1,5 @@
-import json
-import ./ledger { Ledger }
-import ./samples { casino_text, edited_flood_text, flood_text, page_of }
-import ./words
+import ./samples { Language, casino_text, edited_flood_text, flood_text, page_of }
+import ./tests/older_forms { as_approved_earlier }
 
 fn problem_with(now: Page, approved: Page?) -> Problem? { diagnose(:page(now), approved) }
 
@@ -47,14 +45,6 @@ test "a page may move to another site, if it's recognized there" {
 expect problem_with(page_of(""), page_of(flood_text)) == :blank_page
 expect problem_with(page_of(""), page_of("")) is none
 
-// Thirty words that any long text in the language is full of.
-table Language | filler: Str {
-  english      | "the of and to in is that it was for on are as with his they at be this from have or by one had not but what all were"
-  spanish      | "de la que el en los del se las por un para con no una su al lo como más pero sus le ya este porque esta entre es son"
-  french       | "de la le et les des en un du une que est pour qui dans par plus pas au sur ne se ce il sont à qu été avec aux"
-  german       | "der die und in den von zu das mit sich des auf für ist im dem nicht ein eine als auch es an werden aus er hat daß sie war"
-}
-
 type Repeats = Int where 0 <= it <= 9
 type WordCount = Int where 1 <= it <= 100
 
@@ -64,27 +54,6 @@ data Essay { size: WordCount, language: Language, filler_repeats: Repeats }
 fn Essay.text(self, subject: Str) -> Text {
   own = List.filled_by(@size, n => "{subject}{n} ".repeat(1 + n % 4))
   own.join("") + "{@language.filler} ".repeat(@filler_repeats)
-}
-
-// The page as it loads from a ledger of the releases that only knew English common words.
-fn as_approved_earlier(text: Str) -> Page {
-  english = words.split("{Language.english.filler} an no")
-  var counts = Map<Text, Int>()
-  for word in words.split(text) {
-    if word.char_count() >= 2 and not english.has(word) { counts.increment(word) }
-  }
-
-  ranked = counts.entry_list().sorted_by(entry => (-entry.value, -entry.key.size, entry.key[..]))
-  fields = ranked.first_items(64).map(entry => "\"{entry.key}\":{entry.value}").join(",")
-  saved = `{"cited":{},"links":{"https://a.org/flood":{"approval":{"editor":"Ann",`
-    + `"at":"1970-01-01T00:00:00Z","page":{"landing":"https://a.org/flood",`
-    + `"error_phrases":[],"sale_phrases":[],"profile":{"counts":{`
-    + fields
-    + "}}}}}}}"
-
-  // The next run reads what this release saves of it.
-  ledger = json.decode_saved<Ledger>(json.encode(json.decode_saved<Ledger>(saved)))
-  ledger.links.value_at(0).approved_page() else panic("not approved")
 }
 
 test "in any of the languages, only a page's own words count, whichever release approved it" (

@@ -1,5 +1,6 @@
 import ./crawl { Failure, Fetch, Outcome }
 import ./samples { address_of, casino_text, day, edited_flood_text, flood_text, page_of }
+import ./tests/older_forms { OlderLink }
 import ./tests/site { approved_site, cited_site, crawl_of, standings, urls }
 
 test "an approved page that's recognized on another site is sound" {
@@ -22,37 +23,10 @@ test "once it's approved on another site, a link is held to that one" {
   expect standings(ledger)[0] == :condemned(:other_site("a.org"))
 }
 
-// What an earlier release saved of a link with no approved version, after a fetch that failed.
-table OlderLink | standing: Str                                        | collapsed_onto: Str | is_in_doubt: Bool {
-  for_sale      | `{"condemned":{"for_sale":"buy this domain"}}`       | ""                  | true
-  moved         | `{"condemned":{"other_site":"win.bet"}}`             | ""                  | true
-  merged_away   | `{"condemned":{"collapsed":[3,"https://win.bet/"]}}` | "win.bet"           | true
-  merged        | `{"condemned":{"collapsed":[3,"https://a.org/"]}}`   | "a.org"             | false
-  dead_away     | `{"condemned":{"dead":{"bad_status":404}}}`          | "win.bet"           | true
-  dead_merged   | `{"condemned":{"dead":{"bad_status":404}}}`          | "a.org"             | false
-  dead          | `{"condemned":{"dead":{"bad_status":404}}}`          | ""                  | false
-}
-
-const saved_failure = `{"failed":{"bad_status":404}}`
-
-const saved_error_page = `{"page":{"landing":"https://win.bet/","profile":{"counts":{}},`
-  + `"error_phrases":["page not found"],"sale_phrases":[]}}`
-
-fn OlderLink.ledger(self, outcome: Str) -> Ledger {
-  var saved = `{"cited":{"https://a.org/kit":{}},"links":{"https://a.org/kit":{`
-  saved.add(`"latest":{"at":"1970-01-01T00:00:00.000Z","outcome":` + outcome + "}")
-  saved.add(`,"strikes":{"failures":1,"wrong_pages":2,"standing":` + @standing + "}")
-  if not @collapsed_onto.is_empty() {
-    saved.add(`,"interrupted_collapse":{"pages":3,"landing":"https://` + @collapsed_onto + `/"}`)
-  }
-
-  json.decode_saved<Ledger>(saved + "}}}")
-}
-
 test "in an older ledger, a recorded sale or move puts a link in doubt, and nothing else does" {
   older = each(OlderLink.all)
   back_on = each(2, 3, 4)
-  var ledger = older.ledger(each(saved_failure, saved_error_page))
+  var ledger = older.ledger(ends_in_error_page: each(false, true))
   for today in 2..back_on {
     _ = ledger.record(crawl_of(urls[..1], today, _ => :failed(:bad_status(404))))
   }
@@ -120,7 +94,7 @@ test "a link's last page outlasts failed fetches, and is the newest in whatever 
 
 test "only a new page takes the place of one that an older ledger has lost" {
   page = Outcome.page(page_of(flood_text))
-  var ledger = OlderLink.dead.ledger(saved_failure)
+  var ledger = OlderLink.dead.ledger(ends_in_error_page: false)
   _ = ledger.record(crawl_of(urls[..1], 3, _ => :failed(:bad_status(404))))
   _ = ledger.record(crawl_of(urls[..1], 0, _ => page))
   expect ledger.last_outcome() is not some(:page(_))

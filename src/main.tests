@@ -5,6 +5,9 @@ import ./samples { CrawlLine, casino_text, crawl_line, day, flood_text }
 import ./tests/condemning { is_enough_to_condemn }
 import ./tests/doubt { perhaps_sold }
 import ./tests/new_links { NewLinksCrawl, cite_new_links }
+import ./tests/older_forms {
+  Site, ledger_before_vouches, ledger_with_unheeded_move, ledger_with_unstruck_move,
+}
 
 pub const citations_file = """
   page,url,readers
@@ -118,26 +121,11 @@ test "only cite starts a ledger" with scenarios {
   })
 }
 
-// As an earlier release saved it. The flood link leads to a casino, and has no strike for that. The
-// wind link was approved on another site.
-const older_ledger = `{"cited":{"https://a.org/flood":{"/floods":9000},`
-  + `"https://b.org/wind":{"/storms":500}},"links":{`
-  + `"https://a.org/flood":{"latest":{"at":"1970-01-01T00:00:00.000Z","outcome":{"page":{`
-  + `"landing":"https://win.bet/","profile":{"counts":{"slots":1}},`
-  + `"fingerprint":"eb43ebbcc76bdce0","error_phrases":[],"sale_phrases":[]}}},`
-  + `"strikes":{"failures":0,"wrong_pages":0,"standing":"sound"}},`
-  + `"https://b.org/wind":{"approval":{"page":{"landing":"https://new.org/wind",`
-  + `"profile":{"counts":{}},"error_phrases":[],"sale_phrases":[]},`
-  + `"editor":"Ann","at":"1970-01-01T09:00:00.000Z"},`
-  + `"latest":{"at":"1970-01-01T00:00:00.000Z","outcome":{"page":{"landing":"https://new.org/wind",`
-  + `"profile":{"counts":{}},"error_phrases":[],"sale_phrases":[]}}},`
-  + `"strikes":{"failures":0,"wrong_pages":0,"standing":"sound"}}}}`
-
 test "an older ledger keeps its states until a fetch, but no casino is approved in bulk"
     with scenarios {
   options = each("--new", "--new --force")
   with_tool(() => {
-    write_file(ledger_file, older_ledger)
+    write_file(ledger_file, ledger_with_unstruck_move())
     expect output_of("approve --by Ann {options}") == "Nothing new to approve.\n"
     expect output_of("report").ends_with("2 links: 1 unapproved, 1 sound.\n")
 
@@ -153,7 +141,7 @@ test "an older ledger keeps its states until a fetch, but no casino is approved 
 test "a casino that an older ledger has with no strike puts its link in doubt" with scenarios {
   fails_first = each(false, true)
   with_tool(() => {
-    write_file(ledger_file, older_ledger)
+    write_file(ledger_file, ledger_with_unstruck_move())
     if fails_first {
       _ = output_of("check -", crawl_line("https://a.org/flood", 2, 503))
     }
@@ -313,20 +301,6 @@ test "unvouch withdraws every vouch that's named, or none" with scenarios {
       """
     expect output_of("report") == "Nothing to repair.\n\n2 links: 2 suspect.\n"
   })
-}
-
-// As the last release without vouches saved it, with all of these links condemned. The debt line
-// has been for sale, the council and the diary have drifted, and the rest are blocked.
-const ledger_before_vouches: [u8] = embed "../test/ledger-before-vouches.json"
-
-table Site | url: Str {
-  debtline | "https://debtline.example/advice"
-  bank     | "https://bank.example/accounts"
-  council  | "https://council.example/news"
-  rail     | "https://rail.example/times"
-  events   | "https://events.example/diary"
-  clinic   | "https://clinic.example/hours"
-  library  | "https://library.example/join"
 }
 
 // Status 0 stands for a timeout.
@@ -647,24 +621,6 @@ test "doubt withdraws a vouch, and only the latest fetch earns a strike" with sc
     expect output_of("show {flood}").contains("First strike  1970-01-0{blocked_on}")
     expect run_command("{vouch_by_ann} {flood}").stderr.contains("doubt")
   })
-}
-
-// As an earlier release saved it, after a crawl with a move to a casino and then a 403.
-fn ledger_with_unheeded_move(is_vouched: Bool) -> Text {
-  standing = if is_vouched {
-    `"vouch":{"excuse":"blocked","editor":"Ann","until":"1970-01-09"}`
-  } else {
-    `"strikes":{"failures":1,"wrong_pages":0,"standing":{"suspect":{"dead":{"bad_status":403}}}}`
-  }
-
-  `{"cited":{"https://a.org/flood":{"/floods":9000}},"links":{"https://a.org/flood":{`
-    + `"latest":{"at":"1970-01-02T00:00:00.000Z","outcome":{"failed":{"bad_status":403}}},`
-    + `"page_source":{"earlier":{"at":"1970-01-01T00:00:00.000Z","outcome":{"page":{`
-    + `"landing":"https://win.bet/","profile":{"counts":{"slots":1}},`
-    + `"fingerprint":"eb43ebbcc76bdce0","error_phrases":[],"sale_phrases":[]}}}},`
-    + `"was_in_doubt":false,`
-    + standing
-    + "}}}"
 }
 
 test "a move that an older ledger kept as a link's last page puts it in doubt" with scenarios {

@@ -47,3 +47,11 @@ pub const edited_flood_text = """
   """
 
 pub const casino_text = "Best online casino bonuses. Play slots, poker and roulette, and win big."
+
+// Thirty words that any long text in the language is full of.
+pub table Language | filler: Str {
+  english          | "the of and to in is that it was for on are as with his they at be this from have or by one had not but what all were"
+  spanish          | "de la que el en los del se las por un para con no una su al lo como más pero sus le ya este porque esta entre es son"
+  french           | "de la le et les des en un du une que est pour qui dans par plus pas au sur ne se ce il sont à qu été avec aux"
+  german           | "der die und in den von zu das mit sich des auf für ist im dem nicht ein eine als auch es an werden aus er hat daß sie war"
+}
