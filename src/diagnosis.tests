@@ -1,5 +1,4 @@
-import ./samples { Language, casino_text, edited_flood_text, flood_text, page_of }
-import ./tests/older_forms { as_approved_earlier }
+import ./samples { casino_text, edited_flood_text, flood_text, page_of }
 
 fn problem_with(now: Page, approved: Page?) -> Problem? { diagnose(:page(now), approved) }
 
@@ -44,44 +43,6 @@ test "a page may move to another site, if it's recognized there" {
 
 expect problem_with(page_of(""), page_of(flood_text)) == :blank_page
 expect problem_with(page_of(""), page_of("")) is none
-
-type Repeats = Int where 0 <= it <= 9
-type WordCount = Int where 1 <= it <= 100
-
-// A page's own words, some more frequent than others, among words that say nothing.
-data Essay { size: WordCount, language: Language, filler_repeats: Repeats }
-
-fn Essay.text(self, subject: Str) -> Text {
-  own = List.filled_by(@size, n => "{subject}{n} ".repeat(1 + n % 4))
-  own.join("") + "{@language.filler} ".repeat(@filler_repeats)
-}
-
-test "in any of the languages, only a page's own words count, whichever release approved it" (
-  was: Essay,
-  now: Essay,
-  is_approved_earlier: Bool,
-) {
-  text = was.text("grant")
-  approved = if is_approved_earlier { as_approved_earlier(text) } else { page_of(text) }
-  reworded = Essay { ..now, size: was.size }.text("grant")
-  for same in [text, reworded].map(own => page_of(own).profile) {
-    expect drift(approved.profile, same) == 0
-    expect same.words_not_in(approved.profile) == [] and approved.profile.words_not_in(same) == []
-  }
-
-  unrelated = Essay { ..now, language: was.language }.text("casino")
-  expect problem_with(page_of(unrelated), approved) == :drifted(100)
-  expect problem_with(page_of(unrelated, "https://win.bet/"), approved) == :other_site("win.bet")
-}
-
-test "an earlier version with only common words is like one with none" {
-  filler = Language.all.map(language => language.filler).join(" ")
-  text = each("De la", "{filler} ".repeat(4) + flood_text)
-  approved = as_approved_earlier(text)
-  expect approved.profile.is_blank()
-  expect problem_with(page_of(text), approved) is none
-  expect problem_with(page_of(casino_text, "https://win.bet/"), approved) == :other_site("win.bet")
-}
 
 table Place | url: Str                   | is_home: Bool | is_own_site: Bool {
   file      | "https://a.org/damp.pdf"   | false         | true

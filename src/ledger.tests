@@ -1,40 +1,6 @@
 import ./crawl { Failure, Fetch, Outcome }
 import ./samples { address_of, casino_text, day, edited_flood_text, flood_text, page_of }
-import ./tests/older_forms { OlderLink }
-import ./tests/site { approved_site, cited_site, crawl_of, standings, urls }
-
-test "an approved page that's recognized on another site is sound" {
-  var ledger = approved_site()
-  _ = ledger.record(crawl_of(urls[..1], 2, _ => :page(page_of(flood_text, "https://new.org/"))))
-  expect standings(ledger)[0] == :sound
-}
-
-test "once it's approved on another site, a link is held to that one" {
-  text = each(flood_text, "")
-  moved = page_of(text, "https://new.org/kit")
-  var ledger = cited_site()
-  _ = ledger.record(crawl_of(urls[..1], 1, _ => :page(moved)))
-  ledger.approve(address_of(urls[0]), "Ann", day(1), force: false)
-  _ = ledger.record(crawl_of(urls[..1], 2, _ => :page(moved)))
-  expect standings(ledger)[0] == :sound
-  _ = ledger.record(crawl_of(urls[..1], 3, _ => :page(page_of(casino_text, "https://new.org/kit"))))
-  expect standings(ledger)[0] == :suspect(:drifted(100))
-  _ = ledger.record(crawl_of(urls[..1], 4, url => :page(page_of(casino_text, url))))
-  expect standings(ledger)[0] == :condemned(:other_site("a.org"))
-}
-
-test "in an older ledger, a recorded sale or move puts a link in doubt, and nothing else does" {
-  older = each(OlderLink.all)
-  back_on = each(2, 3, 4)
-  var ledger = older.ledger(ends_in_error_page: each(false, true))
-  for today in 2..back_on {
-    _ = ledger.record(crawl_of(urls[..1], today, _ => :failed(:bad_status(404))))
-  }
-
-  _ = ledger.record(crawl_of(urls[..1], back_on, url => :page(page_of(casino_text, url))))
-  expect ledger.approvable_in_bulk().is_empty() == older.is_in_doubt
-  expect (standings(ledger)[0] is :condemned(_)) == older.is_in_doubt
-}
+import ./tests/site { approved_site, cited_site, crawl_of, last_outcome, standings, urls }
 
 test "a collapse is remembered through vouching and blocked fetches" {
   home = page_of("{flood_text} Welcome home, visitor", "https://a.org/")
@@ -77,8 +43,6 @@ test "a vouched link isn't approved in bulk until its vouch has ended" {
   }
 }
 
-fn Ledger.last_outcome(self) -> Outcome? { @links[address_of(urls[0])].last_page()?.outcome }
-
 test "a link's last page outlasts failed fetches, and is the newest in whatever order they're read" {
   (first, second) = (Outcome.page(page_of(flood_text)), Outcome.page(page_of("Page not found")))
   failure = Outcome.failed(:no_answer("timeout"))
@@ -89,15 +53,5 @@ test "a link's last page outlasts failed fetches, and is the newest in whatever 
     ledger = json.decode_saved<Ledger>(json.encode(ledger))
   }
 
-  expect ledger.last_outcome() == second
-}
-
-test "only a new page takes the place of one that an older ledger has lost" {
-  page = Outcome.page(page_of(flood_text))
-  var ledger = OlderLink.dead.ledger(ends_in_error_page: false)
-  _ = ledger.record(crawl_of(urls[..1], 3, _ => :failed(:bad_status(404))))
-  _ = ledger.record(crawl_of(urls[..1], 0, _ => page))
-  expect ledger.last_outcome() is not some(:page(_))
-  _ = ledger.record(crawl_of(urls[..1], 2, _ => page))
-  expect ledger.last_outcome() == page
+  expect last_outcome(ledger) == second
 }

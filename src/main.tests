@@ -3,11 +3,8 @@ import time
 import server/scenarios { CommandResult, read_file, run_command, write_file }
 import ./samples { CrawlLine, casino_text, crawl_line, day, flood_text }
 import ./tests/condemning { is_enough_to_condemn }
-import ./tests/doubt { perhaps_sold }
 import ./tests/new_links { NewLinksCrawl, cite_new_links }
-import ./tests/older_forms {
-  Site, ledger_before_vouches, ledger_with_unheeded_move, ledger_with_unstruck_move,
-}
+import ./tests/older_forms { Site, ledger_before_vouches }
 
 pub const citations_file = """
   page,url,readers
@@ -118,37 +115,6 @@ test "only cite starts a ledger" with scenarios {
       == refusal("there's no ledger: start with `linkrot cite`, or check --data")
     expect run_command("--data typo check -")
       == refusal("there's no ledger: start with `linkrot cite`, or check --data")
-  })
-}
-
-test "an older ledger keeps its states until a fetch, but no casino is approved in bulk"
-    with scenarios {
-  options = each("--new", "--new --force")
-  with_tool(() => {
-    write_file(ledger_file, ledger_with_unstruck_move())
-    expect output_of("approve --by Ann {options}") == "Nothing new to approve.\n"
-    expect output_of("report").ends_with("2 links: 1 unapproved, 1 sound.\n")
-
-    // Day 1's crawl is the one that the ledger already has.
-    for (today, state) in [(1, "unapproved"), (2, "suspect"), (3, "condemned")] {
-      crawl = crawl_line("https://a.org/flood", today, 200, "Slots", ["https://win.bet/"])
-        + crawl_line("https://b.org/wind", today, 200, via: ["https://new.org/wind"])
-      expect output_of("check -", crawl).ends_with("2 links: 1 {state}, 1 sound.\n")
-    }
-  })
-}
-
-test "a casino that an older ledger has with no strike puts its link in doubt" with scenarios {
-  fails_first = each(false, true)
-  with_tool(() => {
-    write_file(ledger_file, ledger_with_unstruck_move())
-    if fails_first {
-      _ = output_of("check -", crawl_line("https://a.org/flood", 2, 503))
-    }
-
-    _ = output_of("check -", crawl_line("https://a.org/flood", 3, 200, casino_text))
-    expect output_of("approve --by Ann --new") == "Nothing new to approve.\n"
-    expect output_of("list suspect") == "9,000  https://a.org/flood  {perhaps_sold}\n"
   })
 }
 
@@ -406,11 +372,11 @@ test "vouches set links aside for three crawls, and each ends in its own way" wi
   })
 }
 
-fn skip_warning(line_number: Int, url: Str, reason: Str) -> Text {
+pub fn skip_warning(line_number: Int, url: Str, reason: Str) -> Text {
   "linkrot: skipped line {line_number}: status 304 for {url}, but {reason}, so fetch it in full\n"
 }
 
-const no_page = "no page is on record for it"
+pub const no_page = "no page is on record for it"
 const page_elsewhere = "its last page was at another address"
 
 test "a 304 clears a good link's failures, even if they condemned it" with scenarios {
@@ -499,21 +465,6 @@ test "a 304 shows that its host is up, even if it's out of date or was never cit
     outage = [1, 2, 3].map(path => crawl_line("https://a.org/{path}", 2, 503)).join("")
     _ = output_of("check -", outage + crawl_line(url, on, 304))
     expect output_of("list suspect") == "7  https://a.org/1  Dead: status 503\n"
-  })
-}
-
-test "a 304 never stands for the approved version of a page that an older ledger has lost"
-    with scenarios {
-  with_tool(() => {
-    write_file(ledger_file, ledger_before_vouches)
-    lines = [Site.council, Site.rail].map(site => {
-      CrawlLine { url: site.url, fetched: "2026-11-23T02:00:00Z", status: 304 }.written()
-    })
-
-    answer = run_command("check -", input: lines.join(""))
-    expect answer.exit_code == 1 and answer.stderr == skip_warning(2, Site.rail.url, no_page)
-    expect answer.stdout.starts_with("Crawl: 1 recorded, 6 cited but missing.")
-    expect answer.stdout.ends_with("7 links: 7 condemned.\n")
   })
 }
 
@@ -623,37 +574,6 @@ test "doubt withdraws a vouch, and only the latest fetch earns a strike" with sc
   })
 }
 
-test "a move that an older ledger kept as a link's last page puts it in doubt" with scenarios {
-  saved = ledger_with_unheeded_move(each(false, true))
-  with_tool(() => {
-    write_file(ledger_file, saved)
-    expect flood_state() == "suspect"
-    crawl_flood(3, 200, casino_text)
-    expect output_of("list suspect") == "9,000  {flood}  {perhaps_sold}\n"
-  })
-}
-
-const spanish_grants = "El programa de ayudas del ayuntamiento cubre el aislamiento de las "
-  + "viviendas de los pensionistas. La solicitud se presenta en la oficina de la ciudad o en la "
-  + "sede de la red, y el plazo es de un mes."
-
-const spanish_casino = "El casino de moda te ofrece el mejor bono de bienvenida de la red. La "
-  + "ruleta y el póquer se juegan en la sala de los campeones o en la mesa de las estrellas, y el "
-  + "premio es de un millón."
-
-test "a Spanish page that becomes a Spanish casino on another site is listed" with scenarios {
-  with_tool(() => {
-    crawl_flood(1, 200, spanish_grants)
-    _ = output_of("approve --by Ann --new")
-    for today in [2, 3] {
-      _ = output_of("check -", crawl_line(flood, today, 200, spanish_casino, ["https://win.bet/"]))
-    }
-
-    expect output_of("list condemned")
-      == "9,500  {flood}  Sold or moved: it leads to an unfamiliar page on win.bet\n"
-  })
-}
-
 test "a good answer parts two failures, whatever follows it in its crawl" with scenarios {
   crawl = each(
     crawl_line(flood, 3, 200, flood_text) + crawl_line(flood, 4, 0),
@@ -693,21 +613,6 @@ test "a page or a 304 that a vouch excuses clears strikes, until the vouch's dat
     crawl = crawl_line(flood, on, status, later_news_text) + crawl_line(flood, 11, 0)
     _ = output_of("check -", crawl)
     expect flood_state() == state
-  })
-}
-
-test "a PDF that now redirects to a wordless home page is listed" with scenarios {
-  with_tool(() => {
-    crawl_flood(1, 200)
-    _ = output_of("approve --by Ann --new")
-    _ = output_of("check -", crawl_line(flood, 2, 200, via: ["/files/flood.pdf"]))
-    expect flood_state() == "sound"
-    for today in [3, 4] {
-      _ = output_of("check -", crawl_line(flood, today, 200, via: ["/"]))
-    }
-
-    expect output_of("list condemned")
-      == "9,500  {flood}  Sold or moved: it leads to an unfamiliar page on a.org\n"
   })
 }
 

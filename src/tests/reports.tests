@@ -1,7 +1,6 @@
 // What `report`, `list` and `show` print.
 import time
 import server/scenarios { run_command, write_file }
-import ../diagnosis { Problem }
 import ../main { first_crawl, flood, output_of, refusal, with_tool }
 import ../samples { casino_text, crawl_line, edited_flood_text }
 

@@ -33,3 +33,8 @@ pub fn approved_site() -> Ledger {
 pub fn standings(ledger: Ledger) -> List<Standing> {
   ledger.links.values().map(link => link.strikes.standing)
 }
+
+// What the first link's 304s would stand for.
+pub fn last_outcome(ledger: Ledger) -> Outcome? {
+  ledger.links[address_of(urls[0])].last_page()?.outcome
+}
