@@ -1,11 +1,10 @@
 // What becomes of the ledgers in older_forms.tests. languages.tests has their word profiles.
 import server/scenarios { run_command, write_file }
 import ../crawl { Outcome }
-import ../main {
-  crawl_flood, flood, flood_state, ledger_file, no_page, output_of, skip_warning, with_tool,
-}
+import ../main { crawl_flood, flood, flood_state, ledger_file, output_of, with_tool }
 import ../samples { CrawlLine, casino_text, crawl_line, flood_text, page_of }
 import ./doubt { perhaps_sold }
+import ./not_modified { no_page, skip_warning }
 import ./older_forms {
   OlderLink, Site, ledger_before_vouches, ledger_with_unheeded_move, ledger_with_unstruck_move,
 }
