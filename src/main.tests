@@ -75,6 +75,18 @@ test "cite refuses a missing or wrong file" with scenarios {
   })
 }
 
+// It has a collapse that two failing links are held in, a move that raised doubt, a vouch and
+// a 304.
+const current_ledger: [u8] = embed "../test/ledger-current.json"
+
+test "a ledger keeps its form when it's loaded and saved" with scenarios {
+  with_tool(() => {
+    write_file(ledger_file, current_ledger)
+    _ = output_of("check -", "")
+    expect scenarios.read_file_bytes(ledger_file) is some(saved) and saved == current_ledger
+  })
+}
+
 test "a damaged ledger isn't overwritten" with scenarios {
   damaged = each(`{"cited":`, `{"cited":{"https://a.org/":{}},"links":{}}`)
   with_tool(() => {
