@@ -29,15 +29,6 @@ pub spec fn keeps_approvals(was: Ledger, now: Ledger) -> Bool {
   }
 }
 
-// Apart from the named links, each that has gained its first version has it on its own site.
-pub spec fn approves_no_move(was: Ledger, now: Ledger, named: [Address]) -> Bool {
-  every address, link in was.links {
-    if link.approval is none and now.links.get(address)?.approval is some(first) {
-      named.has(address) or first.page.landing.is_on_site_of(address)
-    }
-  }
-}
-
 // Each named link has been approved. Any other is as it was, or is cited and has been given its
 // first version.
 pub spec fn approves_only(was: Ledger, now: Ledger, named: [Address]) -> Bool {

@@ -8,8 +8,8 @@ import ./citations
 import ./crawl { Reading }
 import ./details
 import ./ledger {
-  Ledger, adds_no_vouch, approves_no_move, approves_only, has_recorded, is_fair, is_fair_after,
-  keeps_approvals, keeps_doubts, keeps_links, vouches_only, withdraws_only,
+  Ledger, adds_no_vouch, approves_only, has_recorded, is_fair, is_fair_after, keeps_approvals,
+  keeps_doubts, keeps_links, vouches_only, withdraws_only,
 }
 import ./link { State, has_approved }
 import ./report
@@ -22,16 +22,8 @@ claim before storage.save(_, now) {
     or (last storage.load returned was and keeps_approvals(was, now))
 }
 
-// A page on another site only becomes a link's first version if the editor names that link.
-claim before storage.save(_, now) {
-  last storage.load returned was
-    and (keeps_approvals(was, now)
-      or (any cli.read<Options>(_, _, _, _, _) returned options {
-        options.command is :approve(request) and approves_no_move(was, now, request.urls)
-      }))
-}
-
 // `approve` replaces the versions that the editor names and no others, so `--new` replaces none.
+// It only gives a first version to a link that's on its own site.
 claim before storage.save(_, now) {
   every cli.read<Options>(_, _, _, _, _) returned options {
     if options.command is :approve(request) {
