@@ -3,12 +3,11 @@ import json { Json }
 import time { Date }
 import ./address { Address }
 import ./citations { Audience }
-import ./crawl { Crawl, Fetch }
+import ./crawl { Crawl }
+import ./intake { has_passed, has_taken_in, keeps_rules, take_in }
 import ./link {
-  Link, Refusal, State, awaits_first_approval, brings_approved_page, cleared_by,
-  differs_only_in_last_page, doubted, has_approved, has_doubted, has_judged, has_vouched,
-  has_withdrawn, is_held_to_site, is_sale_or_move, is_sound_if_unchanged, tracks_doubt,
-  tracks_vouch, without_strikes,
+  Link, Refusal, State, awaits_first_approval, differs_only_in_last_page, has_approved, has_doubted,
+  has_vouched, has_withdrawn,
 }
 import ./survey { Survey }
 
@@ -61,7 +60,7 @@ pub spec fn is_fair_after(was: Ledger, now: Ledger, crawl: Crawl) -> Bool {
   }
 }
 
-spec fn has_cause_in(crawl: Crawl, address: Address, was: Link, now: Link) -> Bool {
+pub spec fn has_cause_in(crawl: Crawl, address: Address, was: Link, now: Link) -> Bool {
   has_cause(was, now, false) or (has_passed(crawl, address, was) and not now.strikes.is_condemned())
 }
 
@@ -83,7 +82,7 @@ pub spec fn keeps_doubts(was: Ledger, now: Ledger, named: [Address]) -> Bool {
   }
 }
 
-spec fn stays_in_doubt(address: Address, was: Link, now: Link) -> Bool {
+pub spec fn stays_in_doubt(address: Address, was: Link, now: Link) -> Bool {
   now.is_in_doubt(address)
     and now.approval is none
     and (differs_only_in_last_page(was, now) or now.strikes.standing is not :sound)
@@ -167,66 +166,6 @@ pub fn Ledger.cite(edit self, take audiences: Map<Address, Audience>) {
   @cited = audiences
 }
 
-// A link that's missing from a crawl is left exactly as it was.
-spec fn has_taken_in(crawl: Crawl, address: Address, was: Link, now: Link) -> Bool {
-  opaque
-  some(fetch) = crawl.fetches.get(address) else return identical(now, was)
-
-  // Any of the crawl's pages may raise doubt, whether or not it's the latest, or is new.
-  is_doubted =
-    was.approval is none and not was.is_in_doubt(address) and has_sale_or_move(crawl, address)
-  if now.is_in_doubt(address) != (was.is_in_doubt(address) or is_doubted) { return false }
-  if not was.is_news(fetch) {
-    return if is_doubted { has_doubted(was, now) } else { differs_only_in_last_page(was, now) }
-  }
-
-  // Only the latest fetch can earn a strike, and only a good answer before it can clear any first.
-  start = if is_doubted { doubted(was) } else { was }
-  (has_taken_fetch(address, start, now, fetch) and not confirms_approved_page(crawl, address, was))
-    or (has_passed(crawl, address, was)
-      and has_taken_fetch(address, without_strikes(start), now, fetch)
-      and not now.strikes.is_condemned())
-}
-
-spec fn has_sale_or_move(crawl: Crawl, address: Address) -> Bool {
-  (crawl.fetches.get(address) is some(latest) and is_sale_or_move(latest, address))
-    or any page in crawl.pages_before_latest(address) { is_sale_or_move(page, address) }
-}
-
-// Whether the rules allow a new page or 304 before the crawl's latest fetch to be judged sound.
-spec fn has_passed(crawl: Crawl, address: Address, link: Link) -> Bool {
-  (crawl.earlier_304s.get(address) is some(unchanged) and may_pass(address, link, unchanged))
-    or any page in crawl.pages_before_latest(address) { may_pass(address, link, page) }
-}
-
-spec fn may_pass(address: Address, link: Link, answer: Fetch) -> Bool {
-  opaque
-  link.is_news(answer) and has_taken_fetch(address, link, cleared_by(link, answer), answer)
-}
-
-// Whether one of them shows that the link is just as it was approved, which has to clear it.
-spec fn confirms_approved_page(crawl: Crawl, address: Address, link: Link) -> Bool {
-  (crawl.earlier_304s.get(address) is some(unchanged) and brings_approved_page(link, unchanged))
-    or any page in crawl.pages_before_latest(address) { brings_approved_page(link, page) }
-}
-
-spec fn has_taken_fetch(address: Address, was: Link, now: Link, fetch: Fetch) -> Bool {
-  opaque
-  has_judged(was, now, fetch)
-    and is_held_to_site(address, was, now, fetch)
-    and is_sound_if_unchanged(was, now, fetch)
-    and tracks_doubt(address, was, now, fetch)
-    and tracks_vouch(was, now, fetch)
-}
-
-// The ledger's rules, for one link.
-spec fn keeps_rules(crawl: Crawl, address: Address, was: Link, now: Link) -> Bool {
-  identical(now.approval, was.approval)
-    and (now.vouch is none or (now.vouch == was.vouch and not now.is_in_doubt(address)))
-    and has_cause_in(crawl, address, was, now)
-    and (not was.is_in_doubt(address) or stays_in_doubt(address, was, now))
-}
-
 pub spec fn has_recorded(was: Ledger, now: Ledger, crawl: Crawl) -> Bool {
   identical(now.cited, was.cited) and every address, link in was.links {
     now.links.get(address) is some(kept) and has_taken_in(crawl, address, link, kept)
@@ -255,95 +194,6 @@ pub fn Ledger.record(edit self, crawl: Crawl) -> Int {
   }
 
   recorded
-}
-
-// Returns whether the crawl has a new fetch of the link.
-fn take_in(edit link: Link, address: Address, crawl: Crawl, survey: Survey) -> Bool {
-  proved require link.vouch is none or not link.is_in_doubt(address)
-  claim has_taken_in(crawl, address, old link, link)
-  claim keeps_rules(crawl, address, old link, link)
-
-  fetch = crawl.fetches.get(address) else return false
-  is_news = link.is_news(fetch)
-  doubted_at = first_doubt(link, address, crawl)
-  if is_news {
-    if has_good_answer(link, address, crawl, survey, doubted_at) { link.clear_strikes() }
-    if doubted_at is not none { link.doubt() }
-    judge(edit link, address, fetch, survey)
-  } else if doubted_at is not none {
-    link.doubt_in_hindsight()
-  }
-
-  spec judged = link
-  if crawl.last_page(address) is some(page) { link.keep_page(page) }
-  proof last_page_is_ignored(address, judged, link, fetch)
-  is_news
-}
-
-// When the crawl first brought a page that puts the link in doubt.
-fn first_doubt(link: Link, address: Address, crawl: Crawl) -> Moment? {
-  claim (result is not none)
-    == (link.approval is none
-      and not link.is_in_doubt(address)
-      and has_sale_or_move(crawl, address))
-
-  times = crawl.pages_before_latest(address).filter_map(page => {
-    if link.is_doubted_for(address, page) { some(page.at) } else { none }
-  })
-
-  if times.min() is some(first) { return first }
-  latest = try crawl.fetches.get(address)
-  if link.is_doubted_for(address, latest) { latest.at } else { none }
-}
-
-// Whether a new page or 304 before the crawl's latest fetch would earn no strike. None is good that
-// comes after the link is put in doubt.
-fn has_good_answer(
-  link: Link,
-  address: Address,
-  crawl: Crawl,
-  survey: Survey,
-  doubted_at: Moment?,
-) -> Bool {
-  proved require link.vouch is none or not link.is_in_doubt(address)
-  claim if result {
-    has_passed(crawl, address, link) and not link.is_in_doubt(address)
-  }
-
-  claim if doubted_at is none and confirms_approved_page(crawl, address, link) { result }
-
-  crawl.answers_before_latest(address).any(answer => {
-    answer.at <= (doubted_at else answer.at) and is_good(link, address, answer, survey)
-  })
-}
-
-fn is_good(link: Link, address: Address, answer: Fetch, survey: Survey) -> Bool {
-  proved require link.vouch is none or not link.is_in_doubt(address)
-  claim if result {
-    may_pass(address, link, answer) and not link.is_in_doubt(address)
-  }
-
-  claim if brings_approved_page(link, answer) { result }
-
-  link.is_news(answer)
-    and answer.outcome is :page(_)
-    and link.would_pass(answer, survey.context_of_earlier(address, link, answer))
-}
-
-proof fn last_page_is_ignored(address: Address, judged: Link, now: Link, fetch: Fetch) {
-  require differs_only_in_last_page(judged, now)
-  claim every was: Link {
-    if has_taken_fetch(address, was, judged, fetch) { has_taken_fetch(address, was, now, fetch) }
-  }
-}
-
-fn judge(edit link: Link, address: Address, fetch: Fetch, survey: Survey) {
-  proved require link.vouch is none or not link.is_in_doubt(address)
-  claim has_taken_fetch(address, old link, link, fetch)
-  claim link.vouch is none or not link.is_in_doubt(address)
-  claim if (old link).is_in_doubt(address) { stays_in_doubt(address, old link, link) }
-
-  link.record(fetch, survey.context(address, link, fetch))
 }
 
 pub fn Ledger.approve(edit self, address: Address, editor: Str, now: Moment, force: Bool) {
