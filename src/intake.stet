@@ -9,8 +9,8 @@ import ./survey { Survey }
 // Returns whether the crawl has a new fetch of the link.
 pub fn take_in(edit link: Link, address: Address, crawl: Crawl, survey: Survey) -> Bool {
   proved require link.vouch is none or not link.is_in_doubt(address)
-  claim has_taken_in(crawl, address, old link, link)
-  claim keeps_rules(crawl, address, old link, link)
+  claim link_follows_crawl(crawl, address, old link, link)
+  claim keeps_ledger_claims(crawl, address, old link, link)
 
   fetch = crawl.fetches.get(address) else return false
   is_news = link.is_news(fetch)
@@ -56,7 +56,7 @@ fn has_good_answer(
 ) -> Bool {
   proved require link.vouch is none or not link.is_in_doubt(address)
   claim if result {
-    has_passed(crawl, address, link) and not link.is_in_doubt(address)
+    has_grounds_to_clear(crawl, address, link) and not link.is_in_doubt(address)
   }
 
   claim if doubted_at is none and confirms_approved_page(crawl, address, link) { result }
@@ -69,7 +69,7 @@ fn has_good_answer(
 fn is_good(link: Link, address: Address, answer: Fetch, survey: Survey) -> Bool {
   proved require link.vouch is none or not link.is_in_doubt(address)
   claim if result {
-    may_pass(address, link, answer) and not link.is_in_doubt(address)
+    may_be_judged_sound(address, link, answer) and not link.is_in_doubt(address)
   }
 
   claim if brings_approved_page(link, answer) { result }
@@ -81,7 +81,7 @@ fn is_good(link: Link, address: Address, answer: Fetch, survey: Survey) -> Bool 
 
 fn judge(edit link: Link, address: Address, fetch: Fetch, survey: Survey) {
   proved require link.vouch is none or not link.is_in_doubt(address)
-  claim has_taken_fetch(address, old link, link, fetch)
+  claim obeys_fetch_rules(address, old link, link, fetch)
   claim link.vouch is none or not link.is_in_doubt(address)
   claim if (old link).is_in_doubt(address) { stays_in_doubt(address, old link, link) }
 

@@ -53,8 +53,8 @@ pub fn Ledger.cite(edit self, take audiences: Map<Address, Audience>) {
 
 // Records each fetch of a link that the ledger has, and returns how many were new.
 pub fn Ledger.record(edit self, crawl: Crawl) -> Int {
-  claim has_recorded(old self, self, crawl)
-  claim is_fair_after(old self, self, crawl)
+  claim ledger_follows_crawl(old self, self, crawl)
+  claim is_crawl_fair(old self, self, crawl)
   claim keeps_doubts(old self, self, [])
 
   survey = Survey.of(@links, crawl)
@@ -65,7 +65,7 @@ pub fn Ledger.record(edit self, crawl: Crawl) -> Int {
         and if _rest.has(other) {
           identical(now, was)
         } else {
-          has_taken_in(crawl, other, was, now) and keeps_rules(crawl, other, was, now)
+          link_follows_crawl(crawl, other, was, now) and keeps_ledger_claims(crawl, other, was, now)
         }
     }
 

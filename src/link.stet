@@ -138,7 +138,7 @@ pub fn Link.doubt(edit self) {
 
 // The same with no new fetch to come, so the vouch is withdrawn from the one that's on record.
 pub fn Link.doubt_in_hindsight(edit self) {
-  claim has_doubted(old self, self)
+  claim has_doubted_in_hindsight(old self, self)
 
   @withdraw_vouch()
   @doubt()
@@ -147,7 +147,7 @@ pub fn Link.doubt_in_hindsight(edit self) {
 pub fn Link.record(edit self, fetch: Fetch, context: Context = Context {}) {
   claim identical(@approval, old @approval)
   claim if not (old self).is_news(fetch) { identical(self, old self) }
-  claim has_judged(old self, self, fetch)
+  claim gets_due_strike(old self, self, fetch)
   claim tracks_vouch(old self, self, fetch)
   claim every cited: Address {
     if fetch.outcome is :page(page)

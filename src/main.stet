@@ -8,8 +8,8 @@ import ./citations
 import ./crawl { Reading }
 import ./details
 import ./ledger {
-  Ledger, adds_no_vouch, approves_only, has_recorded, is_fair, is_fair_after, keeps_approvals,
-  keeps_doubts, keeps_links, vouches_only, withdraws_only,
+  Ledger, adds_no_vouch, approves_only, is_crawl_fair, is_fair, keeps_approvals, keeps_doubts,
+  keeps_links, ledger_follows_crawl, vouches_only, withdraws_only,
 }
 import ./link { State, has_approved }
 import ./report
@@ -38,7 +38,8 @@ claim before storage.save(_, now) {
   last storage.load returned was and any cli.read<Options>(_, _, _, _, _) returned options {
     match options.command {
       :cite(_) => keeps_links(was, now)
-      :check(_, _) => last Ledger.record(_, settled) returned _ and has_recorded(was, now, settled)
+      :check(_, _) =>
+        last Ledger.record(_, settled) returned _ and ledger_follows_crawl(was, now, settled)
       :approve(_) => identical(now.cited, was.cited)
       :vouch(urls, terms) => vouches_only(was, now, urls, terms.editor, terms.until)
       :unvouch(urls) => withdraws_only(was, now, urls)
@@ -60,7 +61,7 @@ claim before storage.save(_, now) {
     match options.command {
       :approve(request) => is_fair(was, now, request.urls)
       :vouch(urls, _) => is_fair(was, now, urls)
-      :check(_, _) => last Ledger.record(_, settled) returned _ and is_fair_after(was, now, settled)
+      :check(_, _) => last Ledger.record(_, settled) returned _ and is_crawl_fair(was, now, settled)
       else => is_fair(was, now, [])
     }
   }

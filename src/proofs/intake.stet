@@ -4,6 +4,8 @@ part of intake
 proof fn last_page_is_ignored(address: Address, judged: Link, now: Link, fetch: Fetch) {
   require differs_only_in_last_page(judged, now)
   claim every was: Link {
-    if has_taken_fetch(address, was, judged, fetch) { has_taken_fetch(address, was, now, fetch) }
+    if obeys_fetch_rules(address, was, judged, fetch) {
+      obeys_fetch_rules(address, was, now, fetch)
+    }
   }
 }

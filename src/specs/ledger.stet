@@ -1,10 +1,10 @@
 // How a ledger may change, for the claims in ledger.stet and main.stet. None of this runs.
 part of ledger
 
-import ../intake { has_passed, has_taken_in, keeps_rules }
+import ../intake { has_grounds_to_clear, keeps_ledger_claims, link_follows_crawl }
 import ../link {
-  awaits_first_approval, differs_only_in_last_page, has_approved, has_doubted, has_vouched,
-  has_withdrawn,
+  awaits_first_approval, differs_only_in_last_page, has_approved, has_doubted_in_hindsight,
+  has_vouched, has_withdrawn,
 }
 
 // ## What each command does
@@ -19,9 +19,9 @@ pub spec fn keeps_links(was: Ledger, now: Ledger) -> Bool {
   }
 }
 
-pub spec fn has_recorded(was: Ledger, now: Ledger, crawl: Crawl) -> Bool {
+pub spec fn ledger_follows_crawl(was: Ledger, now: Ledger, crawl: Crawl) -> Bool {
   identical(now.cited, was.cited) and every address, link in was.links {
-    now.links.get(address) is some(kept) and has_taken_in(crawl, address, link, kept)
+    now.links.get(address) is some(kept) and link_follows_crawl(crawl, address, link, kept)
   }
 }
 
@@ -70,7 +70,7 @@ pub spec fn withdraws_only(was: Ledger, now: Ledger, named: [Address]) -> Bool {
 
 spec fn has_recovered(address: Address, was: Link, now: Link) -> Bool {
   is_doubted = was.last_page() is some(page) and was.is_doubted_for(address, page)
-  if is_doubted { has_doubted(was, now) } else { identical(now, was) }
+  if is_doubted { has_doubted_in_hindsight(was, now) } else { identical(now, was) }
 }
 
 // ## What holds across commands
@@ -108,11 +108,11 @@ pub spec fn stays_in_doubt(address: Address, was: Link, now: Link) -> Bool {
 // brought a new page or is one of those that the editor named.
 pub spec fn is_fair(was: Ledger, now: Ledger, named: [Address]) -> Bool {
   every address, link in was.links {
-    now.links.get(address) is some(kept) and has_cause(link, kept, named.has(address))
+    now.links.get(address) is some(kept) and is_fair_to_link(link, kept, named.has(address))
   }
 }
 
-spec fn has_cause(was: Link, now: Link, is_named: Bool) -> Bool {
+spec fn is_fair_to_link(was: Link, now: Link, is_named: Bool) -> Bool {
   if was.strikes.is_condemned() == now.strikes.is_condemned() { return true }
   is_fetched = now.latest is some(fetch) and was.is_news(fetch)
   if now.strikes.is_condemned() { return is_fetched and was.strikes.standing is :suspect(_) }
@@ -121,12 +121,13 @@ spec fn has_cause(was: Link, now: Link, is_named: Bool) -> Bool {
 }
 
 // The same for a crawl, where a new page or 304 may let a link off whatever follows it.
-pub spec fn is_fair_after(was: Ledger, now: Ledger, crawl: Crawl) -> Bool {
+pub spec fn is_crawl_fair(was: Ledger, now: Ledger, crawl: Crawl) -> Bool {
   every address, link in was.links {
-    now.links.get(address) is some(kept) and has_cause_in(crawl, address, link, kept)
+    now.links.get(address) is some(kept) and is_crawl_fair_to_link(crawl, address, link, kept)
   }
 }
 
-pub spec fn has_cause_in(crawl: Crawl, address: Address, was: Link, now: Link) -> Bool {
-  has_cause(was, now, false) or (has_passed(crawl, address, was) and not now.strikes.is_condemned())
+pub spec fn is_crawl_fair_to_link(crawl: Crawl, address: Address, was: Link, now: Link) -> Bool {
+  is_fair_to_link(was, now, false)
+    or (has_grounds_to_clear(crawl, address, was) and not now.strikes.is_condemned())
 }

@@ -6,8 +6,8 @@ import ../profile { exact_drift }
 
 // ## Strikes
 
-// What recording a fetch does to a link.
-pub spec fn has_judged(was: Link, now: Link, fetch: Fetch) -> Bool {
+// Which strike a fetch earns, if any.
+pub spec fn gets_due_strike(was: Link, now: Link, fetch: Fetch) -> Bool {
   // No fetch counts twice.
   if was.latest is some(latest) and fetch.at <= latest.at {
     return differs_only_in_last_page(was, now)
@@ -23,9 +23,9 @@ pub spec fn has_judged(was: Link, now: Link, fetch: Fetch) -> Bool {
         or (now.strikes.failures > 0 and now.strikes.problem() is some(:host_down(_)))
       :failed(_) => now.strikes.failures > 0
       :page(page) => match was.approval {
-        some(approval) => is_held_to(approval.page, page, excuse, now.strikes)
-          and is_compared_with(approval.page, page, excuse, was.strikes, now.strikes)
-        none => is_inspected(page, was.strikes, now.strikes)
+        some(approval) => measures_drift_from(approval.page, page, excuse, now.strikes)
+          and is_judged_against(approval.page, page, excuse, was.strikes, now.strikes)
+        none => is_judged_alone(page, was.strikes, now.strikes)
       }
     }
 }
@@ -44,7 +44,7 @@ spec fn has_counted_wrong_page(was: Strikes, now: Strikes) -> Bool {
 
 // Whatever the earlier crawls saw, a page is held to the approved version. After a disguised
 // failure, the drift that's on record is still that of the last real page.
-spec fn is_held_to(approved: Page, page: Page, excuse: Excuse?, strikes: Strikes) -> Bool {
+spec fn measures_drift_from(approved: Page, page: Page, excuse: Excuse?, strikes: Strikes) -> Bool {
   amount = exact_drift(approved.profile, page.profile)
   match strikes.problem() {
     none => amount < drift_limit(excuse)
@@ -54,7 +54,7 @@ spec fn is_held_to(approved: Page, page: Page, excuse: Excuse?, strikes: Strikes
 }
 
 // Which strike a page earns once there's an approved version. The cited address has no part in it.
-spec fn is_compared_with(
+spec fn is_judged_against(
   approved: Page,
   page: Page,
   excuse: Excuse?,
@@ -95,7 +95,7 @@ spec fn is_compared_with(
 
 // Which strike a page earns before there's an approved version. `is_held_to_site` covers a move,
 // and `tracks_doubt` a link that's in doubt.
-spec fn is_inspected(page: Page, was: Strikes, now: Strikes) -> Bool {
+spec fn is_judged_alone(page: Page, was: Strikes, now: Strikes) -> Bool {
   if not page.sale_phrases.is_empty() { return has_counted_wrong_page(was, now) }
   if not page.error_phrases.is_empty() { return has_counted_failure(was, now) }
   now.standing is :sound
@@ -163,11 +163,11 @@ pub spec fn is_sale_or_move(fetch: Fetch, cited: Address) -> Bool {
   page.error_phrases.is_empty() and not page.landing.is_on_site_of(cited)
 }
 
-pub spec fn doubted(link: Link) -> Link { Link { ..link, was_in_doubt: true, vouch: none } }
+pub spec fn with_doubt(link: Link) -> Link { Link { ..link, was_in_doubt: true, vouch: none } }
 
 // What doubt does to a link that has no new fetch. The page that raised it earns no strike.
-pub spec fn has_doubted(was: Link, now: Link) -> Bool {
-  identical(now, Link { ..doubted(was), strikes: now.strikes, page_source: now.page_source })
+pub spec fn has_doubted_in_hindsight(was: Link, now: Link) -> Bool {
+  identical(now, Link { ..with_doubt(was), strikes: now.strikes, page_source: now.page_source })
     and if was.vouch is none {
       identical(now.strikes, was.strikes)
     } else {
