@@ -1,5 +1,5 @@
 // One link's approved version, its latest fetch and its strikes.
-part specs/link
+part specs/link, proofs/link
 
 import json { Json }
 import time { Date }
@@ -226,30 +226,6 @@ pub fn Link.would_pass(self, fetch: Fetch, context: Context) -> Bool {
 pub fn Link.clear_strikes(edit self) {
   @strikes = Strikes.new()
   @interrupted_collapse = none
-}
-
-// Once a page has earned no strike, a 304 clears any failures since, so the next condemns nothing.
-// That leaves out a page that a vouch was excusing, or that's since been found to have collapsed.
-pub fn a_304_parts_failures(
-  take link: Link,
-  good: Fetch,
-  failures: [Fetch; 3],
-  at: Moment,
-  context: Context,
-) -> Bool {
-  require link.is_news(good) and diagnose(good.outcome, link.approved_page(), context) is none
-  require every failure in failures { failure.outcome is :failed(_) }
-  require good.at < failures[0].at < failures[1].at < at
-  claim result
-
-  link.record(good, context)
-  link.record(failures[0], context)
-  link.record(failures[1], context)
-  page = link.last_page() else return false
-  link.record(page.repeated_at(at), context)
-  if link.strikes.standing is not :sound { return false }
-  link.record(failures[2], context)
-  not link.strikes.is_condemned()
 }
 
 fn Link.is_excused(self, problem: Problem) -> Bool {

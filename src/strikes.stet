@@ -1,4 +1,6 @@
 // The case against a link: what has gone wrong since it was last sound or approved.
+part proofs/strikes
+
 import json { Json }
 import ./diagnosis { Problem }
 
@@ -75,15 +77,4 @@ fn Strikes.add_wrong_page(edit self, problem: Problem) {
   // A dead link that comes back as something else isn't let off.
   is_confirmed = @wrong_pages >= strikes_to_condemn or @standing is :condemned(_)
   @standing = if is_confirmed { :condemned(problem) } else { :suspect(problem) }
-}
-
-// A link can't stay off the repair list by going wrong in different ways.
-pub fn four_strikes_condemn(take strikes: Strikes, problems: [Problem; 4], at: Moment) -> Bool {
-  claim result
-
-  strikes.record(problems[0], at)
-  strikes.record(problems[1], at)
-  strikes.record(problems[2], at)
-  strikes.record(problems[3], at)
-  strikes.is_condemned()
 }
