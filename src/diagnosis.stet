@@ -2,7 +2,7 @@
 // approved version, so that small changes add up.
 import ./address { Address }
 import ./crawl { Failure, Outcome }
-import ./page { Page, Spot }
+import ./page { Page }
 import ./profile { Percent, drift }
 
 const slight_drift = 10  // Up to this, it's plainly the same page.
@@ -35,7 +35,6 @@ pub data Context {
   is_host_down: Bool = false,
   has_left_cited_site: Bool = false,
   is_in_doubt: Bool = false,
-  held_spot: Spot? = none,  // Where the link still counts toward a collapse, if this fetch failed.
 }
 
 // Returns none if the link is sound.

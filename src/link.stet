@@ -1,5 +1,5 @@
 // One link's approved version, its latest fetch and its strikes.
-part specs/link, proofs/link
+part remembered_collapse, specs/link, proofs/link
 
 import json { Json }
 import time { Date }
@@ -12,9 +12,6 @@ import ./vouch { Excuse, Vouch, excuse_for, is_allowed_date }
 
 pub data Approval { page: Page, editor: Text, at: Moment }
 
-// The page that a link has collapsed onto, and how many pages had become it.
-pub data Collapse { pages: Int, landing: Address, fingerprint: Text? }
-
 // Which fetch has the last page that the crawler received. If an older ledger has lost that page,
 // it's the failed fetch that the ledger ended with.
 type PageSource = latest | earlier(Fetch) | nowhere
@@ -25,10 +22,8 @@ pub type Link {
   pub readonly strikes: Strikes = Strikes.new(),
   pub readonly vouch: Vouch? = none,
 
-  // Kept while fetches fail, since they take its place in `latest` and `strikes`.
+  // These two belong to remembered_collapse.stet.
   interrupted_collapse: Collapse? = none,
-
-  // While fetches fail, where it counted toward a collapse, even if it had no strike for that.
   held_spot: Spot? = none,
 
   // Whether it's in doubt, leaving aside its latest fetch. An older ledger doesn't say.
@@ -88,21 +83,6 @@ pub fn Link.keep_page(edit self, fetch: Fetch) {
   if @is_newer_page(fetch) { @page_source = :earlier(fetch) }
 }
 
-// The collapse that the link was part of when it last brought a real page.
-pub fn Link.collapse(self) -> Collapse? {
-  if @interrupted_collapse is some(collapse) { return collapse }
-  some(:collapsed(pages, landing)) = @strikes.problem() else return none
-  fingerprint = if @latest?.outcome is some(:page(seen)) { seen.fingerprint } else { none }
-  Collapse { pages, landing, fingerprint }
-}
-
-// Where the link is taken to be, for the sake of a collapse, for as long as its fetches fail.
-pub fn Link.spot_in_collapse(self) -> Spot? {
-  if @held_spot is some(spot) { return spot }
-  collapse = try @collapse()
-  Spot { landing: collapse.landing, fingerprint: collapse.fingerprint }
-}
-
 // Whether the link has no approved version, and has been for sale or on another site. Its recorded
 // problem is all that an older ledger has kept of the fetches before the latest.
 pub fn Link.is_in_doubt(self, cited: Address) -> Bool {
@@ -110,7 +90,7 @@ pub fn Link.is_in_doubt(self, cited: Address) -> Bool {
   @was_in_doubt
     or (@latest?.outcome is some(:page(seen)) and raises_doubt(seen, cited))
     or @strikes.problem() is some(:for_sale(_) | :other_site(_))
-    or (@collapse() is some(collapse) and not collapse.landing.is_on_site_of(cited))
+    or (@collapse() is some(collapse) and not collapse.spot().landing.is_on_site_of(cited))
 }
 
 // A disguised error page is a failed fetch, so it raises none, wherever it is.
@@ -144,7 +124,13 @@ pub fn Link.doubt_in_hindsight(edit self) {
   @doubt()
 }
 
-pub fn Link.record(edit self, fetch: Fetch, context: Context = Context {}) {
+// If the fetch failed, `held_spot` is where the link goes on counting toward a collapse.
+pub fn Link.record(
+  edit self,
+  fetch: Fetch,
+  context: Context = Context {},
+  held_spot: Spot? = none,
+) {
   claim identical(@approval, old @approval)
   claim if not (old self).is_news(fetch) { identical(self, old self) }
   claim gets_due_strike(old self, self, fetch)
@@ -199,8 +185,7 @@ pub fn Link.record(edit self, fetch: Fetch, context: Context = Context {}) {
   if not @is_news(fetch) { return }
   finding = diagnose(fetch.outcome, @approved_page(), context)
   has_failed = finding is some(problem) and problem.is_failed_fetch()
-  @interrupted_collapse = if has_failed { @collapse() } else { none }
-  @held_spot = if has_failed { context.held_spot } else { none }
+  if has_failed { @hold_collapse(held_spot) } else { @forget_collapse() }
   @was_in_doubt = context.is_in_doubt
   @page_source = match fetch.outcome {
     :page(_) => :latest
@@ -222,10 +207,11 @@ pub fn Link.would_pass(self, fetch: Fetch, context: Context) -> Bool {
   @vouch is some(vouch) and not vouch.has_expired(fetch.at) and vouch.excuses(problem)
 }
 
-// What such a fetch does, if a later line of its crawl is about to be recorded instead.
+// Wipes out the case against the link, for an approval or for a good answer that a later line of
+// its crawl follows. If that line is a failure, the survey still says where the link is to be held.
 pub fn Link.clear_strikes(edit self) {
   @strikes = Strikes.new()
-  @interrupted_collapse = none
+  @forget_collapse()
 }
 
 fn Link.is_excused(self, problem: Problem) -> Bool {
@@ -251,9 +237,7 @@ pub fn Link.approve(edit self, editor: Str, now: Moment, force: Bool = false) {
   }
 
   @approval = Approval { page, editor, at: now }
-  @strikes = Strikes.new()
-  @interrupted_collapse = none
-  @held_spot = none
+  @clear_strikes()
   @was_in_doubt = false
 }
 

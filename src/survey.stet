@@ -113,14 +113,12 @@ pub fn Survey.context(self, address: Address, link: Link, fetch: Fetch) -> Conte
   }
 
   is_in_doubt = link.is_in_doubt(address)
-  held_spot = @held.get(address)
   arrival = arrival_of(address, link, fetch)
-    else return Context { is_host_down: @hosts_down.has(address.host), is_in_doubt, held_spot }
+    else return Context { is_host_down: @hosts_down.has(address.host), is_in_doubt }
   Context {
     collapsed_pages: @crowds.collapse_of(arrival)
       else earlier_collapse(link, arrival)
       else @crowds_with_held?.collapse_of(arrival),
-    held_spot,
     has_left_cited_site: not arrival.spot.landing.is_on_site_of(address),
     is_in_doubt,
   }
@@ -136,6 +134,8 @@ pub fn Survey.context_of_earlier(self, address: Address, link: Link, answer: Fet
   context
 }
 
+pub fn Survey.held_spot(self, address: Address) -> Spot? { @held.get(address) }
+
 // Whether the page that a link last brought is part of a collapse.
 pub fn Survey.finds_collapsed(self, address: Address, link: Link) -> Bool {
   link.latest is some(fetch) and @context(address, link, fetch).collapsed_pages is not none
@@ -145,8 +145,8 @@ pub fn Survey.finds_collapsed(self, address: Address, link: Link) -> Bool {
 fn earlier_collapse(link: Link, arrival: Arrival) -> Int? {
   collapse = try link.collapse()
   has_same_landing =
-    arrival.has_moved() and arrival.spot.landing.place() == collapse.landing.place()
-  has_same_text = collapse.fingerprint is some(text) and arrival.spot.fingerprint == text
+    arrival.has_moved() and arrival.spot.landing.place() == collapse.spot().landing.place()
+  has_same_text = collapse.spot().fingerprint is some(text) and arrival.spot.fingerprint == text
   if has_same_landing or has_same_text { collapse.pages } else { none }
 }
 

@@ -139,7 +139,7 @@ pub spec fn cleared_by(link: Link, fetch: Fetch) -> Link {
 }
 
 pub spec fn without_strikes(link: Link) -> Link {
-  Link { ..link, strikes: Strikes.new(), interrupted_collapse: none }
+  Link { ..link, strikes: Strikes.new(), interrupted_collapse: none, held_spot: none }
 }
 
 // ## The last page
