@@ -85,5 +85,5 @@ fn judge(edit link: Link, address: Address, fetch: Fetch, survey: Survey) {
   claim link.vouch is none or not link.is_in_doubt(address)
   claim if (old link).is_in_doubt(address) { stays_in_doubt(address, old link, link) }
 
-  link.record(fetch, survey.context(address, link, fetch), survey.held_spot(address))
+  link.record(fetch, survey.context(address, link, fetch), survey.collapses.held_spot(address))
 }

@@ -5,6 +5,7 @@ import json { Json }
 import time { Date }
 import ./address { Address }
 import ./citations { Audience }
+import ./collapses { Collapses }
 import ./crawl { Crawl }
 import ./intake { take_in }
 import ./link { Link, Refusal, State }
@@ -124,15 +125,15 @@ pub fn Ledger.approvable_in_bulk(self) -> List<Address> {
     result.has(address)
       == (@cited.has(address)
         and awaits_first_approval(address, @links[address])
-        and not Survey.of(@links, Crawl {}).finds_collapsed(address, @links[address]))
+        and not Collapses.of(@links, Crawl {}).has(address, @links[address]))
   }
 
-  survey = Survey.of(@links, Crawl {})
+  collapses = Collapses.of(@links, Crawl {})
   @cited_in_state(:unapproved).filter(address => {
     link = @links[address]
     link.latest?.outcome is some(:page(page))
       and page.landing.is_on_site_of(address)
       and not link.is_in_doubt(address)
-      and not survey.finds_collapsed(address, link)
+      and not collapses.has(address, link)
   })
 }
