@@ -34,9 +34,10 @@ pub fn Fetch.repeated_at(self, at: Moment) -> Fetch {
 // A line with status 304. It has no landing if it redirects to something that isn't a web address.
 pub data NotModified { line_number: Int, at: Moment, landing: Address? }
 
-// One fetch for each address, so a crawler's retries can't add up to several strikes.
+// Only an address's latest fetch is recorded, so a crawler's retries can't add up to several
+// strikes. The answers that gave way to it are kept, since they may raise doubt or clear strikes.
 pub data Crawl {
-  fetches: Map<Address, Fetch> = Map(),
+  fetches: Map<Address, Fetch> = Map(),              // The latest of each address.
   earlier_pages: Map<Address, List<Fetch>> = Map(),  // Every page that gave way to that fetch.
   earlier_304s: Map<Address, PageFetch> = Map(),     // A 304 that gave way to it.
 
@@ -65,7 +66,7 @@ pub fn Crawl.answers_before_latest(self, address: Address) -> List<read Fetch> {
 
 // The fetch with the last page that this crawl brought for an address, or the last before some
 // time. The later line wins a tie.
-pub fn Crawl.last_page(self, address: Address, before: Moment? = none) -> read Fetch? {
+pub fn Crawl.last_brought(self, address: Address, before: Moment? = none) -> read Fetch? {
   fetch = try @fetches.get(address)
   if fetch.outcome is :page(_) and fetch.is_before(before) { return fetch }
   last_of(@pages_before_latest(address), before)
@@ -83,7 +84,8 @@ fn last_of(pages: [Fetch], before: Moment?) -> read Fetch? {
 
   var last: read Fetch? = none
   for page in pages {
-    if page.is_before(before) and page.at >= (last?.at else page.at) { last = page }
+    is_outdated = last is some(found) and found.at > page.at
+    if page.is_before(before) and not is_outdated { last = page }
   }
 
   last
@@ -93,10 +95,22 @@ fn Fetch.is_before(self, limit: Moment?) -> Bool {
   if limit is some(at) { @at < at } else { true }
 }
 
-// The later fetch wins. In a tie, a 304 only beats a failure.
+type LineKind = page | not_modified | failure
+
+// The later line wins. In a tie, a page beats whatever was read before it, a 304 only beats a
+// failure, and a failure beats nothing.
+fn Fetch.gives_way_to(self, kind: LineKind, at: Moment) -> Bool {
+  if at != @at { return at > @at }
+  match kind {
+    :page => true
+    :not_modified => @outcome is :failed(_)
+    :failure => false
+  }
+}
+
 pub fn Crawl.is_beaten_by(self, address: Address, line: NotModified) -> Bool {
   fetch = @fetches.get(address) else return true
-  line.at > fetch.at or (line.at == fetch.at and fetch.outcome is :failed(_))
+  fetch.gives_way_to(:not_modified, line.at)
 }
 
 // A crawler's file as it was read. Its 304s are kept apart, since it takes the ledger to tell what
@@ -153,13 +167,9 @@ pub fn Crawl.add(edit self, address: Address, take fetch: Fetch) {
     return
   }
 
-  loser = if fetch.supersedes(kept) { replace(edit kept, fetch) } else { fetch }
+  kind: LineKind = if fetch.outcome is :page(_) { :page } else { :failure }
+  loser = if kept.gives_way_to(kind, fetch.at) { replace(edit kept, fetch) } else { fetch }
   if loser.outcome is :page(_) { @earlier_pages.get_or_insert(address, []).push(loser) }
-}
-
-// The later fetch wins, and a page wins a tie.
-fn Fetch.supersedes(self, other: Fetch) -> Bool {
-  @at > other.at or (@at == other.at and @outcome is :page(_))
 }
 
 fn Line.error_given(self) -> Str? {

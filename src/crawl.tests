@@ -129,6 +129,6 @@ test "a crawl keeps the last page of an address, whatever fails after it" (
   }
 
   address = address_of("https://a.org/x")
-  expect reading.crawl.last_page(address)
+  expect reading.crawl.last_brought(address)
     == expected.map(((on, text)) => Fetch { at: day(on), outcome: :page(Page.of(address, text)) })
 }

@@ -24,7 +24,7 @@ pub fn take_in(edit link: Link, address: Address, crawl: Crawl, survey: Survey) 
   }
 
   spec judged = link
-  if crawl.last_page(address) is some(page) { link.keep_page(page) }
+  if crawl.last_brought(address) is some(page) { link.keep_page(page) }
   proof last_page_is_ignored(address, judged, link, fetch)
   is_news
 }
@@ -62,7 +62,8 @@ fn has_good_answer(
   claim if doubted_at is none and confirms_approved_page(crawl, address, link) { result }
 
   crawl.answers_before_latest(address).any(answer => {
-    answer.at <= (doubted_at else answer.at) and is_good(link, address, answer, survey)
+    is_too_late = doubted_at is some(at) and answer.at > at
+    not is_too_late and is_good(link, address, answer, survey)
   })
 }
 

@@ -22,7 +22,7 @@ spec fn repeats_last_page(
 ) -> Bool {
   some(link) = links.get(address) else return false
   some(lines) = reading.not_modified.get(address) else return false
-  repeats(fetch, lines, link, reading.crawl.last_page(address, before))
+  repeats(fetch, lines, link, reading.crawl.last_brought(address, before))
 }
 
 spec fn repeats(fetch: Fetch, lines: [NotModified], link: Link, brought: read Fetch?) -> Bool {
@@ -86,7 +86,7 @@ pub fn settle(take reading: Reading, links: Map<Address, Link>) -> (Crawl, List<
     }
 
     link: read Link? = links.get(address)
-    page = copy last_page(link, crawl.last_page(address))
+    page = copy cached_page(link, crawl.last_brought(address))
     newest = lines.filter(line => gap_in(line, link, page) is none).max_by(line => line.at)
     for line in lines {
       if gap_in(line, link, page) is some(gap)
@@ -122,16 +122,16 @@ pub fn settle(take reading: Reading, links: Map<Address, Link>) -> (Crawl, List<
 // others could clear nothing more, since each repeats that page or a new one in the crawl.
 fn first_repeat(lines: [NotModified], link: read Link?, crawl: Crawl, address: Address) -> Fetch? {
   first = try lines.min_by(line => line.at)
-  had = last_page(link, crawl.last_page(address, before: first.at))
+  had = cached_page(link, crawl.last_brought(address, before: first.at))
   repeat = try lines.filter(line => gap_in(line, link, had) is none).min_by(line => line.at)
 
   // A new page may have come between the two.
-  page = try last_page(link, crawl.last_page(address, before: repeat.at))
+  page = try cached_page(link, crawl.last_brought(address, before: repeat.at))
   if gap_in(repeat, link, page) is none { page.repeated_at(repeat.at) } else { none }
 }
 
-// The newer of the link's last page and the crawl's.
-fn last_page(link: read Link?, brought: read Fetch?) -> read Fetch? {
+// The page that the crawler has: the newer of the link's last page and the one in this crawl.
+fn cached_page(link: read Link?, brought: read Fetch?) -> read Fetch? {
   known = try link
   if brought is some(fetch) and known.is_newer_page(fetch) { fetch } else { known.last_page() }
 }
