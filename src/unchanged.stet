@@ -1,8 +1,10 @@
 // Works out what a crawl's 304s stand for. One that's accepted becomes a fetch of the link's last
 // page, and is judged like any other, so it clears a good link and never a bad one.
+part specs/unchanged
+
 import ./address { Address }
 import ./crawl { Crawl, Fetch, NotModified, Reading }
-import ./link { Link, newer_page }
+import ./link { Link }
 
 pub table Gap | message: Str {
   no_page     | "no page is on record for it"
@@ -10,58 +12,6 @@ pub table Gap | message: Str {
 }
 
 pub data Skipped { line_number: Int, address: Address, gap: Gap }
-
-// Whether a fetch stands for a 304 in the file: it has that line's time and the link's last page,
-// or its last before some time, and the line ends where that page did.
-spec fn repeats_last_page(
-  reading: Reading,
-  links: Map<Address, Link>,
-  address: Address,
-  fetch: Fetch,
-  before: Moment?,
-) -> Bool {
-  some(link) = links.get(address) else return false
-  some(lines) = reading.not_modified.get(address) else return false
-  repeats(fetch, lines, link, reading.crawl.last_brought(address, before))
-}
-
-spec fn repeats(fetch: Fetch, lines: [NotModified], link: Link, brought: read Fetch?) -> Bool {
-  last = if brought is some(page) { newer_page(link, page) } else { link.last_page() }
-  link.is_news(fetch)
-    and identical(last?.outcome, some(fetch.outcome))
-    and fetch.outcome is :page(page)
-    and any line in lines { line.at == fetch.at and line.landing == page.landing }
-}
-
-// Each fetch is as it was read, or repeats the last page.
-spec fn is_settled(reading: Reading, links: Map<Address, Link>, crawl: Crawl) -> Bool {
-  (every address, fetch in crawl.fetches {
-    identical(reading.crawl.fetches.get(address), some(fetch))
-      or repeats_last_page(reading, links, address, fetch, none)
-  })
-    and every address, fetch in crawl.earlier_304s {
-      identical(reading.crawl.earlier_304s.get(address), some(fetch))
-        or repeats_last_page(reading, links, address, fetch, fetch.at)
-    }
-}
-
-// A fetch only gives way to an accepted 304 that beats it, and no page is lost or made up.
-spec fn keeps_fetches(reading: Reading, links: Map<Address, Link>, crawl: Crawl) -> Bool {
-  every address, fetch in reading.crawl.fetches {
-    earlier = reading.crawl.pages_before_latest(address)
-    crawl.fetches.get(address) is some(kept)
-      and if identical(kept, fetch) {
-        identical(crawl.pages_before_latest(address), earlier)
-      } else {
-        repeats_last_page(reading, links, address, kept, none)
-          and (kept.at > fetch.at or (kept.at == fetch.at and fetch.outcome is :failed(_)))
-          and identical(
-            crawl.pages_before_latest(address),
-            if fetch.outcome is :page(_) { earlier + [fetch] } else { earlier },
-          )
-      }
-  }
-}
 
 // Returns the crawl with its 304s in it, and those that were skipped, in the order of their lines.
 pub fn settle(take reading: Reading, links: Map<Address, Link>) -> (Crawl, List<Skipped>) {
@@ -86,30 +36,16 @@ pub fn settle(take reading: Reading, links: Map<Address, Link>) -> (Crawl, List<
     }
 
     link: read Link? = links.get(address)
-    page = copy cached_page(link, crawl.last_brought(address))
-    newest = lines.filter(line => gap_in(line, link, page) is none).max_by(line => line.at)
-    for line in lines {
-      if gap_in(line, link, page) is some(gap)
-          and line.at >= (newest?.at else line.at)
-          and crawl.is_beaten_by(address, line) {
-        skipped.push(Skipped { line_number: line.line_number, address, gap })
-      }
-    }
+    revisits =
+      Revisits.of(address, lines, link, copy cached_page(link, crawl.last_brought(address)))
+    skipped.append(revisits.skipped(crawl))
+    if revisits.earlier_fetch(crawl) is some(fetch) { crawl.earlier_304s[address] = fetch }
 
-    earlier = lines.filter(line => {
-      is_news(line, link)
-        and (line.at < (newest?.at else line.at) or not crawl.is_beaten_by(address, line))
-    })
-
-    if first_repeat(earlier, link, crawl, address) is some(fetch) {
-      crawl.earlier_304s[address] = fetch
-    }
-
-    accepted = newest else continue
-    if not crawl.is_beaten_by(address, accepted) { continue }
-    if is_news(accepted, link) and page is some(fetch) {
-      crawl.add(address, fetch.repeated_at(accepted.at))
+    latest = revisits.latest_line(crawl) else continue
+    if revisits.fetch_for(latest) is some(fetch) {
+      crawl.add(address, fetch)
     } else {
+      // There's nothing to record, but it shows that the host answered.
       crawl.unrecorded_304s.add(address)
     }
   }
@@ -118,16 +54,61 @@ pub fn settle(take reading: Reading, links: Map<Address, Link>) -> (Crawl, List<
   (crawl, skipped)
 }
 
-// The first of these 304s that stands for the page that the crawler had before any of them. The
-// others could clear nothing more, since each repeats that page or a new one in the crawl.
-fn first_repeat(lines: [NotModified], link: read Link?, crawl: Crawl, address: Address) -> Fetch? {
-  first = try lines.min_by(line => line.at)
-  had = cached_page(link, crawl.last_brought(address, before: first.at))
-  repeat = try lines.filter(line => gap_in(line, link, had) is none).min_by(line => line.at)
+// The 304s that a file has for one address.
+data Revisits {
+  address: read Address,
+  lines: [NotModified],
+  link: read Link?,
+  page: Fetch?,              // What the crawler had once the crawl was over.
+  newest_fit: NotModified?,  // The newest line that has no gap.
+}
+
+fn Revisits.of(
+  address: Address,
+  lines: [NotModified],
+  link: read Link?,
+  take page: Fetch?,
+) -> Revisits {
+  newest_fit = copy lines.filter(line => gap_in(line, link, page) is none).max_by(line => line.at)
+  Revisits { address, lines, link, page, newest_fit }
+}
+
+// Whether a later 304, or one of the crawl's other lines, counts instead of this one.
+fn Revisits.gives_way(self, line: NotModified, crawl: Crawl) -> Bool {
+  (@newest_fit is some(newest) and newest.at > line.at) or not crawl.is_beaten_by(@address, line)
+}
+
+// The lines that would have counted, if there had been a page for them to stand for.
+fn Revisits.skipped(self, crawl: Crawl) -> List<Skipped> {
+  @lines.filter_map(line => {
+    gap = try gap_in(line, @link, @page)
+    if @gives_way(line, crawl) { return none }
+    some(Skipped { line_number: line.line_number, address: @address, gap })
+  })
+}
+
+// The 304 that's the address's latest line, if one is.
+fn Revisits.latest_line(self, crawl: Crawl) -> read NotModified? {
+  if @newest_fit is some(line) and crawl.is_beaten_by(@address, line) { line } else { none }
+}
+
+// Returns none if the line is out of date, or its link was never cited.
+fn Revisits.fetch_for(self, line: NotModified) -> Fetch? {
+  if is_news(line, @link) and @page is some(page) { page.repeated_at(line.at) } else { none }
+}
+
+// Of the new 304s that gave way, the first that stands for the page that the crawler had before any
+// of them. The others could clear nothing more, since each repeats that page or a new one in the
+// crawl.
+fn Revisits.earlier_fetch(self, crawl: Crawl) -> Fetch? {
+  earlier = @lines.filter(line => is_news(line, @link) and @gives_way(line, crawl))
+  first = try earlier.min_by(line => line.at)
+  had = cached_page(@link, crawl.last_brought(@address, before: first.at))
+  repeat = try earlier.filter(line => gap_in(line, @link, had) is none).min_by(line => line.at)
 
   // A new page may have come between the two.
-  page = try cached_page(link, crawl.last_brought(address, before: repeat.at))
-  if gap_in(repeat, link, page) is none { page.repeated_at(repeat.at) } else { none }
+  page = try cached_page(@link, crawl.last_brought(@address, before: repeat.at))
+  if gap_in(repeat, @link, page) is none { page.repeated_at(repeat.at) } else { none }
 }
 
 // The page that the crawler has: the newer of the link's last page and the one in this crawl.
