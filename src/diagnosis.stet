@@ -1,5 +1,6 @@
 // Says what's wrong with one fetch of a link. It's given no earlier crawl to compare with, only the
 // approved version, so that small changes add up.
+import json { Json }
 import ./address { Address }
 import ./crawl { Failure, Outcome }
 import ./page { Page }
@@ -16,16 +17,18 @@ pub type Problem =
   | error_page(phrase: Text)
   | blank_page
   | for_sale(phrase: Text)
-  | other_site(host: Text)  // Or a home page, in place of a page with no words.
+  | sold_or_moved(host: Text)  // On another site, or a home page in place of a wordless page.
   | collapsed(pages: Int, landing: Address)
   | drifted(Percent)
   | perhaps_sold
+
+pub Problem is Json { sold_or_moved as "other_site" }
 
 // Whether the fetch failed, openly or in disguise, as opposed to bringing back the wrong page.
 pub fn Problem.is_failed_fetch(self) -> Bool {
   match self {
     :dead(_) | :host_down(_) | :error_page(_) | :blank_page => true
-    :for_sale(_) | :other_site(_) | :collapsed(_, _) | :drifted(_) | :perhaps_sold => false
+    :for_sale(_) | :sold_or_moved(_) | :collapsed(_, _) | :drifted(_) | :perhaps_sold => false
   }
 }
 
@@ -85,7 +88,7 @@ fn inspect(page: Page, context: Context) -> Problem? {
   if page.sale_phrases.first() is some(phrase) { return :for_sale(phrase) }
   if page.error_phrases.first() is some(phrase) { return :error_page(phrase) }
   if context.collapsed_pages is some(pages) { return :collapsed(pages, page.landing) }
-  if context.has_left_cited_site { return :other_site(page.landing.host) }
+  if context.has_left_cited_site { return :sold_or_moved(page.landing.host) }
   if context.is_in_doubt { :perhaps_sold } else { none }
 }
 
@@ -104,7 +107,7 @@ fn compare(page: Page, approved: Page, context: Context) -> Problem? {
   is_recognized =
     amount < drift_limit and not page.profile.is_blank() and not approved.profile.is_blank()
   if not is_recognized and not page.landing.is_on_site_of(approved.landing) {
-    return :other_site(page.landing.host)
+    return :sold_or_moved(page.landing.host)
   }
 
   if page.profile.is_blank() and not approved.profile.is_blank() { return :blank_page }
@@ -116,7 +119,7 @@ fn compare(page: Page, approved: Page, context: Context) -> Problem? {
   if page.profile.is_blank()
       and page.landing.is_home_page()
       and not approved.landing.is_home_page() {
-    return :other_site(page.landing.host)
+    return :sold_or_moved(page.landing.host)
   }
 
   if amount >= drift_limit { :drifted(amount) } else { none }

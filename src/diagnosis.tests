@@ -37,8 +37,9 @@ test "a page may talk about errors and domains" {
 test "a page may move to another site, if it's recognized there" {
   approved = page_of(flood_text)
   expect problem_with(page_of(edited_flood_text, "https://new.org/"), approved) is none
-  expect problem_with(page_of(casino_text, "https://win.bet/"), approved) == :other_site("win.bet")
-  expect problem_with(page_of("", "https://win.bet/"), page_of("")) == :other_site("win.bet")
+  expect problem_with(page_of(casino_text, "https://win.bet/"), approved)
+    == :sold_or_moved("win.bet")
+  expect problem_with(page_of("", "https://win.bet/"), page_of("")) == :sold_or_moved("win.bet")
 }
 
 expect problem_with(page_of(""), page_of(flood_text)) == :blank_page
@@ -65,7 +66,7 @@ test "a page with no words is wrong exactly if it has left its site, or gone to 
   if now.is_own_site and collapsed_pages is some(pages) {
     expect found == :collapsed(pages, page.landing)
   } else if not now.is_own_site or (now.is_home and not was.is_home) {
-    expect found == :other_site(page.landing.host)
+    expect found == :sold_or_moved(page.landing.host)
   } else {
     expect found is none
   }

@@ -89,7 +89,7 @@ pub fn Link.is_in_doubt(self, cited: Address) -> Bool {
   if @approval is not none { return false }
   @was_in_doubt
     or (@latest?.outcome is some(:page(seen)) and raises_doubt(seen, cited))
-    or @strikes.problem() is some(:for_sale(_) | :other_site(_))
+    or @strikes.problem() is some(:for_sale(_) | :sold_or_moved(_))
     or (@collapse() is some(collapse) and not collapse.spot().landing.is_on_site_of(cited))
 }
 

@@ -14,7 +14,7 @@ pub fn problem(found: Problem) -> Text {
     :error_page(phrase) => "Disguised error page: it says \"{phrase}\""
     :blank_page => "Disguised error page: its words are gone"
     :for_sale(phrase) => "Domain for sale: it says \"{phrase}\""
-    :other_site(host) => "Sold or moved: it leads to an unfamiliar page on {host}"
+    :sold_or_moved(host) => "Sold or moved: it leads to an unfamiliar page on {host}"
     :collapsed(count, landing) => "Collapsed: {count} pages have become the one at {landing}"
     :drifted(amount) if amount >= replacement_drift =>
       "Replaced or sold: {amount}% different from the approved version"

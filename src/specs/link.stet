@@ -73,7 +73,7 @@ spec fn is_judged_against(
 
   if (is_blank or approved.profile.is_blank() or amount >= 50)
       and not page.landing.is_on_site_of(approved.landing) {
-    return has_counted_wrong_page(was, now) and now.problem() == :other_site(page.landing.host)
+    return has_counted_wrong_page(was, now) and now.problem() == :sold_or_moved(page.landing.host)
   }
 
   if is_blank and not approved.profile.is_blank() { return has_counted_failure(was, now) }
@@ -84,7 +84,7 @@ spec fn is_judged_against(
 
   if is_blank and page.landing.is_home_page() and not approved.landing.is_home_page() {
     return has_counted_wrong_page(was, now)
-      and now.problem() is some(:other_site(_) | :collapsed(_, _))
+      and now.problem() is some(:sold_or_moved(_) | :collapsed(_, _))
   }
 
   now.standing is :sound
@@ -100,7 +100,7 @@ spec fn is_judged_alone(page: Page, was: Strikes, now: Strikes) -> Bool {
   if not page.error_phrases.is_empty() { return has_counted_failure(was, now) }
   now.standing is :sound
     or (has_counted_wrong_page(was, now)
-      and now.problem() is some(:collapsed(_, _) | :other_site(_) | :perhaps_sold))
+      and now.problem() is some(:collapsed(_, _) | :sold_or_moved(_) | :perhaps_sold))
 }
 
 spec fn has_new_phrase(phrases: [Text], approved: [Text]) -> Bool {
@@ -128,7 +128,10 @@ pub spec fn is_held_to_site(cited: Address, was: Link, now: Link, fetch: Fetch) 
 
   // A disguised error page is a failed fetch, wherever it is.
   if now.strikes.failures > 0 { return not page.error_phrases.is_empty() }
-  if page.landing.is_on_site_of(cited) { return now.strikes.problem() is not some(:other_site(_)) }
+  if page.landing.is_on_site_of(cited) {
+    return now.strikes.problem() is not some(:sold_or_moved(_))
+  }
+
   has_counted_wrong_page(was.strikes, now.strikes)
 }
 

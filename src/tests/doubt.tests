@@ -15,11 +15,11 @@ test "before approval, another site is the wrong page, and so is its own after t
   back = page_of(flood_text, each("http://a.org/kit", "https://www.a.org/", "https://help.a.org/"))
   var ledger = cited_site()
   _ = ledger.record(crawl_of(urls[..1], 1, _ => :page(elsewhere)))
-  expect standings(ledger)[0] == :suspect(:other_site(host))
+  expect standings(ledger)[0] == :suspect(:sold_or_moved(host))
   _ = ledger.record(crawl_of(urls[..1], 2, _ => :failed(:bad_status(404))))
   expect standings(ledger)[0] == :suspect(:dead(:bad_status(404)))
   _ = ledger.record(crawl_of(urls[..1], 3, _ => :page(elsewhere)))
-  expect standings(ledger)[0] == :condemned(:other_site(host))
+  expect standings(ledger)[0] == :condemned(:sold_or_moved(host))
   expect ledger.approvable_in_bulk().is_empty()
 
   _ = ledger.record(crawl_of(urls[..1], 4, _ => :page(back)))

@@ -53,7 +53,8 @@ test "in any of the languages, only a page's own words count, whichever release 
 
   unrelated = Essay { ..now, language: was.language }.text("casino")
   expect diagnose(:page(page_of(unrelated)), approved) == :drifted(100)
-  expect diagnose(:page(page_of(unrelated, "https://win.bet/")), approved) == :other_site("win.bet")
+  expect diagnose(:page(page_of(unrelated, "https://win.bet/")), approved)
+    == :sold_or_moved("win.bet")
 }
 
 test "an earlier version with only common words is like one with none" {
@@ -63,5 +64,5 @@ test "an earlier version with only common words is like one with none" {
   expect approved.profile.is_blank()
   expect diagnose(:page(page_of(text)), approved) is none
   expect diagnose(:page(page_of(casino_text, "https://win.bet/")), approved)
-    == :other_site("win.bet")
+    == :sold_or_moved("win.bet")
 }

@@ -21,7 +21,7 @@ test "once it's approved on another site, a link is held to that one" {
   _ = ledger.record(crawl_of(urls[..1], 3, _ => :page(page_of(casino_text, "https://new.org/kit"))))
   expect standings(ledger)[0] == :suspect(:drifted(100))
   _ = ledger.record(crawl_of(urls[..1], 4, url => :page(page_of(casino_text, url))))
-  expect standings(ledger)[0] == :condemned(:other_site("a.org"))
+  expect standings(ledger)[0] == :condemned(:sold_or_moved("a.org"))
 }
 
 test "a PDF that now redirects to a wordless home page is listed" with scenarios {
