@@ -77,7 +77,7 @@ fn is_good(link: Link, address: Address, answer: Fetch, survey: Survey) -> Bool 
 
   link.is_news(answer)
     and answer.outcome is :page(_)
-    and link.would_pass(answer, survey.context_of_earlier(address, link, answer))
+    and link.verdict_on(answer, survey.context_of_earlier(address, link, answer)) is not :strike(_)
 }
 
 fn judge(edit link: Link, address: Address, fetch: Fetch, survey: Survey) {

@@ -124,6 +124,16 @@ pub fn Link.doubt_in_hindsight(edit self) {
   @doubt()
 }
 
+// What's wrong with a fetch, if anything, and whether that earns a strike.
+pub type Verdict = sound | excused(Problem) | strike(Problem)
+
+// Judges a new fetch without recording it.
+pub fn Link.verdict_on(self, fetch: Fetch, context: Context) -> Verdict {
+  problem = diagnose(fetch.outcome, @approved_page(), context) else return :sound
+  is_excused = @vouch is some(vouch) and not vouch.has_expired(fetch.at) and vouch.excuses(problem)
+  if is_excused { :excused(problem) } else { :strike(problem) }
+}
+
 // If the fetch failed, `held_spot` is where the link goes on counting toward a collapse.
 pub fn Link.record(
   edit self,
@@ -183,8 +193,8 @@ pub fn Link.record(
   }
 
   if not @is_news(fetch) { return }
-  finding = diagnose(fetch.outcome, @approved_page(), context)
-  has_failed = finding is some(problem) and problem.is_failed_fetch()
+  verdict = @verdict_on(fetch, context)
+  has_failed = verdict is :excused(problem) | :strike(problem) and problem.is_failed_fetch()
   if has_failed { @hold_collapse(held_spot) } else { @forget_collapse() }
   @was_in_doubt = context.is_in_doubt
   @page_source = match fetch.outcome {
@@ -193,18 +203,11 @@ pub fn Link.record(
   }
 
   @latest = fetch
+  @strikes.record(if verdict is :strike(problem) { some(problem) } else { none }, fetch.at)
 
-  if @vouch is some(vouch) and vouch.has_expired(fetch.at) { @vouch = none }
-  strike = if finding is some(problem) and @is_excused(problem) { none } else { finding }
-  @strikes.record(strike, fetch.at)
-  is_wrong_page = strike is not none and not has_failed
-  if is_wrong_page or @strikes.is_condemned() { @vouch = none }
-}
-
-// Whether a new fetch would earn no strike, if it were recorded.
-pub fn Link.would_pass(self, fetch: Fetch, context: Context) -> Bool {
-  problem = diagnose(fetch.outcome, @approved_page(), context) else return true
-  @vouch is some(vouch) and not vouch.has_expired(fetch.at) and vouch.excuses(problem)
+  is_too_late = @vouch is some(vouch) and vouch.has_expired(fetch.at)
+  is_wrong_page = verdict is :strike(_) and not has_failed
+  if is_too_late or is_wrong_page or @strikes.is_condemned() { @vouch = none }
 }
 
 // Wipes out the case against the link, for an approval or for a good answer that a later line of
@@ -212,10 +215,6 @@ pub fn Link.would_pass(self, fetch: Fetch, context: Context) -> Bool {
 pub fn Link.clear_strikes(edit self) {
   @strikes = Strikes.new()
   @forget_collapse()
-}
-
-fn Link.is_excused(self, problem: Problem) -> Bool {
-  @vouch is some(vouch) and vouch.excuses(problem)
 }
 
 // Makes the page as it was last fetched the approved version.
@@ -289,7 +288,8 @@ fn Link.withdraw_vouch(edit self) {
   if @strikes.standing is :sound
       and @latest is some(latest)
       and diagnose(latest.outcome, @approved_page()) is some(problem)
-      and @is_excused(problem) {
+      and @vouch is some(vouch)
+      and vouch.excuses(problem) {
     @strikes.record(problem, latest.at)
   }
 
