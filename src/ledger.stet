@@ -1,5 +1,5 @@
 // All that's remembered between runs.
-part specs/ledger
+part older/ledger, specs/ledger
 
 import json { Json }
 import time { Date }
@@ -25,20 +25,6 @@ pub type Ledger {
 pub Ledger is Json { is_saved = true }
 
 pub fn Ledger.new() -> Ledger { Ledger {} }
-
-// An older ledger may have kept a sale or a move as a link's last page, and raised no doubt.
-pub fn Ledger.recover_doubts(edit self) {
-  claim identical(@cited, old @cited)
-  claim every address, was in old @links {
-    @links.get(address) is some(now) and has_recovered(address, was, now)
-  }
-
-  for address, edit link in @links {
-    if link.last_page() is some(page) and link.is_doubted_for(address, page) {
-      link.doubt_in_hindsight()
-    }
-  }
-}
 
 // Replaces the list of citations.
 pub fn Ledger.cite(edit self, take audiences: Map<Address, Audience>) {
@@ -118,8 +104,8 @@ pub fn Ledger.cited_in_state(self, state: State) -> List<Address> {
   @cited.keys().filter(address => @links[address].state() == state)
 }
 
-// A link's state isn't enough to go by. The rest of its collapse may have been seen since it was
-// fetched, and an older ledger may hold a page on another site with no strike against it.
+// A link's state isn't enough to go by. Since it was fetched, the rest of its collapse may have
+// been seen, or a sale may have been read late.
 pub fn Ledger.approvable_in_bulk(self) -> List<Address> {
   claim every address: Address {
     result.has(address)
@@ -132,8 +118,8 @@ pub fn Ledger.approvable_in_bulk(self) -> List<Address> {
   @cited_in_state(:unapproved).filter(address => {
     link = @links[address]
     link.latest?.outcome is some(:page(page))
-      and page.landing.is_on_site_of(address)
       and not link.is_in_doubt(address)
       and not collapses.has(address, link)
+      and not is_unstruck_move(address, page)
   })
 }

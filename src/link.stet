@@ -1,5 +1,5 @@
 // One link's approved version, its latest fetch and its strikes.
-part remembered_collapse, specs/link, proofs/link
+part remembered_collapse, older/link, specs/link, proofs/link
 
 import json { Json }
 import time { Date }
@@ -12,8 +12,7 @@ import ./vouch { Excuse, Vouch, excuse_for, is_allowed_date }
 
 pub data Approval { page: Page, editor: Text, at: Moment }
 
-// Which fetch has the last page that the crawler received. If an older ledger has lost that page,
-// it's the failed fetch that the ledger ended with.
+// Which fetch has the last page that the crawler received, if it has received any.
 type PageSource = latest | earlier(Fetch) | nowhere
 
 pub type Link {
@@ -26,14 +25,12 @@ pub type Link {
   interrupted_collapse: Collapse? = none,
   held_spot: Spot? = none,
 
-  // Whether it's in doubt, leaving aside its latest fetch. An older ledger doesn't say.
-  was_in_doubt: Bool = false,
-
+  is_marked_in_doubt: Bool = false,
   page_source: PageSource = :latest,
 }
   claim if @vouch is not none { not @strikes.is_condemned() }
 
-pub Link is Json
+pub Link is Json { is_marked_in_doubt as "was_in_doubt" }
 
 pub table Refusal | message: Str {
   never_cited     | "it has never been cited"
@@ -63,7 +60,7 @@ pub fn Link.is_news_at(self, at: Moment) -> Bool {
   if @latest is some(latest) { at > latest.at } else { true }
 }
 
-pub fn Link.last_page(self) -> read Fetch? {
+fn Link.source_fetch(self) -> read Fetch? {
   match @page_source {
     :latest => @latest
     :earlier(fetch) => fetch
@@ -71,26 +68,27 @@ pub fn Link.last_page(self) -> read Fetch? {
   }
 }
 
+// The fetch whose page a 304 would stand for.
+pub fn Link.last_page(self) -> read Fetch? {
+  if @page_lost_at() is none { @source_fetch() } else { none }
+}
+
 pub fn Link.is_newer_page(self, fetch: Fetch) -> Bool {
-  if @last_page() is some(known) { fetch.received_at() > known.received_at() } else { true }
+  if @last_page() is some(known) { return fetch.received_at() > known.received_at() }
+  not @may_predate_lost_page(fetch)
 }
 
 // Remembers a page that came before the latest fetch, since the crawler won't bring it again.
 pub fn Link.keep_page(edit self, fetch: Fetch) {
   claim differs_only_in_last_page(old self, self)
-  claim identical(@last_page(), newer_page(old self, fetch))
+  claim identical(@source_fetch(), newer_page(old self, fetch))
 
   if @is_newer_page(fetch) { @page_source = :earlier(fetch) }
 }
 
-// Whether the link has no approved version, and has been for sale or on another site. Its recorded
-// problem is all that an older ledger has kept of the fetches before the latest.
+// Whether the link has no approved version, and has been for sale or on another site.
 pub fn Link.is_in_doubt(self, cited: Address) -> Bool {
-  if @approval is not none { return false }
-  @was_in_doubt
-    or (@latest?.outcome is some(:page(seen)) and raises_doubt(seen, cited))
-    or @strikes.problem() is some(:for_sale(_) | :sold_or_moved(_))
-    or (@collapse() is some(collapse) and not collapse.spot().landing.is_on_site_of(cited))
+  @approval is none and (@is_marked_in_doubt or @has_older_doubt(cited))
 }
 
 // A disguised error page is a failed fetch, so it raises none, wherever it is.
@@ -112,7 +110,7 @@ pub fn Link.is_doubted_for(self, cited: Address, fetch: Fetch) -> Bool {
 
 // Puts the link in doubt just before it records a new fetch, which no vouch will excuse.
 pub fn Link.doubt(edit self) {
-  @was_in_doubt = true
+  @is_marked_in_doubt = true
   @vouch = none
 }
 
@@ -187,19 +185,21 @@ pub fn Link.record(
 
   // A failure never costs a link its last page.
   claim if (old self).is_news(fetch) and fetch.outcome is :page(_) {
-    identical(@last_page(), some(fetch))
+    identical(@source_fetch(), some(fetch))
   } else {
-    identical(@last_page(), (old self).last_page())
+    identical(@source_fetch(), (old self).source_fetch())
   }
 
   if not @is_news(fetch) { return }
   verdict = @verdict_on(fetch, context)
   has_failed = verdict is :excused(problem) | :strike(problem) and problem.is_failed_fetch()
   if has_failed { @hold_collapse(held_spot) } else { @forget_collapse() }
-  @was_in_doubt = context.is_in_doubt
+
+  // This fetch may replace all that shows an older ledger's doubt, so that's marked now.
+  @is_marked_in_doubt = context.is_in_doubt
   @page_source = match fetch.outcome {
     :page(_) => :latest
-    :failed(_) => if @last_page() is some(known) { :earlier(known) } else { :nowhere }
+    :failed(_) => if @source_fetch() is some(known) { :earlier(known) } else { :nowhere }
   }
 
   @latest = fetch
@@ -237,7 +237,7 @@ pub fn Link.approve(edit self, editor: Str, now: Moment, force: Bool = false) {
 
   @approval = Approval { page, editor, at: now }
   @clear_strikes()
-  @was_in_doubt = false
+  @is_marked_in_doubt = false
 }
 
 // Clears the link's strikes, and excuses its kind of problem until a date. A collapse that the

@@ -151,9 +151,10 @@ pub spec fn differs_only_in_last_page(was: Link, now: Link) -> Bool {
   identical(now, Link { ..was, page_source: now.page_source })
 }
 
-// Whichever the crawler received later: the link's last page or this one.
+// Whichever the crawler received later: the link's last page or this one. If an older ledger has
+// lost that page, the failure that it was lost to is compared in its place.
 pub spec fn newer_page(link: Link, fetch: Fetch) -> Fetch? {
-  some(known) = link.last_page() else return fetch
+  some(known) = link.source_fetch() else return fetch
   is_newer = (fetch.unchanged_since else fetch.at) > (known.unchanged_since else known.at)
   if is_newer { fetch } else { known }
 }
@@ -166,7 +167,9 @@ pub spec fn is_sale_or_move(fetch: Fetch, cited: Address) -> Bool {
   page.error_phrases.is_empty() and not page.landing.is_on_site_of(cited)
 }
 
-pub spec fn with_doubt(link: Link) -> Link { Link { ..link, was_in_doubt: true, vouch: none } }
+pub spec fn with_doubt(link: Link) -> Link {
+  Link { ..link, is_marked_in_doubt: true, vouch: none }
+}
 
 // What doubt does to a link that has no new fetch. The page that raised it earns no strike.
 pub spec fn has_doubted_in_hindsight(was: Link, now: Link) -> Bool {
