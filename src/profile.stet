@@ -1,5 +1,5 @@
 // A small word profile of a page, and the drift between two of them.
-part proofs/profile
+part older/profile, proofs/profile
 
 import json { Json }
 import ./words
@@ -12,28 +12,8 @@ type Count = Size where it >= 1
 // The page's most frequent telling words, most frequent first.
 pub type Profile {
   counts: Map<Text, Count>,
-
-  // Whether it was full, and has since lost words that are no longer telling. The page may have had
-  // others to take their places.
-  is_cut_short: Bool = false,
+  is_cut_short: Bool = false,  // Only ever true in an older ledger: see older/profile.stet.
 }
-
-pub Profile is Json {
-  version = 2
-
-  fn upgrade(take old: ProfileV1) -> Profile {
-    var counts = take old.counts
-    was_full = counts.size >= max_words
-    counts.retain((word, _) => not words.is_common(word))
-    is_cut_short = was_full and counts.size < max_words
-    Profile { counts, is_cut_short }
-  }
-}
-
-// From when only English common words were left out.
-data ProfileV1 { counts: Map<Text, Count> }
-
-pub ProfileV1 is Json
 
 pub fn Profile.of(page_words: [Text]) -> Profile {
   claim result.counts.size <= 64 and not result.is_cut_short
@@ -99,20 +79,6 @@ spec fn unpaired(profile: Profile, other: Profile) -> Int {
     .sum(entry => max(entry.value - (other.counts.get(entry.key) else 0), 0))
 }
 
-// The words that can fairly be compared with another profile's. If that was cut short, they're only
-// as many as it has, or an unchanged page would seem to have gained the rest.
-fn Profile.as_far_as(self, other: Profile) -> Profile {
-  claim never panics
-  claim if not other.is_cut_short { identical(result, self) }
-  claim if other.is_cut_short {
-    result.counts.entry_list() == @counts.entry_list().first_items(other.counts.size)
-  }
-
-  if not other.is_cut_short or @counts.size <= other.counts.size { return self }
-  kept = @counts.entry_list().first_items(other.counts.size)
-  Profile { counts: Map.of(kept, entry => (entry.key, entry.value)), is_cut_short: true }
-}
-
 pub spec fn exact_drift(before: Profile, after: Profile) -> Int {
   opaque
   exact_difference(before.as_far_as(after), after.as_far_as(before))
@@ -122,16 +88,14 @@ pub fn drift(before: Profile, after: Profile) -> Percent {
   claim never panics
   claim result == exact_drift(before, after)
   claim if before.counts == after.counts { result == 0 }
-
-  // One that was cut short of all its words has nothing to be compared by.
-  claim if not (before.is_blank() and (after.is_blank() or before.is_cut_short))
-      and not (after.is_blank() and after.is_cut_short)
+  claim if not (before.is_blank() and after.is_blank())
+      and not (is_cut_to_nothing(before) or is_cut_to_nothing(after))
       and every word, _ in before.counts { not after.counts.has(word) } {
     result == 100
   }
 
-  if not before.is_cut_short and not after.is_cut_short { return difference(before, after) }
-  difference(before.as_far_as(after), after.as_far_as(before))
+  if before.is_cut_short or after.is_cut_short { return older_drift(before, after) }
+  difference(before, after)
 }
 
 // The share of the two profiles' words that they don't have in common, counting repeats.
@@ -182,6 +146,10 @@ pub fn Profile.main_words(self) -> List<Text> { @counts.keys() }
 
 // The words of this profile that the other lacks, most frequent first.
 pub fn Profile.words_not_in(self, other: Profile) -> List<Text> {
-  compared = other.as_far_as(self)
-  @as_far_as(other).counts.keys().filter(word => not compared.counts.has(word))
+  if @is_cut_short or other.is_cut_short { return older_words_not_in(self, other) }
+  missing_words(self, other)
+}
+
+fn missing_words(profile: Profile, other: Profile) -> List<Text> {
+  profile.counts.keys().filter(word => not other.counts.has(word))
 }
