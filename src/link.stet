@@ -143,52 +143,28 @@ pub fn Link.record(
   claim if not (old self).is_news(fetch) { identical(self, old self) }
   claim gets_due_strike(old self, self, fetch)
   claim tracks_vouch(old self, self, fetch)
+  claim tracks_last_page(old self, self, fetch)
   claim every cited: Address {
-    if fetch.outcome is :page(page)
-        and context.has_left_cited_site == not page.landing.is_on_site_of(cited) {
-      is_held_to_site(cited, old self, self, fetch)
-    }
+    if is_right_about_site(context, cited, fetch) { is_held_to_site(cited, old self, self, fetch) }
   }
 
   claim every cited: Address {
-    if context.is_in_doubt == (old self).is_in_doubt(cited)
-        and (old @vouch is none or not context.is_in_doubt)
-        and (if fetch.outcome is :page(page) {
-          context.has_left_cited_site == not page.landing.is_on_site_of(cited)
-        }) {
+    if is_right_about_site(context, cited, fetch)
+        and is_right_about_doubt(context, cited, old self) {
       tracks_doubt(cited, old self, self, fetch)
     }
   }
 
-  claim if fetch.outcome is :page(page)
-      and (page.fingerprint is not none or context.collapsed_pages is none) {
+  claim if not has_wordless_collapse(context, fetch) {
     is_sound_if_unchanged(old self, self, fetch)
   }
 
-  // No problem goes without a strike, unless it's the kind that was vouched for, and is in time.
-  claim if (old self).is_news(fetch)
-      and diagnose(fetch.outcome, (old self).approved_page(), context) is some(found) {
-    (@strikes.standing is :sound)
-      == (excuse_on(old self, fetch) is some(excuse) and kind_of(found) == excuse)
-  }
-
+  claim strikes_unless_excused(old self, self, fetch, context)
   claim if @strikes.failures > 0 or fetch.outcome is :failed(_) {
     @collapse() == (old self).collapse()
   }
 
-  claim if (old self).is_news(fetch)
-      and fetch.outcome is :page(_)
-      and @strikes.standing is :sound
-      and not context.is_in_doubt {
-    identical(self, cleared_by(old self, fetch))
-  }
-
-  // A failure never costs a link its last page.
-  claim if (old self).is_news(fetch) and fetch.outcome is :page(_) {
-    identical(@source_fetch(), some(fetch))
-  } else {
-    identical(@source_fetch(), (old self).source_fetch())
-  }
+  claim if not context.is_in_doubt { is_cleared_if_sound(old self, self, fetch) }
 
   if not @is_news(fetch) { return }
   verdict = @verdict_on(fetch, context)

@@ -141,6 +141,12 @@ pub spec fn cleared_by(link: Link, fetch: Fetch) -> Link {
   Link { approval: link.approval, latest: fetch, vouch }
 }
 
+spec fn is_cleared_if_sound(was: Link, now: Link, fetch: Fetch) -> Bool {
+  if was.is_news(fetch) and fetch.outcome is :page(_) and now.strikes.standing is :sound {
+    identical(now, cleared_by(was, fetch))
+  }
+}
+
 pub spec fn without_strikes(link: Link) -> Link {
   Link { ..link, strikes: Strikes.new(), interrupted_collapse: none, held_spot: none }
 }
@@ -157,6 +163,15 @@ pub spec fn newer_page(link: Link, fetch: Fetch) -> Fetch? {
   some(known) = link.source_fetch() else return fetch
   is_newer = (fetch.unchanged_since else fetch.at) > (known.unchanged_since else known.at)
   if is_newer { fetch } else { known }
+}
+
+// A new page becomes the link's last page, and no failure costs it the one that it had.
+spec fn tracks_last_page(was: Link, now: Link, fetch: Fetch) -> Bool {
+  if was.is_news(fetch) and fetch.outcome is :page(_) {
+    identical(now.source_fetch(), some(fetch))
+  } else {
+    identical(now.source_fetch(), was.source_fetch())
+  }
 }
 
 // ## Doubt
@@ -241,6 +256,14 @@ spec fn drift_limit(excuse: Excuse?) -> Int {
   if excuse == :drift { 90 } else { 50 }
 }
 
+// No problem goes without a strike, unless it's the kind that was vouched for, and is in time.
+spec fn strikes_unless_excused(was: Link, now: Link, fetch: Fetch, context: Context) -> Bool {
+  if was.is_news(fetch) and diagnose(fetch.outcome, was.approved_page(), context) is some(found) {
+    (now.strikes.standing is :sound)
+      == (excuse_on(was, fetch) is some(excuse) and kind_of(found) == excuse)
+  }
+}
+
 // A fetch never changes a vouch, but to end it. It does that exactly when it's too late, earns a
 // strike for a wrong page or condemns the link.
 pub spec fn tracks_vouch(was: Link, now: Link, fetch: Fetch) -> Bool {
@@ -303,4 +326,20 @@ pub spec fn has_withdrawn(was: Link, now: Link) -> Bool {
         } else {
           identical(now.strikes, was.strikes)
         }
+}
+
+// ## What Link.record relies on its context for
+
+spec fn is_right_about_site(context: Context, cited: Address, fetch: Fetch) -> Bool {
+  if fetch.outcome is :page(page) {
+    context.has_left_cited_site == not page.landing.is_on_site_of(cited)
+  }
+}
+
+spec fn is_right_about_doubt(context: Context, cited: Address, link: Link) -> Bool {
+  context.is_in_doubt == link.is_in_doubt(cited) and (link.vouch is none or not context.is_in_doubt)
+}
+
+spec fn has_wordless_collapse(context: Context, fetch: Fetch) -> Bool {
+  fetch.outcome is :page(page) and page.fingerprint is none and context.collapsed_pages is not none
 }
