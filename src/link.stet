@@ -70,6 +70,12 @@ fn Link.source_fetch(self) -> read Fetch? {
 
 // The fetch whose page a 304 would stand for.
 pub fn Link.last_page(self) -> read Fetch? {
+  claim if @source_fetch()?.outcome is some(:page(_)) {
+    identical(result, @source_fetch())
+  } else {
+    result is none
+  }
+
   if @page_lost_at() is none { @source_fetch() } else { none }
 }
 

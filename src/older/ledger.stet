@@ -2,6 +2,7 @@
 // changes an answer. link.stet and profile.stet in this folder have the rest.
 part of ledger
 
+import ../link { has_doubted_in_hindsight }
 import ../page { Page }
 
 // When 304s were new, a sale or a move that a later line replaced was kept as the link's last page,
@@ -17,6 +18,11 @@ pub fn Ledger.recover_doubts(edit self) {
       link.doubt_in_hindsight()
     }
   }
+}
+
+spec fn has_recovered(address: Address, was: Link, now: Link) -> Bool {
+  is_doubted = was.last_page() is some(page) and was.is_doubted_for(address, page)
+  if is_doubted { has_doubted_in_hindsight(was, now) } else { identical(now, was) }
 }
 
 // The first release gave no strike for a page on another site, so such a link can be `unapproved`.

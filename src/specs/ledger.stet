@@ -3,8 +3,7 @@ part of ledger
 
 import ../intake { has_grounds_to_clear, keeps_ledger_claims, link_follows_crawl }
 import ../link {
-  awaits_first_approval, differs_only_in_last_page, has_approved, has_doubted_in_hindsight,
-  has_vouched, has_withdrawn,
+  awaits_first_approval, differs_only_in_last_page, has_approved, has_vouched, has_withdrawn,
 }
 
 // ## What each command does
@@ -66,11 +65,6 @@ pub spec fn withdraws_only(was: Ledger, now: Ledger, named: [Address]) -> Bool {
     now.links.get(address) is some(kept)
       and if named.has(address) { has_withdrawn(link, kept) } else { identical(kept, link) }
   }
-}
-
-spec fn has_recovered(address: Address, was: Link, now: Link) -> Bool {
-  is_doubted = was.last_page() is some(page) and was.is_doubted_for(address, page)
-  if is_doubted { has_doubted_in_hindsight(was, now) } else { identical(now, was) }
 }
 
 // ## What holds across commands
