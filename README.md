@@ -47,7 +47,7 @@ For each repair, either mend the citing page and `cite` the new list, or look at
 
 The tool keeps its ledger in `linkrot-data/`, or the folder that `--data` names. It exits with 0 when the work was done, even if there are repairs, with 1 when it skipped lines of input, and with 2 when it failed. After 101 or 141 the output was lost, but any change was saved.
 
-**Citations** are CSV with the columns `page` (one of yours), `url` (an outside link on it) and `readers` (of your page).
+**Citations** are CSV with the columns `page` (one of yours), `url` (an outside link on it) and `readers` (of your page). A link's readers are the sum over the pages that cite it.
 
 **A crawl** has a JSON object on each line. Other fields are ignored.
 
@@ -85,14 +85,14 @@ The proofs start from the citations and the crawl as they were read, and hold fo
 - A profile has a page's most frequent words, and drift is measured from the approved version's.
 - A page that's just as it was approved is sound. A page that's newly for sale never is, and nor is one that has drifted by 50% or more, or by 90% under a vouch for drift.
 - Only `approve` changes an approved version. `approve --new` never replaces one, and never takes a link that has a strike, has a vouch, is in doubt or leads to another site.
-- A crawl puts a link in doubt exactly when it has no approved version, and one of its pages is for sale, or is on another site and isn't an error page. Only approving it by its address ends that.
+- A crawl puts a link in doubt exactly when it has no approved version, and the crawl has a page for it that's for sale, or that's on another site and isn't an error page. Only approving the link by its address ends that.
 - A 304 only ever stands for the link's last page, and only if it ends where that page did. No fetch with an error status or no answer costs a link that page.
 - A vouch excuses only its own kind of problem, and only up to its date. Only `vouch` begins or lengthens one, and `unvouch` never condemns a link.
 - Every condemned link that's cited has one repair, and nothing else does. A repair counts each citing page's readers once, and none is left off the printed list for a less read one.
 
 ## What's only tested
 - Reading citations and crawls, and saving the ledger, are only tested. The tests include crashes and runs at the same time.
-- So are splitting text into words, finding phrases, following redirects, and telling one site from another.
+- So are splitting text into words, leaving out the common ones, finding phrases, following redirects, and telling one site from another.
 - So are finding collapses and outages, and keeping a collapse through failed fetches.
 - That every 304 counts that should, that every good answer earlier in a crawl clears strikes, and that reading a crawl again changes nothing are only tested.
 - That `approve`, `vouch` and `unvouch` take every link that they should, and what needs `--force`, are only tested.
