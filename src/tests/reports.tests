@@ -1,7 +1,7 @@
 // What `report`, `list` and `show` print.
 import time
 import server/scenarios { run_command, write_file }
-import ../main { first_crawl, flood, output_of, refusal, with_tool }
+import ../main { first_crawl, output_of, refusal, with_tool }
 import ../samples { casino_text, crawl_line, edited_flood_text }
 
 test "the repair list has links that failed twice, most read first" with scenarios {
