@@ -47,7 +47,10 @@ fn status_fetched(on: Int, status: Int) -> json.Writer {
 }
 
 fn saved_strikes(failures: Int, wrong_pages: Int, standing: Str) -> json.Writer {
-  json.object().put("failures", failures).put("wrong_pages", wrong_pages).raw("standing", standing)
+  json.object()
+    .put("failures", failures)
+    .put("wrong_pages", wrong_pages)
+    .put("standing", json.parse(standing).tree())
 }
 
 // From before a move counted against a link with no approved version. The flood link leads to a
@@ -117,7 +120,10 @@ pub fn ledger_with_unheeded_move(is_vouched: Bool) -> Text {
     .object("page_source", json.object().object("earlier", page_fetched(1, saved_casino())))
     .put("was_in_doubt", false)
   link = if is_vouched {
-    link.raw("vouch", `{"excuse":"blocked","editor":"Ann","until":"1970-01-09"}`)
+    link.object(
+      "vouch",
+      json.object().put("excuse", "blocked").put("editor", "Ann").put("until", "1970-01-09"),
+    )
   } else {
     link.object("strikes", saved_strikes(1, 0, `{"suspect":{"dead":{"bad_status":403}}}`))
   }
